@@ -1,0 +1,59 @@
+// Points, rays and discs in the plane, and the law of reflection. The y axis points down.
+import vectors { Vec2 }
+
+pub type Point = Vec2<F64>
+
+pub fn point(x: F64, y: F64) -> Point { Vec2 { x, y } }
+
+// Angles run clockwise from east, so 90 degrees is down the screen.
+pub fn heading(degrees: F64) -> Point {
+  point(degrees.to_radians().cos(), degrees.to_radians().sin())
+}
+
+pub fn distance(a: Point, b: Point) -> F64 { (a - b).length() }
+
+pub fn distance_to_segment(spot: Point, from: Point, to: Point) -> F64 {
+  span = to - from
+  if span.length_squared() == 0.0 { return distance(spot, from) }
+  share = ((spot - from).dot(span) / span.length_squared()).clamp(0.0, 1.0)
+  distance(spot, from + span * share)
+}
+
+// The direction has a length of 1.
+pub data Ray { from: Point, direction: Point }
+
+pub fn Ray.at(self, travel: F64) -> Point { @from + @direction * travel }
+
+// How far along the ray a point is. It's negative behind the ray's start.
+pub fn Ray.travel_to(self, spot: Point) -> F64 { @direction.dot(spot - @from) }
+
+// How far to the right of the ray a point is. It's negative on the left.
+pub fn Ray.side_of(self, spot: Point) -> F64 { @direction.cross(spot - @from) }
+
+pub data Disc { center: Point, radius: F64 }
+
+pub fn disc(x: F64, y: F64, radius: F64) -> Disc { Disc { center: point(x, y), radius } }
+
+pub fn Disc.grown(self, margin: F64) -> Disc { Disc { center: @center, radius: @radius + margin } }
+
+// How far a ray that starts outside the disc travels before it enters, if it ever does.
+pub fn Disc.entry(self, ray: Ray) -> F64? {
+  (nearest, gap) = (ray.travel_to(@center), ray.side_of(@center))
+  if not (nearest > 0.0 and gap.abs() < @radius) { return none }
+  nearest - (@radius * @radius - gap * gap).sqrt()
+}
+
+pub spec fn is_unit(v: Point) -> Bool {
+  v.x.abs() <= 2.0 and v.y.abs() <= 2.0 and (v.x * v.x + v.y * v.y - 1.0).abs() <= 1e-12
+}
+
+// The direction in which a ball leaves a cushion that runs along `tangent`.
+pub fn reflect(arriving: Point, tangent: Point) -> Point {
+  // The angles are equal: the speed along the cushion is kept, and the speed into it is reversed.
+  claim if is_unit(arriving) and is_unit(tangent) {
+    (result.dot(tangent) - arriving.dot(tangent)).abs() <= 1e-10
+      and (result.cross(tangent) + arriving.cross(tangent)).abs() <= 1e-10
+  }
+
+  tangent * (2.0 * arriving.dot(tangent)) - arriving
+}
