@@ -57,3 +57,22 @@ pub fn reflect(arriving: Point, tangent: Point) -> Point {
 
   tangent * (2.0 * arriving.dot(tangent)) - arriving
 }
+
+pub data Polygon { corners: List<Point> }
+
+// How far inside the polygon a point is. It's negative outside.
+pub fn Polygon.depth(self, spot: Point) -> F64 {
+  var gap = F64.infinity(), is_inside = false
+  for i, from in @corners {
+    to = @corners[(i + 1) % @corners.size]
+    gap = min(gap, distance_to_segment(spot, from, to))
+
+    // A point is inside if an odd number of sides pass to the east of it.
+    is_level = (from.y > spot.y) != (to.y > spot.y)
+    if is_level and from.mix(to, (spot.y - from.y) / (to.y - from.y)).x > spot.x {
+      is_inside = not is_inside
+    }
+  }
+
+  if is_inside { gap } else { -gap }
+}

@@ -19,3 +19,13 @@ test "the nearest point of a segment may be one of its ends" {
   expect distance_to_segment(point(8, 3), point(0, 0), point(4, 0)) == 5.0
   expect distance_to_segment(point(4, 3), point(0, 0), point(0, 0)) == 5.0
 }
+
+test "a point in a polygon's notch is outside it" {
+  notched = Polygon {
+    corners: [point(0, 0), point(40, 30), point(80, 0), point(80, 90), point(0, 90)],
+  }
+
+  expect notched.depth(point(40, 40)) == 10.0
+  expect notched.depth(point(40, 20)).is_near(-8.0, 1e-9)
+  expect notched.depth(point(-5, 30)) == -5.0
+}

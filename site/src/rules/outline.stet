@@ -1,6 +1,6 @@
 // The table's whole edge: a closed spline that runs clockwise through a list of nodes.
 import ./curve { Curve }
-import ./geometry { Point, Ray, point }
+import ./geometry { Point, Polygon, Ray, point }
 
 // Each round at least halves the error in the spline's velocities.
 const smoothing_rounds = 40
@@ -63,4 +63,9 @@ pub fn Outline.contact(self, ray: Ray) -> Contact? {
   }
 
   contacts.min_by(contact => contact.travel)
+}
+
+// A close likeness, for measuring the room round obstacles. Balls never bounce off it.
+pub fn Outline.polygon(self) -> Polygon {
+  Polygon { corners: @curves.flat_map(curve => List.filled_by(12, i => curve.at(F64(i) / 12.0))) }
 }

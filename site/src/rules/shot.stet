@@ -22,7 +22,7 @@ pub data Leg { ray: Ray, length: F64, stop: Stop }
 pub fn Leg.end(self) -> Point { @ray.at(@length) }
 
 pub type Outcome = scores | misses | hits_post | drops_early | wrong_pocket
-pub data Shot { color: Color, legs: List<Leg>, outcome: Outcome } where legs.size > 0
+pub data Shot { color: Color, legs: List<Leg>, outcome: Outcome }
 
 pub fn Shot.last_leg(self) -> Leg { @legs[@legs.size - 1] }
 pub fn Shot.scores(self) -> Bool { @outcome == :scores }
@@ -33,19 +33,23 @@ spec fn is_bounce(before: Leg, after: Ray) -> Bool {
     and identical(after.direction, reflect(before.ray.direction, tangent))
 }
 
+// The ball drops into a pocket of its own color, after exactly this many bounces.
+pub spec fn is_potted(shot: Shot, bounces: u8) -> Bool {
+  shot.legs.size == Int(bounces) + 1
+    and shot.legs[Int(bounces)].stop is :pocket(pocket)
+    and pocket.color == shot.color
+}
+
 // Follows a ball until it drops or hits a post. If it has used up its bounces, it can't score any
 // more, so it stops at the next cushion.
 pub fn trace_shot(table: Table, ball: Ball, bounces: u8) -> Shot {
-  claim result.color == ball.color and identical(result.legs[0].ray, ball.ray)
+  claim result.color == ball.color
+  claim result.legs.size > 0 and identical(result.legs[0].ray, ball.ray)
 
   // The ball only ever turns at a cushion, and by the law of reflection.
   claim every i in 1..result.legs.size { is_bounce(result.legs[i - 1], result.legs[i].ray) }
 
-  // It scores just when it drops into a pocket of its own color after exactly `bounces` bounces.
-  claim result.scores()
-    == (result.legs.size - 1 == Int(bounces)
-      and result.last_leg().stop is :pocket(pocket)
-      and pocket.color == ball.color)
+  claim result.scores() == is_potted(result, bounces)
 
   var legs = List<Leg>(), lookout = ball.ray.from, leg = run(table, ball.ray, ball.ray.from)
   while legs.size < Int(bounces) {

@@ -1,0 +1,72 @@
+// A level with its cushion bent into some shape, and the shots that follow from that shape.
+import ./geometry { Disc }
+import ./level { Level }
+import ./shot { Shot, Table, is_potted, trace_shot }
+
+pub type Board {
+  pub readonly level: Level,
+  pub readonly bends: List<Int>,
+  pub readonly table: Table,
+  pub readonly shots: List<Shot>,
+}
+  // Every peg is on its track, and the cushion is clear of every obstacle.
+  claim @bends.size == @level.knots.size
+  claim every i, knot in @level.knots { knot.low <= @bends[i] <= knot.high }
+  claim @level.obstruction(@bends) is none
+  // The shots are never out of date, and each is what its ball would do alone on the table.
+  claim identical(@table, @level.table(@bends))
+  claim identical(@shots, @level.balls().map(ball => trace_shot(@table, ball, @level.bounces)))
+  claim every shot in @shots { shot.scores() == is_potted(shot, @level.bounces) }
+
+// Returns none if the level doesn't allow that shape.
+pub fn Board.shaped(level: Level, bends: [Int]) -> Board? {
+  claim (result is not none) == level.allows(bends)
+  claim if result is some(board) { identical(board.level, level) and board.bends == bends }
+
+  if not level.allows(bends) { return none }
+  table = level.table(bends)
+  shots = level.balls().map(ball => trace_shot(table, ball, level.bounces))
+  Board { level: copy level, bends, table, shots }
+}
+
+pub fn Board.new(level: Level) -> Board {
+  Board.shaped(level, level.unbent()) else panic("a level starts clear of its obstacles")
+}
+
+pub fn Board.score(self) -> Int {
+  claim result == @shots.count(shot => is_potted(shot, @level.bounces))
+
+  @shots.count(shot => shot.scores())
+}
+
+pub fn Board.is_solved(self) -> Bool {
+  claim result == every shot in @shots { is_potted(shot, @level.bounces) }
+
+  @shots.all(shot => shot.scores())
+}
+
+// Bends the cushion as far toward `wanted` as its tracks and obstacles let it go. Returns the
+// obstacle that stopped it, if one did.
+pub fn Board.bend_toward(edit self, wanted: [Int]) -> Disc? {
+  require wanted.size == @bends.size
+
+  goal =
+    List.filled_by(wanted.size, i => wanted[i].clamp(@level.knots[i].low, @level.knots[i].high))
+  (reached, obstacle) = approach(@level, @bends, goal)
+  self = Board.shaped(@level, reached) else panic("the approach ends on a shape that's allowed")
+  obstacle
+}
+
+// If the goal is obstructed, this creeps toward it, and returns the last shape that was clear.
+fn approach(level: Level, start: [Int], goal: [Int]) -> (List<Int>, Disc?) {
+  if level.obstruction(goal) is none { return (goal, none) }
+  steps = List.filled_by(start.size, i => (goal[i] - start[i]).abs()).max() else 0
+  var reached: List<Int> = start
+  for step in 1..=steps {
+    next = List.filled_by(start.size, i => start[i] + (goal[i] - start[i]) * step / steps)
+    if level.obstruction(next) is some(obstacle) { return (reached, obstacle) }
+    reached = next
+  }
+
+  (reached, none)
+}

@@ -1,0 +1,73 @@
+// What a level fixes, and which shapes of cushion it allows. A shape is given by its bends: how far
+// each knot has been slid outward along its track.
+import ./fan { Fan }
+import ./geometry { Disc, Point, point }
+import ./outline { Node, Outline }
+import ./shot { Ball, Pocket, Table, ball_radius }
+
+// How far the rubber and the wood reach beyond the outline.
+pub const rail_width = 36.0
+
+// The cushion stays this far from whatever is on the cloth.
+const clearance = 6.0
+
+// A node of the cushion. One that can slide is a peg, and `answer` is its bend in one solution.
+pub data Knot {
+  home: Point,
+  is_corner: Bool = false,
+  outward: Point = point(0, 0),
+  low: Int = 0,
+  high: Int = 0,
+  answer: Int = 0,
+} where low <= 0 <= high
+
+pub fn Knot.is_peg(self) -> Bool { @low < @high }
+pub fn Knot.at(self, bend: Int) -> Point { @home + @outward * F64(bend) }
+
+// Posts stand on the cloth, and pillars stand on the floor outside the table.
+pub data Level {
+  name: Text,
+  brief: Text,
+  discovery: Text,
+  bounces: u8 = 1,
+  knots: List<Knot>,
+  fans: List<Fan>,
+  pockets: List<Pocket>,
+  posts: List<Disc> = [],
+  pillars: List<Disc> = [],
+}
+
+pub fn Level.balls(self) -> List<Ball> { @fans.flat_map(fan => fan.balls()) }
+pub fn Level.unbent(self) -> List<Int> { List.filled(@knots.size, 0) }
+pub fn Level.answer(self) -> List<Int> { @knots.map(knot => knot.answer) }
+
+pub fn Level.outline(self, bends: [Int]) -> Outline {
+  Outline.through(List.filled_by(@knots.size, i => Node {
+    at: @knots[i].at(bends[i]),
+    is_corner: @knots[i].is_corner,
+  }))
+}
+
+pub fn Level.table(self, bends: [Int]) -> Table {
+  Table { outline: @outline(bends), pockets: copy @pockets, posts: copy @posts }
+}
+
+pub fn Level.allows(self, bends: [Int]) -> Bool {
+  if bends.size != @knots.size { return false }
+  for i, knot in @knots {
+    if not (knot.low <= bends[i] <= knot.high) { return false }
+  }
+
+  @obstruction(bends) is none
+}
+
+// Something that a cushion of this shape would touch, or would leave on its wrong side.
+pub fn Level.obstruction(self, bends: [Int]) -> Disc? {
+  edge = @outline(bends).polygon()
+  cues = @balls().map(ball => Disc { center: ball.ray.from, radius: ball_radius })
+  for thing in @posts + @pockets.map(pocket => pocket.disc) + cues {
+    if edge.depth(thing.center) < thing.radius + clearance { return thing }
+  }
+
+  @pillars.first_where(pillar => -edge.depth(pillar.center) < pillar.radius + rail_width)
+}
