@@ -24,6 +24,9 @@ pub data Knot {
 pub fn Knot.is_peg(self) -> Bool { @low < @high }
 pub fn Knot.at(self, bend: Int) -> Point { @home + @outward * F64(bend) }
 
+// A peg's handle sits on the wood behind the cushion, so that it hides no bounce.
+pub fn Knot.handle(self, bend: Int) -> Point { @at(bend) + @outward * 27.0 }
+
 // Posts stand on the cloth, and pillars stand on the floor outside the table.
 pub data Level {
   name: Text,

@@ -1,0 +1,48 @@
+// The paths that the balls will take, and the balls waiting at their cues.
+import browser
+import ../rules/geometry { Point, point }
+import ../rules/shot { Color, Shot, ball_radius }
+import ./shapes { Pen, circle, dome, fill, ink, polyline, stroke, stroke_dashed }
+
+// A shot that scores is a solid, glowing line. Any other is dashed, and ends in a cross.
+pub fn paint_paths(pen: Pen, shots: [Shot]) {
+  for shot in shots {
+    polyline(pen, shot.legs.map(leg => leg.ray.from) + [shot.last_leg().end()])
+    if shot.scores() {
+      stroke(pen, ink(shot.color, opacity: 0.14), 7)
+      stroke(pen, ink(shot.color), 2)
+    } else {
+      stroke_dashed(pen, ink(shot.color, opacity: 0.55), 1.4, 5, 6)
+      paint_cross(pen, shot.last_leg().end())
+    }
+
+    for leg in shot.legs[1..] {
+      circle(pen, leg.ray.from, 3)
+      fill(pen, ink(shot.color))
+    }
+  }
+}
+
+fn paint_cross(pen: Pen, center: Point) {
+  for arm in [point(4, 4), point(4, -4)] {
+    polyline(pen, [center - arm, center + arm])
+    stroke(pen, "#ff8f80", 2)
+  }
+}
+
+pub fn paint_cues(pen: Pen, shots: [Shot]) {
+  var painted = List<Point>()
+  for shot in shots {
+    cue = shot.legs[0].ray.from
+    if painted.has(cue) { continue }
+    painted.push(cue)
+    circle(pen, cue, ball_radius + 5.0)
+    fill(pen, "#0a4238")
+    stroke(pen, ink(shot.color, opacity: 0.7), 1.2)
+    paint_ball(pen, cue, shot.color, ball_radius)
+  }
+}
+
+pub fn paint_ball(pen: Pen, center: Point, color: Color, radius: F64) {
+  dome(pen, center, radius, "#ffffff", ink(color), ink(color))
+}

@@ -1,0 +1,39 @@
+// Paints the whole canvas, from the back to the front.
+import browser
+import math { pi }
+import ../rules/board { Board }
+import ../viewport { Viewport }
+import ./furniture { paint_table }
+import ./shapes { Pen }
+import ./preview { paint_cues, paint_paths }
+
+pub fn paint_scene(canvas: HTMLCanvasElement, viewport: Viewport, board: Board) {
+  pen = blank_pen(canvas, viewport) else return
+  paint_table(pen, board)
+  paint_paths(pen, board.shots)
+  paint_cues(pen, board.shots)
+}
+
+// Wipes the canvas, and returns a pen that draws in the room's units, at the screen's sharpness.
+fn blank_pen(canvas: HTMLCanvasElement, viewport: Viewport) -> Pen? {
+  sharpness = window.device_pixel_ratio
+  width = (viewport.width * sharpness).round().to_int_clamped(1, 16384)
+  height = (viewport.height * sharpness).round().to_int_clamped(1, 16384)
+  if canvas.width != width or canvas.height != height {
+    canvas.width = width
+    canvas.height = height
+  }
+
+  pen = try canvas.get_context("2d")
+  pen.reset_transform()
+  pen.clear_rect(0, 0, width, height)
+  if viewport.is_turned() {
+    pen.translate(width, 0)
+    pen.rotate(pi / 2.0)
+  }
+
+  pen.scale(viewport.scale() * sharpness, viewport.scale() * sharpness)
+  pen.line_cap = :round
+  pen.line_join = :round
+  pen
+}

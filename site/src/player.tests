@@ -1,0 +1,28 @@
+// What the page tests do as a player would. Positions are in the room's units.
+import test_tabs { BrowserTab, TestColor, css }
+
+fn canvas() -> Text { css("canvas") }
+
+// Where a point of the room is on the canvas, which a phone shows turned clockwise.
+fn pixel(tab: BrowserTab, x: F64, y: F64) -> (F64, F64) {
+  box = tab.bounding_box(canvas())
+  if box.width > box.height {
+    (x * box.width / 1000.0, y * box.height / 700.0)
+  } else {
+    ((700.0 - y) * box.width / 700.0, x * box.height / 1000.0)
+  }
+}
+
+pub type Seen = floor | cloth | rubber | wood | hole | amber | blue | white
+
+// What the canvas shows at a point, going by its color.
+pub fn look_at(tab: BrowserTab, x: F64, y: F64) -> Seen {
+  (left, top) = pixel(tab, x, y)
+  TestColor { r, g, b, a } = tab.color_at(canvas(), left, top)
+  if a < 128 { return :floor }
+  if r > 170 and g > 170 and b > 170 { return :white }
+  if r > 150 and g > 130 and r > b + 60 { return :amber }
+  if b > 170 and b > g { return :blue }
+  if r < 15 and g < 15 { return :hole }
+  if r > g { :wood } else if g > 170 { :rubber } else { :cloth }
+}
