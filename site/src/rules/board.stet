@@ -1,5 +1,5 @@
 // A level with its cushion bent into some shape, and the shots that follow from that shape.
-import ./geometry { Disc }
+import ./geometry { Disc, Point }
 import ./level { Level }
 import ./shot { Shot, Table, is_potted, trace_shot }
 
@@ -32,6 +32,8 @@ pub fn Board.shaped(level: Level, bends: [Int]) -> Board? {
 pub fn Board.new(level: Level) -> Board {
   Board.shaped(level, level.unbent()) else panic("a level starts clear of its obstacles")
 }
+
+pub fn Board.handle(self, peg: Int) -> Point { @level.knots[peg].handle(@bends[peg]) }
 
 pub fn Board.score(self) -> Int {
   claim result == @shots.count(shot => is_potted(shot, @level.bounces))

@@ -44,6 +44,11 @@ pub fn Level.balls(self) -> List<Ball> { @fans.flat_map(fan => fan.balls()) }
 pub fn Level.unbent(self) -> List<Int> { List.filled(@knots.size, 0) }
 pub fn Level.answer(self) -> List<Int> { @knots.map(knot => knot.answer) }
 
+// The positions of the knots that are pegs.
+pub fn Level.pegs(self) -> List<Int> {
+  List.filled_by(@knots.size, i => i).filter(i => @knots[i].is_peg())
+}
+
 pub fn Level.outline(self, bends: [Int]) -> Outline {
   Outline.through(List.filled_by(@knots.size, i => Node {
     at: @knots[i].at(bends[i]),

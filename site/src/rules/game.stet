@@ -1,0 +1,71 @@
+// One level in play: its board, what the player is doing to it, and what can be undone.
+import extra/undo { History }
+import ./board { Board }
+import ./geometry { Disc, Point }
+import ./gesture { Gesture }
+
+pub type Phase = resting | bending(Gesture)
+
+pub type Game {
+  pub readonly board: Board,
+  pub readonly phase: Phase = :resting,
+  // The obstacle that stopped the latest bend.
+  pub readonly obstacle: Disc? = none,
+  history: History<List<Int>> = History.new(),
+}
+
+pub fn Game.new(take board: Board) -> Game { Game { board } }
+
+pub fn Game.is_bending(self) -> Bool { @phase is :bending(_) }
+pub fn Game.can_undo(self) -> Bool { @history.can_undo() and not @is_bending() }
+pub fn Game.can_redo(self) -> Bool { @history.can_redo() and not @is_bending() }
+pub fn Game.can_reset(self) -> Bool { @board.bends != @board.level.unbent() and not @is_bending() }
+
+// While one pointer is down, any other is ignored.
+pub fn Game.press(edit self, pointer: Int, at: Point, reach: F64) {
+  if @is_bending() { return }
+  if Gesture.start(@board, pointer, at, reach) is some(started) { @phase = :bending(started) }
+}
+
+pub fn Game.drag(edit self, pointer: Int, to: Point, is_fine: Bool = false) {
+  if edit @phase is :bending(held) and held.pointer == pointer {
+    held.move_to(to, is_fine)
+    @obstacle = @board.bend_toward(held.wanted(@board))
+  }
+}
+
+pub fn Game.lift(edit self, pointer: Int) {
+  if @phase is :bending(held) and held.pointer == pointer { @finish_change(copy held.before) }
+}
+
+// Puts the cushion back as it was before the gesture.
+pub fn Game.cancel(edit self) {
+  if @phase is :bending(held) { @restore(copy held.before) }
+}
+
+pub fn Game.reset(edit self) {
+  if not @can_reset() { return }
+  @history.record(@board.bends)
+  @restore(@board.level.unbent())
+}
+
+pub fn Game.undo(edit self) {
+  var bends = copy @board.bends
+  if @can_undo() and @history.undo(edit bends) { @restore(bends) }
+}
+
+pub fn Game.redo(edit self) {
+  var bends = copy @board.bends
+  if @can_redo() and @history.redo(edit bends) { @restore(bends) }
+}
+
+fn Game.finish_change(edit self, take before: List<Int>) {
+  @phase = :resting
+  @obstacle = none
+  if before != @board.bends { @history.record(before) }
+}
+
+fn Game.restore(edit self, bends: [Int]) {
+  @phase = :resting
+  @obstacle = @board.bend_toward(bends)
+}

@@ -1,0 +1,75 @@
+import ./geometry { disc, point }
+import ./samples { square }
+
+const mouse = 1
+const finger = 2
+
+// The square's peg has its handle at (200, -27).
+fn holding_peg() -> Game {
+  var game = Game(Board(square(pillars: [disc(200, -150, 10)])))
+  game.press(mouse, point(205, -20), 20)
+  game
+}
+
+test "a peg moves as far as the pointer does along its track, with no jump" {
+  var game = holding_peg()
+  game.drag(mouse, point(300, -32))
+  expect game.board.bends[0] == 12
+  game.drag(mouse, point(300, -52), is_fine: true)
+  expect game.board.bends[0] == 17
+}
+
+test "a whole drag is one step to undo and redo" {
+  var game = holding_peg()
+  game.drag(mouse, point(205, -25))
+  game.drag(mouse, point(205, -30))
+  game.lift(mouse)
+  game.undo()
+  expect game.board.bends[0] == 0 and not game.can_undo()
+  game.redo()
+  expect game.board.bends[0] == 10 and not game.can_redo()
+}
+
+test "a press that moves nothing leaves nothing to undo" {
+  var game = holding_peg()
+  game.lift(mouse)
+  expect not game.can_undo() and not game.is_bending()
+}
+
+test "a canceled drag puts the cushion back, and its pointer does no more" {
+  var game = holding_peg()
+  game.drag(mouse, point(205, -30))
+  game.cancel()
+  game.drag(mouse, point(205, -40))
+  game.lift(mouse)
+  expect game.board.bends[0] == 0 and not game.can_undo()
+}
+
+test "a second pointer, or a command, doesn't disturb a drag" {
+  var game = holding_peg()
+  game.drag(mouse, point(205, -30))
+  game.press(finger, point(200, -37), 20)
+  game.drag(finger, point(200, -90))
+  game.lift(finger)
+  game.reset()
+  game.undo()
+  expect game.board.bends[0] == 10 and game.is_bending()
+}
+
+test "an obstacle is named for as long as it holds the cushion back" {
+  var game = holding_peg()
+  game.drag(mouse, point(205, -200))
+  expect game.obstacle == disc(200, -150, 10) and game.board.bends[0] == 104
+  game.drag(mouse, point(205, -100))
+  expect game.obstacle is none and game.board.bends[0] == 80
+}
+
+test "a reset can be undone" {
+  var game = holding_peg()
+  game.drag(mouse, point(205, -30))
+  game.lift(mouse)
+  game.reset()
+  expect game.board.bends[0] == 0 and not game.can_reset()
+  game.undo()
+  expect game.board.bends[0] == 10
+}

@@ -1,0 +1,21 @@
+// A level for the rules' tests to share.
+import ./fan { Fan }
+import ./geometry { Disc, disc, point }
+import ./level { Knot, Level }
+import ./shot { Pocket }
+
+// A square table of 400, whose top edge has one peg in the middle.
+pub fn square(posts: List<Disc> = [], pillars: List<Disc> = []) -> Level {
+  corners = [point(400, 0), point(400, 400), point(0, 400), point(0, 0)]
+  peg = Knot { home: point(200, 0), outward: point(0, -1), low: -350, high: 200 }
+  Level {
+    name: "Square",
+    brief: "",
+    discovery: "",
+    knots: [peg] + corners.map(home => Knot { home, is_corner: true }),
+    fans: [Fan { count: 3, aim: :parallel(point(100, 200), point(300, 200), -90) }],
+    pockets: [Pocket { color: :amber, disc: disc(200, 300, 20) }],
+    posts,
+    pillars,
+  }
+}
