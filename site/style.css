@@ -4,6 +4,10 @@
 
 :root {
   --font-heading: "Iowan Old Style", "Palatino Linotype", Palatino, Georgia, serif;
+  --amber: #ffbe46;
+  --blue: #78c8ff;
+  --mint: #6fdcbb;
+  --hairline: rgb(255 255 255 / 0.1);
 }
 
 body {
@@ -12,12 +16,34 @@ body {
 
 .game {
   display: grid;
-  grid-template-columns: 20rem minmax(0, 1fr);
+  grid-template:
+    "header stage" auto
+    "briefing stage" 1fr
+    "console stage" auto
+    / 18.5rem minmax(0, 1fr);
+  gap: 1.5rem 1rem;
   min-height: 100dvh;
+  padding: 1.5rem 0.5rem 1.5rem 1.75rem;
   background: radial-gradient(ellipse at 62% 45%, #252a29, #0d1011 70%);
 }
 
+.game > header {
+  grid-area: header;
+  display: grid;
+  gap: 0.9rem;
+}
+
+h1 {
+  font-size: 1.45rem;
+  font-style: italic;
+  font-weight: 500;
+  color: #ecd9ae;
+}
+
+/* The table */
+
 .stage {
+  grid-area: stage;
   container-type: size;
   display: grid;
   place-items: center;
@@ -28,4 +54,98 @@ canvas {
   width: min(100cqw, 100cqh * 10 / 7);
   aspect-ratio: 10 / 7;
   touch-action: none;
+  user-select: none;
+}
+
+canvas.over-peg { cursor: grab }
+canvas.holding { cursor: grabbing }
+
+/* The level's name and its words */
+
+.briefing {
+  grid-area: briefing;
+  display: grid;
+  align-content: start;
+  gap: 0.5rem;
+}
+
+.rule {
+  color: var(--mint);
+  font-size: 0.78rem;
+  font-weight: 600;
+  letter-spacing: 0.04em;
+}
+
+.briefing h2 {
+  font-size: 2rem;
+  font-weight: 500;
+  line-height: 1.1;
+}
+
+.brief {
+  color: #cfcac0;
+  font-size: 1rem;
+  line-height: 1.5;
+}
+
+/* The tally and the buttons */
+
+.console {
+  grid-area: console;
+  display: grid;
+  gap: 0.75rem;
+  padding: 1rem 1rem 0.5rem;
+  border: 1px solid var(--hairline);
+  border-radius: 1rem;
+  background: rgb(255 255 255 / 0.035);
+}
+
+.tally strong {
+  font: 500 1.7rem var(--font-heading);
+  font-variant-numeric: lining-nums tabular-nums;
+}
+
+/* It has room for two lines, so that nothing jumps while a peg is dragged. */
+.misses {
+  min-height: 2lh;
+  font-size: 0.85rem;
+  line-height: 1.3;
+}
+
+.balls {
+  display: flex;
+  gap: 3px;
+  margin-bottom: 0.5rem;
+}
+
+.ball {
+  flex: 0 1 1rem;
+  align-self: center;
+  aspect-ratio: 1;
+  border: 1.5px solid;
+  border-radius: 50%;
+  opacity: 0.45;
+  transition: 0.15s;
+}
+
+.ball.amber { color: var(--amber) }
+.ball.blue { color: var(--blue) }
+
+.ball.scores {
+  background: currentColor;
+  box-shadow: 0 0 8px -1px;
+  opacity: 1;
+}
+
+.tools {
+  display: flex;
+}
+
+.tools button {
+  flex: 1;
+  flex-direction: column;
+  gap: 0.2rem;
+  height: auto;
+  padding: 0.5rem 0;
+  font-size: 0.78rem;
 }

@@ -13,6 +13,35 @@ fn pixel(tab: BrowserTab, x: F64, y: F64) -> (F64, F64) {
   }
 }
 
+pub fn move_to(tab: BrowserTab, x: F64, y: F64) {
+  (left, top) = pixel(tab, x, y)
+  tab.point_at(canvas(), left, top)
+}
+
+pub fn grab(tab: BrowserTab, x: F64, y: F64) {
+  move_to(tab, x, y)
+  tab.pointer_down()
+}
+
+// Drags the first level's peg, which starts at (500, 263), up by this much.
+pub fn raise_first_peg(tab: BrowserTab, rise: F64) {
+  grab(tab, 500, 263)
+  move_to(tab, 500, 263.0 - rise)
+  tab.pointer_up()
+}
+
+pub fn touch(tab: BrowserTab, x: F64, y: F64, finger: Int = 1) {
+  (left, top) = pixel(tab, x, y)
+  tab.finger_down(canvas(), left, top, finger: finger)
+}
+
+pub fn slide(tab: BrowserTab, x: F64, y: F64, finger: Int = 1) {
+  (left, top) = pixel(tab, x, y)
+  tab.finger_move(canvas(), left, top, finger: finger)
+}
+
+pub fn lined_up(tab: BrowserTab) -> Text { tab.texts(css(".tally strong")).join("") }
+
 pub type Seen = floor | cloth | rubber | wood | hole | amber | blue | white
 
 // What the canvas shows at a point, going by its color.

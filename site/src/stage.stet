@@ -1,8 +1,8 @@
-// The canvas on which the table is drawn.
+// The canvas on which the table is drawn, and the pointer that bends it.
 import browser
-import ./levels/catalog { levels }
 import ./paint/scene { paint_scene }
-import ./rules/board { Board }
+import ./rules/geometry { Point }
+import ./session
 import ./viewport { Viewport }
 
 var viewport = Viewport {}
@@ -14,13 +14,21 @@ fn watch_size(canvas: HTMLCanvasElement) {
   }).observe(canvas)
 }
 
+fn spot(event: PointerEvent) -> Point { @viewport.to_room(event.x, event.y) }
+
+// How near a peg a press has to be. A finger is less exact than a mouse.
+fn reach(event: PointerEvent) -> F64 {
+  (if event.touch { 32.0 } else { 26.0 }) / min(@viewport.scale(), 1.0)
+}
+
 pub view Stage() {
+  var is_over_peg = false
+
   task paint {
-    restart on @viewport
+    restart on @viewport, session.play
 
     await next_draw()
-    canvas = document.element("canvas#table")
-    paint_scene(canvas, @viewport, Board(levels[0]))
+    paint_scene(document.element("canvas#table"), @viewport, session.play)
   }
 
   <div class="stage">
@@ -28,7 +36,16 @@ pub view Stage() {
       id="table"
       role="img"
       aria-label="The billiard table"
+      class.over-peg={@is_over_peg}
+      class.holding={session.play.held_peg() is not none}
       on.mount={watch_size(element)}
+      on.pointerdown={if event.button == 0 { session.press(event.id, spot(event), reach(event)) }}
+      on.pointermove={
+        session.drag(event.id, spot(event), event.shift)
+        @is_over_peg = session.play.board.peg_near(spot(event), reach(event)) is not none
+      }
+      on.pointerup={session.lift(event.id)}
+      on.pointercancel={session.cancel()}
     ></canvas>
   </div>
 }

@@ -1,5 +1,5 @@
-import test_tabs { open_tab }
-import ./player { look_at }
+import test_tabs { css, open_tab }
+import ./player { Seen, grab, lined_up, look_at, move_to, raise_first_peg, slide, touch }
 
 with test_tabs
 
@@ -11,4 +11,53 @@ test "the first table is drawn with its cushion, its pocket and its shots" {
 
   // The middle shot leaves (370, 480) at 20 degrees from north, and the cushion is 190 away.
   expect look_at(tab, 439.2, 290) == :amber
+}
+
+test "the paths and the tally follow a peg while it's dragged" {
+  tab = open_tab("/")
+  expect lined_up(tab) == "1 of 7" and tab.texts(css(".misses")) == ["6 miss."]
+  expect tab.count(css(".ball")) == 7 and tab.count(css(".ball.scores")) == 1
+  grab(tab, 500, 263)
+  move_to(tab, 500, 111)
+  expect lined_up(tab) == "7 of 7" and tab.texts(css(".misses")) == ["Every shot scores."]
+
+  // The middle shot now goes on to the top of the arch, at y = 138.
+  expect look_at(tab, 494.5, 138) == :amber and look_at(tab, 320, 240) == :cloth
+}
+
+test "undo, redo and reset redraw the table" {
+  tab = open_tab("/")
+  expect ["Undo", "Redo", "Reset"].all(button => tab.is_disabled(button))
+  raise_first_peg(tab, 200)
+  for (button, seen) in [
+    ("Undo", Seen.floor),
+    ("Redo", :cloth),
+    ("Reset", :floor),
+    ("Undo", :cloth),
+  ] {
+    tab.click(button)
+    expect look_at(tab, 320, 220) == seen
+  }
+}
+
+test "Escape drops a drag, though the button is still down" {
+  tab = open_tab("/")
+  grab(tab, 500, 263)
+  move_to(tab, 500, 111)
+  tab.press("escape")
+  move_to(tab, 500, 110)
+  tab.pointer_up()
+  expect lined_up(tab) == "1 of 7" and tab.is_disabled("Undo")
+}
+
+test "a second finger is ignored, and an interrupted touch is dropped" {
+  tab = open_tab("/")
+  touch(tab, 500, 263)
+  slide(tab, 500, 111)
+  touch(tab, 700, 500, finger: 2)
+  slide(tab, 300, 400, finger: 2)
+  tab.finger_up(finger: 2)
+  expect lined_up(tab) == "7 of 7"
+  tab.cancel_touch()
+  expect lined_up(tab) == "1 of 7"
 }

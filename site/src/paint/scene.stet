@@ -1,17 +1,20 @@
 // Paints the whole canvas, from the back to the front.
 import browser
 import math { pi }
-import ../rules/board { Board }
+import ../rules/game { Game }
+import ./pegs { paint_pegs, paint_tracks }
 import ../viewport { Viewport }
 import ./furniture { paint_table }
 import ./shapes { Pen }
 import ./preview { paint_cues, paint_paths }
 
-pub fn paint_scene(canvas: HTMLCanvasElement, viewport: Viewport, board: Board) {
+pub fn paint_scene(canvas: HTMLCanvasElement, viewport: Viewport, play: Game) {
   pen = blank_pen(canvas, viewport) else return
-  paint_table(pen, board)
-  paint_paths(pen, board.shots)
-  paint_cues(pen, board.shots)
+  paint_table(pen, play.board)
+  paint_tracks(pen, play)
+  paint_paths(pen, play.board.shots)
+  paint_cues(pen, play.board.shots)
+  paint_pegs(pen, play)
 }
 
 // Wipes the canvas, and returns a pen that draws in the room's units, at the screen's sharpness.

@@ -1,6 +1,6 @@
 // One press of a pointer, from when it goes down until it's lifted, and the shape that it asks for.
 import ./board { Board }
-import ./geometry { Point, distance }
+import ./geometry { Point }
 
 // A fine drag moves its peg this share of the pointer's distance.
 const fine_gain = 0.25
@@ -15,8 +15,7 @@ pub type Gesture {
 
 // Takes hold of the nearest peg that's within `reach`.
 pub fn Gesture.start(board: Board, pointer: Int, at: Point, reach: F64) -> Gesture? {
-  in_reach = board.level.pegs().filter(peg => distance(board.handle(peg), at) <= reach)
-  peg = try in_reach.min_by(peg => distance(board.handle(peg), at))
+  peg = try board.peg_near(at, reach)
   Gesture { pointer, before: board.bends, peg, last: at }
 }
 

@@ -1,0 +1,17 @@
+// The buttons under the tally.
+import icons { Icon }
+import ./session
+
+pub view Tools() {
+  <div class="tools">
+    <button class="ghost" disabled={not session.play.can_undo()} on.click={session.undo()}>
+      <Icon name={icons.undo_2}/>"Undo"
+    </button>
+    <button class="ghost" disabled={not session.play.can_redo()} on.click={session.redo()}>
+      <Icon name={icons.redo_2}/>"Redo"
+    </button>
+    <button class="ghost" disabled={not session.play.can_reset()} on.click={session.reset()}>
+      <Icon name={icons.rotate_ccw}/>"Reset"
+    </button>
+  </div>
+}

@@ -1,0 +1,19 @@
+// What the page knows, and the only ways to change it.
+import ./levels/catalog { levels }
+import ./rules/board { Board }
+import ./rules/game { Game }
+import ./rules/geometry { Point }
+
+pub var play = Game(Board(levels[0]))
+
+pub fn press(pointer: Int, at: Point, reach: F64) { @play.press(pointer, at, reach) }
+
+pub fn drag(pointer: Int, to: Point, is_fine: Bool) {
+  if @play.is_bending() { @play.drag(pointer, to, is_fine: is_fine) }
+}
+
+pub fn lift(pointer: Int) { @play.lift(pointer) }
+pub fn cancel() { @play.cancel() }
+pub fn undo() { @play.undo() }
+pub fn redo() { @play.redo() }
+pub fn reset() { @play.reset() }
