@@ -77,15 +77,30 @@ canvas.holding { cursor: grabbing }
 }
 
 .briefing h2 {
+  margin: 0;
+  font-family: var(--font-heading);
   font-size: 2rem;
   font-weight: 500;
   line-height: 1.1;
 }
 
-.brief {
+.story {
   color: #cfcac0;
   font-size: 1rem;
   line-height: 1.5;
+}
+
+.discovery {
+  color: #f3ead6;
+  animation: appear 0.8s;
+}
+
+.discovery strong {
+  color: var(--amber);
+}
+
+@keyframes appear {
+  from { opacity: 0 }
 }
 
 /* The tally and the buttons */
@@ -135,6 +150,17 @@ canvas.holding { cursor: grabbing }
   background: currentColor;
   box-shadow: 0 0 8px -1px;
   opacity: 1;
+}
+
+.actions {
+  display: flex;
+  gap: 0.5rem;
+}
+
+.actions button {
+  flex: 1;
+  min-height: 2.6rem;
+  white-space: nowrap;
 }
 
 .tools {

@@ -1,4 +1,4 @@
-import ./controls { Tools }
+import ./controls { Actions, Tools }
 import ./rules/level { Level }
 import ./session
 import ./stage { Stage }
@@ -17,19 +17,26 @@ view Page() {
     <header>
       <h1>"Draw the Cushion"</h1>
     </header>
-    <Briefing level={session.play.board.level}/>
+    <Briefing level={session.play.board.level} is_won={session.play.is_won()}/>
     <Stage/>
     <section class="console" aria-label="Controls">
       <Tally board={session.play.board}/>
+      <Actions/>
       <Tools/>
     </section>
   </main>
 }
 
-view Briefing(level: Level) {
+view Briefing(level: Level, is_won: Bool) {
   <section class="briefing">
     <p class="rule">"Exactly {Int(level.bounces).with_noun("bounce", "bounces")}"</p>
     <h2>{level.name}</h2>
-    <p class="brief">{level.brief}</p>
+    <div class="story" aria-live="polite">
+      if is_won {
+        <p class="discovery"><strong>"All in! "</strong>{level.discovery}</p>
+      } else {
+        <p>{level.brief}</p>
+      }
+    </div>
   </section>
 }

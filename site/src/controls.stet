@@ -2,6 +2,15 @@
 import icons { Icon }
 import ./session
 
+pub view Actions() {
+  <div class="actions">
+    <button disabled={session.play.is_bending()} on.click={session.shoot()}>
+      <Icon name={icons.play}/>
+      if session.play.is_won() { "Replay" } else { "Shoot" }
+    </button>
+  </div>
+}
+
 pub view Tools() {
   <div class="tools">
     <button class="ghost" disabled={not session.play.can_undo()} on.click={session.undo()}>

@@ -1,5 +1,5 @@
 // What the page tests do as a player would. Positions are in the room's units.
-import test_tabs { BrowserTab, TestColor, css }
+import test_tabs { BrowserTab, TestColor, css, wait }
 
 fn canvas() -> Text { css("canvas") }
 
@@ -54,4 +54,14 @@ pub fn look_at(tab: BrowserTab, x: F64, y: F64) -> Seen {
   if b > 170 and b > g { return :blue }
   if r < 15 and g < 15 { return :hole }
   if r > g { :wood } else if g > 170 { :rubber } else { :cloth }
+}
+
+// Watches one point for a second, a frame at a time, since a ball is past in two frames.
+pub fn sees_ball_pass(tab: BrowserTab, x: F64, y: F64) -> Bool {
+  for _ in 0..60 {
+    if look_at(tab, x, y) is :amber | :white { return true }
+    wait(16ms)
+  }
+
+  false
 }

@@ -17,3 +17,17 @@ pub fn cancel() { @play.cancel() }
 pub fn undo() { @play.undo() }
 pub fn redo() { @play.redo() }
 pub fn reset() { @play.reset() }
+pub fn shoot() { @play.shoot() }
+
+task roll_balls {
+  run while @play.is_rolling()
+
+  var last_frame = await Window.next_frame()
+  loop {
+    now = await Window.next_frame()
+
+    // A hidden tab gets no frames, and shouldn't miss the show.
+    @play.pass_time(min(now - last_frame, 250.0) / 1000.0)
+    last_frame = now
+  }
+}

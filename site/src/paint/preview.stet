@@ -39,10 +39,6 @@ pub fn paint_cues(pen: Pen, shots: [Shot]) {
     circle(pen, cue, ball_radius + 5.0)
     fill(pen, "#0a4238")
     stroke(pen, ink(shot.color, opacity: 0.7), 1.2)
-    paint_ball(pen, cue, shot.color, ball_radius)
+    dome(pen, cue, ball_radius, "#ffffff", ink(shot.color), ink(shot.color))
   }
-}
-
-pub fn paint_ball(pen: Pen, center: Point, color: Color, radius: F64) {
-  dome(pen, center, radius, "#ffffff", ink(color), ink(color))
 }

@@ -5,6 +5,7 @@ import ../rules/game { Game }
 import ./pegs { paint_pegs, paint_tracks }
 import ../viewport { Viewport }
 import ./furniture { paint_table }
+import ./volley { paint_volley }
 import ./shapes { Pen }
 import ./preview { paint_cues, paint_paths }
 
@@ -12,8 +13,14 @@ pub fn paint_scene(canvas: HTMLCanvasElement, viewport: Viewport, play: Game) {
   pen = blank_pen(canvas, viewport) else return
   paint_table(pen, play.board)
   paint_tracks(pen, play)
+
+  // The paths are dimmed so that the rolling balls stand out.
+  pen.global_alpha = if play.is_rolling() { 0.35 } else { 1.0 }
   paint_paths(pen, play.board.shots)
+  pen.global_alpha = 1.0
+
   paint_cues(pen, play.board.shots)
+  if play.phase is :rolling(seconds) { paint_volley(pen, play.board, seconds) }
   paint_pegs(pen, play)
 }
 

@@ -3,8 +3,10 @@ import extra/undo { History }
 import ./board { Board }
 import ./geometry { Disc, Point }
 import ./gesture { Gesture }
+import ./roll
 
-pub type Phase = resting | bending(Gesture)
+// The balls never roll while the cushion is being bent, so their paths can't change under them.
+pub type Phase = resting | bending(Gesture) | rolling(seconds: F64)
 
 pub type Game {
   pub readonly board: Board,
@@ -17,6 +19,8 @@ pub type Game {
 pub fn Game.new(take board: Board) -> Game { Game { board } }
 
 pub fn Game.is_bending(self) -> Bool { @phase is :bending(_) }
+pub fn Game.is_rolling(self) -> Bool { @phase is :rolling(_) }
+pub fn Game.is_won(self) -> Bool { @board.is_solved() and not @is_bending() }
 pub fn Game.can_undo(self) -> Bool { @history.can_undo() and not @is_bending() }
 pub fn Game.can_redo(self) -> Bool { @history.can_redo() and not @is_bending() }
 pub fn Game.can_reset(self) -> Bool { @board.bends != @board.level.unbent() and not @is_bending() }
@@ -63,10 +67,27 @@ pub fn Game.redo(edit self) {
   if @can_redo() and @history.redo(edit bends) { @restore(bends) }
 }
 
+pub fn Game.shoot(edit self) {
+  claim identical(@board, old @board)
+
+  if not @is_bending() { @phase = :rolling(0.0) }
+}
+
+pub fn Game.pass_time(edit self, seconds: F64) {
+  claim identical(@board, old @board)
+
+  :rolling(before) = @phase else return
+  now = before + seconds
+  @phase = if now < roll.duration(@board) { :rolling(now) } else { :resting }
+}
+
+// A change that solves the level releases the balls.
 fn Game.finish_change(edit self, take before: List<Int>) {
   @phase = :resting
   @obstacle = none
-  if before != @board.bends { @history.record(before) }
+  if before == @board.bends { return }
+  @history.record(before)
+  if @board.is_solved() { @shoot() }
 }
 
 fn Game.restore(edit self, bends: [Int]) {

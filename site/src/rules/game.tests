@@ -73,3 +73,25 @@ test "a reset can be undone" {
   game.undo()
   expect game.board.bends[0] == 10
 }
+
+test "letting go of a solved cushion wins, and releases the balls" {
+  var game = holding_peg()
+  game.drag(mouse, point(205, -50))
+  game.shoot()
+  expect game.board.is_solved() and not game.is_won() and not game.is_rolling()
+  game.lift(mouse)
+  expect game.is_won() and game.is_rolling()
+  game.pass_time(60)
+  expect game.is_won() and not game.is_rolling()
+}
+
+test "changing the cushion calls off a roll" {
+  var game = holding_peg()
+  game.drag(mouse, point(205, -50))
+  game.lift(mouse)
+  game.undo()
+  expect not game.is_rolling()
+  game.shoot()
+  game.press(mouse, point(200, -27), 20)
+  expect not game.is_rolling()
+}

@@ -25,6 +25,7 @@ pub type Outcome = scores | misses | hits_post | drops_early | wrong_pocket
 pub data Shot { color: Color, legs: List<Leg>, outcome: Outcome }
 
 pub fn Shot.last_leg(self) -> Leg { @legs[@legs.size - 1] }
+pub fn Shot.length(self) -> F64 { @legs.sum(leg => leg.length) }
 pub fn Shot.scores(self) -> Bool { @outcome == :scores }
 
 spec fn is_bounce(before: Leg, after: Ray) -> Bool {

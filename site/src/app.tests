@@ -1,0 +1,32 @@
+import test_tabs { css, open_tab, wait }
+import ./player { lined_up, look_at, raise_first_peg, sees_ball_pass }
+
+with test_tabs
+
+test "a played ball passes along its previewed path, and a miss wins nothing" {
+  tab = open_tab("/")
+  tab.click("Shoot")
+
+  // The last shot goes from (370, 480) to (560, 290) at 45 degrees, and then to (830, 560).
+  for (x, y) in [(520.0, 330.0), (700.0, 430.0), (800.0, 530.0)] {
+    expect look_at(tab, x, y) == :cloth
+    expect sees_ball_pass(tab, x, y)
+  }
+
+  wait(2s)
+  expect look_at(tab, 800, 533) == :cloth
+  expect lined_up(tab) == "1 of 7" and tab.count(css(".discovery")) == 0
+}
+
+test "lining up every shot releases the balls, and says what was found" {
+  tab = open_tab("/")
+  raise_first_peg(tab, 152)
+  expect tab.has_text(css(".discovery"), "a piece of an ellipse") and tab.is_visible("Replay")
+
+  // This is just beside the last shot's line, where only a ball is wide enough to show.
+  expect look_at(tab, 523, 333) == :cloth
+  expect sees_ball_pass(tab, 523, 333)
+
+  tab.click("Undo")
+  expect tab.count(css(".discovery")) == 0 and tab.is_visible("Shoot")
+}

@@ -1,0 +1,72 @@
+// Where the balls are once they've been shot. Nothing is simulated here: a ball is placed by how
+// far it has gone along the path that was previewed.
+import ./board { Board }
+import ./geometry { Point }
+import ./shot { Shot }
+
+// In the room's units a second.
+const speed = 460.0
+
+// A solved table sends out this many waves of balls, this many seconds apart.
+const winning_waves = 18
+const wave_gap = 0.17
+
+// How many seconds a ball takes to fade once it has stopped.
+const fade_time = 0.6
+
+// One ball on its way along `board.shots[shot]`. Once it has stopped, `faded` rises from 0 to 1.
+pub data Rolling { shot: Int, travel: F64, faded: F64 }
+
+// The balls that can be seen this long after the shot.
+pub fn balls_at(board: Board, seconds: F64) -> List<Rolling> {
+  var balls = List<Rolling>()
+  for wave in 0..waves(board) {
+    travel = (seconds - F64(wave) * wave_gap) * speed
+    for i, shot in board.shots {
+      faded = max(travel - shot.length(), 0.0) / speed / fade_time
+      if travel >= 0.0 and faded < 1.0 { balls.push(Rolling { shot: i, travel, faded }) }
+    }
+  }
+
+  balls
+}
+
+// How many seconds pass before the last ball has faded.
+pub fn duration(board: Board) -> F64 {
+  longest = board.shots.map(shot => shot.length()).max() else 0.0
+  F64(waves(board) - 1) * wave_gap + longest / speed + fade_time
+}
+
+fn waves(board: Board) -> Int {
+  if board.is_solved() { winning_waves } else { 1 }
+}
+
+// Where a ball is after going this far. It stays at the end of its path once it gets there.
+pub fn position(shot: Shot, travel: F64) -> Point {
+  // A played ball is never off its previewed path.
+  claim any leg in shot.legs {
+    identical(result, leg.end()) or any along: F64 {
+      0.0 <= along <= leg.length and identical(result, leg.ray.at(along))
+    }
+  }
+
+  var along = max(travel, 0.0)
+  for leg in shot.legs {
+    if 0.0 <= along <= leg.length { return leg.ray.at(along) }
+    along -= leg.length
+  }
+
+  shot.last_leg().end()
+}
+
+// The part of a path that's between two distances, as its two ends and the bounces between them.
+pub fn trail(shot: Shot, from: F64, to: F64) -> List<Point> {
+  var points: List<Point> = [position(shot, from)], travel = 0.0
+  for leg in shot.legs {
+    travel += leg.length
+    if from < travel < to { points.push(leg.end()) }
+  }
+
+  points.push(position(shot, to))
+  points
+}

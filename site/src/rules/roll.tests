@@ -1,0 +1,34 @@
+import ./geometry { distance, point }
+import ./samples { square }
+
+fn is_at(spot: Point, x: F64, y: F64) -> Bool { distance(spot, point(x, y)) < 1e-5 }
+
+// This shot goes up from (100, 200) to the top cushion, and down to the bottom one at y = 400.
+fn left_shot() -> Shot { Board(square()).shots[0] }
+
+test "a ball goes along its legs in turn, and stays at the end" {
+  for (travel, y) in [(-5.0, 200.0), (150.0, 50.0), (200.0, 0.0), (230.0, 30.0), (999.0, 400.0)] {
+    expect is_at(position(left_shot(), travel), 100, y)
+  }
+}
+
+test "a trail bends at a bounce, and doesn't cut across it" {
+  [tail, bounce, head] = trail(left_shot(), 150, 230) else panic("a trail of three points")
+  expect is_at(tail, 100, 50) and is_at(bounce, 100, 0) and is_at(head, 100, 30)
+  expect trail(left_shot(), 210, 230).size == 2
+}
+
+test "an unsolved table plays each ball once, and a solved one sends waves" {
+  var board = Board(square())
+  expect balls_at(board, 0.5).map(ball => (ball.shot, ball.travel))
+    == [(0, 230.0), (1, 230.0), (2, 230.0)]
+  _ = board.bend_toward([30, 0, 0, 0, 0])
+  expect balls_at(board, 0.5).size == 9
+}
+
+test "a roll lasts until its last ball has faded" {
+  var board = Board(square())
+  _ = board.bend_toward([each(0, 30), 0, 0, 0, 0])
+  expect not balls_at(board, duration(board) - 0.01).is_empty()
+  expect balls_at(board, duration(board) + 0.01).is_empty()
+}
