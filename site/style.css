@@ -57,7 +57,7 @@ canvas {
   user-select: none;
 }
 
-canvas.over-peg { cursor: grab }
+canvas.can-grip { cursor: grab }
 canvas.holding { cursor: grabbing }
 
 /* The level's name and its words */

@@ -2,6 +2,7 @@
 import browser
 import ./paint/scene { paint_scene }
 import ./rules/geometry { Point }
+import ./rules/grip { Grip }
 import ./session
 import ./viewport { Viewport }
 
@@ -22,7 +23,7 @@ fn reach(event: PointerEvent) -> F64 {
 }
 
 pub view Stage() {
-  var is_over_peg = false
+  var can_grip = false
 
   task paint {
     restart on @viewport, session.play
@@ -36,13 +37,13 @@ pub view Stage() {
       id="table"
       role="img"
       aria-label="The billiard table"
-      class.over-peg={@is_over_peg}
-      class.holding={session.play.held_peg() is not none}
+      class.can-grip={@can_grip}
+      class.holding={not session.play.held_pegs().is_empty()}
       on.mount={watch_size(element)}
       on.pointerdown={if event.button == 0 { session.press(event.id, spot(event), reach(event)) }}
       on.pointermove={
         session.drag(event.id, spot(event), event.shift)
-        @is_over_peg = session.play.board.peg_near(spot(event), reach(event)) is not none
+        @can_grip = Grip.at(session.play.board, spot(event), reach(event)) is not none
       }
       on.pointerup={session.lift(event.id)}
       on.pointercancel={session.cancel()}

@@ -60,9 +60,8 @@ fn paint_rubber(pen: Pen, board: Board) {
   curves(pen, board.table.outline.curves)
   stroke(pen, "#1d0e06", rubber_width * 2.0 + 2.0)
   stroke(pen, "#12604f", rubber_width * 2.0)
-  knots = board.level.knots
   for i, curve in board.table.outline.curves {
-    if knots[i].is_corner and knots[(i + 1) % knots.size].is_corner { continue }
+    if not board.level.is_flexible(i) { continue }
     curves(pen, [curve])
     stroke(pen, "#3fbf9a", rubber_width * 2.0)
   }

@@ -9,7 +9,7 @@ const peg_radius = 13.0
 pub fn paint_tracks(pen: Pen, play: Game) {
   for peg in play.board.level.pegs() {
     knot = play.board.level.knots[peg]
-    color = tint(chalk, if play.held_peg() == peg { 0.6 } else { 0.22 })
+    color = tint(chalk, if play.held_pegs().has(peg) { 0.6 } else { 0.22 })
     ends = [knot.handle(knot.low), knot.handle(knot.high)]
     polyline(pen, ends)
     stroke_dashed(pen, color, 2, 0.1, 7)
@@ -29,7 +29,7 @@ pub fn paint_pegs(pen: Pen, play: Game) {
 
   for peg in play.board.level.pegs() {
     handle = play.board.handle(peg)
-    if play.held_peg() == peg { glow(pen, handle, peg_radius * 3.0, "255 225 150", 0.7) }
+    if play.held_pegs().has(peg) { glow(pen, handle, peg_radius * 3.0, "255 225 150", 0.7) }
     paint_peg(pen, handle, play.board.level.knots[peg].outward)
   }
 }

@@ -1,5 +1,5 @@
 // A level with its cushion bent into some shape, and the shots that follow from that shape.
-import ./geometry { Disc, Point, distance }
+import ./geometry { Disc, Point }
 import ./level { Level }
 import ./shot { Shot, Table, is_potted, trace_shot }
 
@@ -34,12 +34,6 @@ pub fn Board.new(level: Level) -> Board {
 }
 
 pub fn Board.handle(self, peg: Int) -> Point { @level.knots[peg].handle(@bends[peg]) }
-
-// The nearest peg whose handle is within `reach`.
-pub fn Board.peg_near(self, at: Point, reach: F64) -> Int? {
-  nearest = try @level.pegs().min_by(peg => distance(@handle(peg), at))
-  if distance(@handle(nearest), at) <= reach { nearest } else { none }
-}
 
 pub fn Board.score(self) -> Int {
   claim result == @shots.count(shot => is_potted(shot, @level.bounces))

@@ -25,8 +25,8 @@ pub fn Game.can_undo(self) -> Bool { @history.can_undo() and not @is_bending() }
 pub fn Game.can_redo(self) -> Bool { @history.can_redo() and not @is_bending() }
 pub fn Game.can_reset(self) -> Bool { @board.bends != @board.level.unbent() and not @is_bending() }
 
-pub fn Game.held_peg(self) -> Int? {
-  if @phase is :bending(held) { held.peg } else { none }
+pub fn Game.held_pegs(self) -> List<Int> {
+  if @phase is :bending(held) { held.grip.pegs } else { [] }
 }
 
 // While one pointer is down, any other is ignored.

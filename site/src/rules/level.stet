@@ -49,6 +49,11 @@ pub fn Level.pegs(self) -> List<Int> {
   List.filled_by(@knots.size, i => i).filter(i => @knots[i].is_peg())
 }
 
+// Whether the cushion from this knot to the next can curve.
+pub fn Level.is_flexible(self, knot: Int) -> Bool {
+  not (@knots[knot].is_corner and @knots[(knot + 1) % @knots.size].is_corner)
+}
+
 pub fn Level.outline(self, bends: [Int]) -> Outline {
   Outline.through(List.filled_by(@knots.size, i => Node {
     at: @knots[i].at(bends[i]),

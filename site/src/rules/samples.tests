@@ -1,4 +1,4 @@
-// A level for the rules' tests to share.
+// Levels for the rules' tests to share.
 import ./fan { Fan }
 import ./geometry { Disc, disc, point }
 import ./level { Knot, Level }
@@ -18,4 +18,18 @@ pub fn square(posts: List<Disc> = [], pillars: List<Disc> = []) -> Level {
     posts,
     pillars,
   }
+}
+
+// The same table, with three pegs along the top and one in the middle of the bottom.
+pub fn two_stretches() -> Level {
+  top = Knot { home: point(200, 0), outward: point(0, -1), low: -100, high: 100 }
+  knots: List<Knot> = [
+    Knot { ..top, home: point(0, 0), is_corner: true },
+    top,
+    Knot { ..top, home: point(400, 0), is_corner: true },
+    Knot { home: point(400, 400), is_corner: true },
+    Knot { ..top, home: point(200, 400), outward: point(0, 1) },
+    Knot { home: point(0, 400), is_corner: true },
+  ]
+  Level { ..square(), knots }
 }
