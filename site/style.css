@@ -40,6 +40,34 @@ h1 {
   color: #ecd9ae;
 }
 
+.levels {
+  display: grid;
+  grid-template-columns: repeat(7, 1fr);
+  gap: 0.4rem;
+}
+
+.levels button {
+  position: relative;
+  display: grid;
+  place-content: center;
+  min-height: 0;
+  aspect-ratio: 1;
+  padding: 0;
+  border: 1px solid rgb(255 255 255 / 0.16);
+  border-radius: 50%;
+  color: #cfcac0;
+  font-size: 0.85rem;
+  font-weight: 600;
+}
+
+.levels button:hover {
+  border-color: #ecd9ae;
+}
+
+.levels button[aria-current] {
+  box-shadow: 0 0 0 1.5px #0d1011, 0 0 0 3.5px #f3ead6;
+}
+
 /* The table */
 
 .stage {

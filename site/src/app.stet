@@ -1,4 +1,6 @@
+import widgets/tooltips
 import ./controls { Actions, Tools }
+import ./level_list { LevelList }
 import ./rules/level { Level }
 import ./session
 import ./stage { Stage }
@@ -16,6 +18,7 @@ view Page() {
   <main class="game dark" on.keydown.escape={session.cancel()}>
     <header>
       <h1>"Draw the Cushion"</h1>
+      <LevelList/>
     </header>
     <Briefing level={session.play.board.level} is_won={session.play.is_won()}/>
     <Stage/>
@@ -24,12 +27,15 @@ view Page() {
       <Actions/>
       <Tools/>
     </section>
+    <tooltips.Tooltips/>
   </main>
 }
 
 view Briefing(level: Level, is_won: Bool) {
   <section class="briefing">
-    <p class="rule">"Exactly {Int(level.bounces).with_noun("bounce", "bounces")}"</p>
+    <p class="rule">
+      "Level {session.level_index + 1} · exactly {Int(level.bounces).with_noun("bounce", "bounces")}"
+    </p>
     <h2>{level.name}</h2>
     <div class="story" aria-live="polite">
       if is_won {

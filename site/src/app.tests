@@ -30,3 +30,13 @@ test "lining up every shot releases the balls, and says what was found" {
   tab.click("Undo")
   expect tab.count(css(".discovery")) == 0 and tab.is_visible("Shoot")
 }
+
+test "a win leads on to the next level, which starts with nothing to undo" {
+  tab = open_tab("/")
+  expect not tab.is_visible("Next level")
+  raise_first_peg(tab, 152)
+  tab.click("Next level")
+  expect tab.texts(css("h2")) == ["Off Center"] and tab.texts(css("[aria-current]")) == ["2"]
+  expect tab.texts(css(".rule")) == ["Level 2 · exactly 1 bounce"]
+  expect tab.is_disabled("Undo") and tab.is_visible("Shoot")
+}

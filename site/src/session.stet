@@ -4,7 +4,14 @@ import ./rules/board { Board }
 import ./rules/game { Game }
 import ./rules/geometry { Point }
 
+pub var level_index = 0
 pub var play = Game(Board(levels[0]))
+
+pub fn open_level(index: Int) {
+  if index == @level_index { return }
+  @level_index = index
+  @play = Game(Board(levels[index]))
+}
 
 pub fn press(pointer: Int, at: Point, reach: F64) { @play.press(pointer, at, reach) }
 

@@ -61,3 +61,12 @@ test "a second finger is ignored, and an interrupted touch is dropped" {
   tab.cancel_touch()
   expect lined_up(tab) == "1 of 7"
 }
+
+test "dragging the rail slides the whole stretch" {
+  tab = open_tab("/")
+  tab.click("Level 3: The Gate")
+  grab(tab, 340, 263)
+  move_to(tab, 340, 163)
+  tab.pointer_up()
+  expect [260.0, 450.0, 720.0].all(x => look_at(tab, x, 177) == :rubber)
+}

@@ -7,3 +7,30 @@ test "every level starts unsolved, and can be bent to its answer" {
   expect board.bend_toward(level.answer()) is none
   expect board.bends == level.answer() and board.is_solved()
 }
+
+test "no level asks for a peg to be in one exact place" {
+  level = levels[each(0..levels.size)]
+  for peg in level.pegs() {
+    for slip in [-1, 1] {
+      var bends = level.answer()
+      bends[peg] += slip
+      expect Board.shaped(level, bends)?.is_solved() == true
+    }
+  }
+}
+
+// The outline is linear in the bends, so it reaches furthest when every peg is at an end of its
+// track.
+test "no table can be bent out of the room" {
+  level = levels[each(0..levels.size)]
+  for choice in 0..2.pow(level.pegs().size) {
+    var bends = level.unbent()
+    for i, peg in level.pegs() {
+      bends[peg] = if (choice >> i) % 2 == 0 { level.knots[peg].low } else { level.knots[peg].high }
+    }
+
+    for spot in level.outline(bends).polygon().corners {
+      expect 36.0 <= spot.x <= 964.0 and 36.0 <= spot.y <= 664.0
+    }
+  }
+}
