@@ -1,5 +1,6 @@
 // What the page tests do as a player would. Positions are in the room's units.
 import test_tabs { BrowserTab, TestColor, css, wait }
+import ./rules/level { Level }
 
 fn canvas() -> Text { css("canvas") }
 
@@ -64,4 +65,17 @@ pub fn sees_ball_pass(tab: BrowserTab, x: F64, y: F64) -> Bool {
   }
 
   false
+}
+
+// Drags each peg of a level that hasn't been touched to its answer. The pegs go half of the way
+// at a time, since one that ran far ahead could push the cushion against an obstacle.
+pub fn solve(tab: BrowserTab, level: Level) {
+  for half in 0..2 {
+    for knot in level.knots.filter(knot => knot.is_peg()) {
+      (from, to) = (knot.handle(knot.answer * half / 2), knot.handle(knot.answer * (half + 1) / 2))
+      grab(tab, from.x, from.y)
+      move_to(tab, to.x, to.y)
+      tab.pointer_up()
+    }
+  }
 }

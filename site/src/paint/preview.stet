@@ -12,7 +12,7 @@ pub fn paint_paths(pen: Pen, shots: [Shot]) {
       stroke(pen, ink(shot.color, opacity: 0.14), 7)
       stroke(pen, ink(shot.color), 2)
     } else {
-      stroke_dashed(pen, ink(shot.color, opacity: 0.55), 1.4, 5, 6)
+      stroke_dashed(pen, ink(shot.color, opacity: 0.7), 1.5, 6, 6)
       paint_cross(pen, shot.last_leg().end())
     }
 
