@@ -64,6 +64,20 @@ h1 {
   border-color: #ecd9ae;
 }
 
+.levels button:not(.unsolved) {
+  border-color: transparent;
+  background: radial-gradient(circle at 35% 30%, #ffe7b0, var(--amber) 55%, #c98714);
+  color: #2c1c00;
+}
+
+.levels svg {
+  position: absolute;
+  top: -0.3rem;
+  right: -0.3rem;
+  fill: #fff;
+  stroke: #0d1011;
+}
+
 .levels button[aria-current] {
   box-shadow: 0 0 0 1.5px #0d1011, 0 0 0 3.5px #f3ead6;
 }

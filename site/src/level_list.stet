@@ -1,18 +1,28 @@
 // A numbered ball for each level. None is locked, so nobody is stuck on one.
+import icons { Icon }
 import ./levels/catalog { levels }
+import ./rules/progress { Medal }
 import ./session
+
+table standing(medal: Medal) -> Str {
+  :unsolved => ""
+  :hinted => ", solved with a hint"
+  :unaided => ", solved with no hint"
+}
 
 pub view LevelList() {
   <nav class="levels" aria-label="Levels">
     for i, level in levels key i {
+      medal = session.medal(level)
       <button
-        class="plain"
-        aria-label="Level {i + 1}: {level.name}"
+        class="plain {medal.name}"
+        aria-label="Level {i + 1}: {level.name}{standing(medal)}"
         aria-current={if i == session.level_index { "step" } else { none }}
-        data-tip={level.name}
+        data-tip="{level.name}{standing(medal)}"
         on.click={session.open_level(i)}
       >
         "{i + 1}"
+        if medal == :unaided { <Icon name={icons.star}/> }
       </button>
     }
   </nav>

@@ -1,30 +1,54 @@
 // What the page knows, and the only ways to change it.
+import storage
 import ./levels/catalog { levels }
-import ./rules/board { Board }
 import ./rules/game { Game }
 import ./rules/geometry { Point }
+import ./rules/level { Level }
+import ./rules/progress { Medal, Progress }
 
-pub var level_index = 0
-pub var play = Game(Board(levels[0]))
+live saved = storage.slot("progress", Progress {})
+
+pub var level_index = levels.find_where(level => level.name == @saved.value.last_opened) else 0
+pub var play = Game(@saved.value.resume(levels[@level_index]))
+pub var shows_hint = false
+
+pub fn medal(level: Level) -> Medal { @saved.value.medal(level) }
 
 pub fn open_level(index: Int) {
   if index == @level_index { return }
   @level_index = index
-  @play = Game(Board(levels[index]))
+  @play = Game(@saved.value.resume(levels[index]))
+  @shows_hint = false
+  @saved.change(it => it.last_opened = levels[index].name)
 }
 
-pub fn press(pointer: Int, at: Point, reach: F64) { @play.press(pointer, at, reach) }
+pub fn toggle_hint() {
+  @shows_hint = not @shows_hint
+  name = levels[@level_index].name
+  @saved.change(it => it.remember_hint(name))
+}
+
+// Every move goes through here, so that a shape is saved as soon as it's settled.
+fn make_move(move: fn(edit Game)) {
+  before = @play.settled_bends()
+  move(edit @play)
+  if @play.settled_bends() == before { return }
+  board = copy @play.board
+  @saved.change(it => it.remember(board))
+}
+
+pub fn press(pointer: Int, at: Point, reach: F64) { make_move(it => it.press(pointer, at, reach)) }
 
 pub fn drag(pointer: Int, to: Point, is_fine: Bool) {
-  if @play.is_bending() { @play.drag(pointer, to, is_fine: is_fine) }
+  if @play.is_bending() { make_move(it => it.drag(pointer, to, is_fine: is_fine)) }
 }
 
-pub fn lift(pointer: Int) { @play.lift(pointer) }
-pub fn cancel() { @play.cancel() }
-pub fn undo() { @play.undo() }
-pub fn redo() { @play.redo() }
-pub fn reset() { @play.reset() }
-pub fn shoot() { @play.shoot() }
+pub fn lift(pointer: Int) { make_move(it => it.lift(pointer)) }
+pub fn cancel() { make_move(it => it.cancel()) }
+pub fn undo() { make_move(it => it.undo()) }
+pub fn redo() { make_move(it => it.redo()) }
+pub fn reset() { make_move(it => it.reset()) }
+pub fn shoot() { make_move(it => it.shoot()) }
 
 task roll_balls {
   run while @play.is_rolling()

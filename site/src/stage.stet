@@ -26,10 +26,10 @@ pub view Stage() {
   var can_grip = false
 
   task paint {
-    restart on @viewport, session.play
+    restart on @viewport, session.play, session.shows_hint
 
     await next_draw()
-    paint_scene(document.element("canvas#table"), @viewport, session.play)
+    paint_scene(document.element("canvas#table"), @viewport, session.play, session.shows_hint)
   }
 
   <div class="stage">

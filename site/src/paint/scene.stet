@@ -4,12 +4,13 @@ import math { pi }
 import ../rules/game { Game }
 import ./pegs { paint_pegs, paint_tracks }
 import ../viewport { Viewport }
+import ./chalk_marks { paint_hint }
 import ./furniture { paint_table }
 import ./volley { paint_volley }
 import ./shapes { Pen }
 import ./preview { paint_cues, paint_paths }
 
-pub fn paint_scene(canvas: HTMLCanvasElement, viewport: Viewport, play: Game) {
+pub fn paint_scene(canvas: HTMLCanvasElement, viewport: Viewport, play: Game, shows_hint: Bool) {
   pen = blank_pen(canvas, viewport) else return
   paint_table(pen, play.board)
   paint_tracks(pen, play)
@@ -21,6 +22,7 @@ pub fn paint_scene(canvas: HTMLCanvasElement, viewport: Viewport, play: Game) {
 
   paint_cues(pen, play.board.shots)
   if play.phase is :rolling(seconds) { paint_volley(pen, play.board, seconds) }
+  if shows_hint and not play.is_won() { paint_hint(pen, play.board.level) }
   paint_pegs(pen, play)
 }
 

@@ -25,6 +25,11 @@ pub fn Game.can_undo(self) -> Bool { @history.can_undo() and not @is_bending() }
 pub fn Game.can_redo(self) -> Bool { @history.can_redo() and not @is_bending() }
 pub fn Game.can_reset(self) -> Bool { @board.bends != @board.level.unbent() and not @is_bending() }
 
+// The cushion's shape, leaving out a gesture that may yet be canceled.
+pub fn Game.settled_bends(self) -> List<Int> {
+  if @phase is :bending(held) { held.before } else { @board.bends }
+}
+
 pub fn Game.held_pegs(self) -> List<Int> {
   if @phase is :bending(held) { held.grip.pegs } else { [] }
 }

@@ -1,0 +1,82 @@
+import test_tabs { css, open_blank_tab, open_tab }
+import ./levels/catalog { levels }
+import ./player { grab, lined_up, look_at, move_to, raise_first_peg, solve }
+
+with test_tabs
+
+test "the open level, each cushion and each medal outlast a reload" {
+  tab = open_tab("/")
+  raise_first_peg(tab, 152)
+  tab.click("Next level")
+  tab.reload()
+  expect tab.texts(css("h2")) == ["Off Center"]
+  tab.click("Level 1: First Bend, solved with no hint")
+  expect lined_up(tab) == "7 of 7"
+
+  // Neither a reset nor a later hint takes the medal away.
+  tab.click("Reset")
+  tab.click("Hint")
+  tab.reload()
+  expect lined_up(tab) == "1 of 7" and tab.texts(css(".unaided")) == ["1"]
+}
+
+test "a drag that passes through the answer, or is never finished, wins nothing" {
+  tab = open_tab("/")
+  grab(tab, 500, 263)
+  move_to(tab, 500, 111)
+  expect lined_up(tab) == "7 of 7" and lined_up(open_tab("/")) == "1 of 7"
+  move_to(tab, 500, 50)
+  tab.pointer_up()
+  expect tab.count(css(".unsolved")) == 14
+}
+
+test "the hint chalks a ring for the peg, and a reload doesn't win back the star" {
+  tab = open_tab("/")
+  tab.click("Hint")
+  expect look_at(tab, 516, 111) == :white and look_at(tab, 484, 111) == :white
+  tab.click("Hint")
+  expect look_at(tab, 516, 111) == :floor
+  tab.reload()
+  raise_first_peg(tab, 152)
+  expect tab.is_visible("Level 1: First Bend, solved with a hint")
+}
+
+test "a hint doesn't follow the player to another level" {
+  tab = open_tab("/")
+  tab.click("Hint")
+  tab.click("Level 2: Off Center")
+  expect tab.attribute("Hint", "aria-pressed") == "false"
+}
+
+test "two tabs keep each other's medals, even in the middle of a drag" {
+  (first, second) = (open_tab("/"), open_tab("/"))
+  grab(first, 500, 263)
+  second.click("Level 2: Off Center")
+  solve(second, levels[1])
+  move_to(first, 500, 111)
+  first.pointer_up()
+  second.reload()
+  expect first.texts(css(".unaided")) == ["1", "2"] and second.texts(css(".unaided")) == ["1", "2"]
+}
+
+test "a saved shape that the level doesn't allow is ignored" {
+  bends = each("[0, 9999, 0, 0, 0]", "[152]")
+  tab = open_blank_tab()
+  tab.store(
+    :local,
+    "progress",
+    `{"last_opened": "Gone", "records": {"First Bend": {"medal": "hinted", "bends": `
+      + bends
+      + "}}}",
+  )
+  tab.visit("/")
+  expect lined_up(tab) == "1 of 7" and tab.texts(css(".hinted")) == ["1"]
+}
+
+test "the game goes on when nothing can be saved" {
+  tab = open_tab("/")
+  tab.set_storage_full(true)
+  raise_first_peg(tab, 152)
+  tab.click("Next level")
+  expect tab.texts(css("h2")) == ["Off Center"]
+}
