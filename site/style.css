@@ -95,6 +95,7 @@ h1 {
 canvas {
   width: min(100cqw, 100cqh * 10 / 7);
   aspect-ratio: 10 / 7;
+  cursor: crosshair;
   touch-action: none;
   user-select: none;
 }

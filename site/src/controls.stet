@@ -28,7 +28,12 @@ pub view Tools() {
     <button class="ghost" disabled={not session.play.can_reset()} on.click={session.reset()}>
       <Icon name={icons.rotate_ccw}/>"Reset"
     </button>
-    <button class="ghost" aria-pressed={session.shows_hint} disabled={session.play.is_won()} on.click={session.toggle_hint()}>
+    <button
+      class="ghost"
+      aria-pressed={session.shows_hint}
+      disabled={session.play.is_won()}
+      on.click={session.toggle_hint()}
+    >
       <Icon name={icons.lightbulb}/>"Hint"
     </button>
   </div>

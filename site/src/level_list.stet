@@ -6,8 +6,8 @@ import ./session
 
 table standing(medal: Medal) -> Str {
   :unsolved => ""
-  :hinted => ", solved with a hint"
-  :unaided => ", solved with no hint"
+  :hinted   => ", solved with a hint"
+  :unaided  => ", solved with no hint"
 }
 
 pub view LevelList() {

@@ -70,3 +70,13 @@ test "dragging the rail slides the whole stretch" {
   tab.pointer_up()
   expect [260.0, 450.0, 720.0].all(x => look_at(tab, x, 177) == :rubber)
 }
+
+test "a freehand line shows in chalk, bends the cushion and can win" {
+  tab = open_tab("/")
+  grab(tab, 200, 138)
+  move_to(tab, 400, 138)
+  expect look_at(tab, 250, 138) == :white and lined_up(tab) == "1 of 7"
+  move_to(tab, 600, 138)
+  tab.pointer_up()
+  expect look_at(tab, 250, 138) == :floor and tab.is_visible("Next level")
+}

@@ -56,7 +56,7 @@ pub const the_gate = Level {
 
 pub const sunbeams = Level {
   name: "Sunbeams",
-  brief: "These shots run side by side, like light from the sun. Cup the far end to catch them all.",
+  brief: "These shots run side by side, like light from the sun. Try drawing a curve freehand across the dotted tracks, and the pegs will jump to it.",
   discovery: "That's a parabola: an ellipse with one focus infinitely far away. A satellite dish gathers its signal in just this way.",
   knots: [
     corner(80, 70),
@@ -109,7 +109,7 @@ pub const the_bulge = Level {
 
 pub const whispering_gallery = Level {
   name: "Whispering Gallery",
-  brief: "A wide fan needs a whole dome. Rough it out first, and then go round again with small moves.",
+  brief: "A wide fan needs a whole dome. Draw it in one sweep, and then go round the pegs with small moves.",
   discovery: "Under an elliptical dome, a whisper at one focus can be heard clearly at the other, right across the hall.",
   knots: [
     end_peg(200, 390, -165, (40, 150), answer: 85),

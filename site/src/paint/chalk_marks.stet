@@ -1,7 +1,14 @@
 // What's drawn in chalk, over the cloth and the floor.
 import browser
+import ../rules/geometry { Point }
 import ../rules/level { Level }
-import ./shapes { Pen, chalk, circle, curves, stroke, stroke_dashed, tint }
+import ./shapes { Pen, chalk, circle, curves, polyline, stroke, stroke_dashed, tint }
+
+pub fn paint_sketch(pen: Pen, line: [Point]) {
+  polyline(pen, line)
+  stroke(pen, tint(chalk, 0.18), 9)
+  stroke(pen, tint(chalk, 0.9), 3.5)
+}
 
 // One shape that solves the level, with a ring for each peg.
 pub fn paint_hint(pen: Pen, level: Level) {

@@ -4,7 +4,7 @@ import math { pi }
 import ../rules/game { Game }
 import ./pegs { paint_pegs, paint_tracks }
 import ../viewport { Viewport }
-import ./chalk_marks { paint_hint }
+import ./chalk_marks { paint_hint, paint_sketch }
 import ./furniture { paint_table }
 import ./volley { paint_volley }
 import ./shapes { Pen }
@@ -23,6 +23,7 @@ pub fn paint_scene(canvas: HTMLCanvasElement, viewport: Viewport, play: Game, sh
   paint_cues(pen, play.board.shots)
   if play.phase is :rolling(seconds) { paint_volley(pen, play.board, seconds) }
   if shows_hint and not play.is_won() { paint_hint(pen, play.board.level) }
+  if play.phase is :bending(held) and held.grip is none { paint_sketch(pen, held.line) }
   paint_pegs(pen, play)
 }
 

@@ -31,19 +31,18 @@ pub fn Game.settled_bends(self) -> List<Int> {
 }
 
 pub fn Game.held_pegs(self) -> List<Int> {
-  if @phase is :bending(held) { held.grip.pegs } else { [] }
+  if @phase is :bending(held) and held.grip is some(grip) { grip.pegs } else { [] }
 }
 
 // While one pointer is down, any other is ignored.
 pub fn Game.press(edit self, pointer: Int, at: Point, reach: F64) {
-  if @is_bending() { return }
-  if Gesture.start(@board, pointer, at, reach) is some(started) { @phase = :bending(started) }
+  if not @is_bending() { @phase = :bending(Gesture(@board, pointer, at, reach)) }
 }
 
 pub fn Game.drag(edit self, pointer: Int, to: Point, is_fine: Bool = false) {
   if edit @phase is :bending(held) and held.pointer == pointer {
     held.move_to(to, is_fine)
-    @obstacle = @board.bend_toward(held.wanted(@board))
+    @obstacle = @board.bend_toward(held.wanted(@board.level))
   }
 }
 

@@ -2,25 +2,33 @@
 import ./board { Board }
 import ./geometry { Point }
 import ./grip { Grip }
+import ./level { Level }
+import ./sketch { sketched_bends }
 
 // A fine drag moves its pegs this share of the pointer's distance.
 const fine_gain = 0.25
 
+// A press that grips nothing draws freehand.
 pub type Gesture {
   pub readonly pointer: Int,
   pub readonly before: List<Int>,
-  pub readonly grip: Grip,
-  last: Point,
+  pub readonly grip: Grip?,
+  pub readonly line: List<Point>,
   pull: Point = Point.zero(),
-}
+} where line.size > 0
 
-pub fn Gesture.start(board: Board, pointer: Int, at: Point, reach: F64) -> Gesture? {
-  Gesture { pointer, before: board.bends, grip: try Grip.at(board, at, reach), last: at }
+pub fn Gesture.new(board: Board, pointer: Int, at: Point, reach: F64) -> Gesture {
+  Gesture { pointer, before: board.bends, grip: Grip.at(board, at, reach), line: [at] }
 }
 
 pub fn Gesture.move_to(edit self, at: Point, is_fine: Bool) {
-  @pull += (at - @last) * (if is_fine { fine_gain } else { 1.0 })
-  @last = at
+  @pull += (at - @line[@line.size - 1]) * (if is_fine { fine_gain } else { 1.0 })
+  @line.push(at)
 }
 
-pub fn Gesture.wanted(self, board: Board) -> List<Int> { @grip.pulled(board.level, @before, @pull) }
+pub fn Gesture.wanted(self, level: Level) -> List<Int> {
+  match @grip {
+    some(held) => held.pulled(level, @before, @pull)
+    none => sketched_bends(level, @before, @line)
+  }
+}

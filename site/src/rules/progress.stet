@@ -32,7 +32,9 @@ pub fn Progress.remember_hint(edit self, level_name: Str) {
   @records.get_or_insert(level_name, Record {}).has_seen_hint = true
 }
 
-pub fn Progress.medal(self, level: Level) -> Medal { @records.get(level.name)?.medal else :unsolved }
+pub fn Progress.medal(self, level: Level) -> Medal {
+  @records.get(level.name)?.medal else :unsolved
+}
 
 // The level as it was left. A saved shape that the level doesn't allow is ignored.
 pub fn Progress.resume(self, level: Level) -> Board {
