@@ -30,6 +30,15 @@ pub view Tools() {
     </button>
     <button
       class="ghost"
+      aria-pressed={session.drags_finely}
+      data-tip="Drag in small steps"
+      data-tip-keys="Shift"
+      on.click={session.toggle_fine()}
+    >
+      <Icon name={icons.crosshair}/>"Fine"
+    </button>
+    <button
+      class="ghost"
       aria-pressed={session.shows_hint}
       disabled={session.play.is_won()}
       on.click={session.toggle_hint()}

@@ -41,6 +41,10 @@ pub fn slide(tab: BrowserTab, x: F64, y: F64, finger: Int = 1) {
   tab.finger_move(canvas(), left, top, finger: finger)
 }
 
+pub fn bend_of(tab: BrowserTab, peg: Int) -> Int? {
+  (try tab.attribute("Peg {peg}", "aria-valuenow")).to_int()
+}
+
 pub fn lined_up(tab: BrowserTab) -> Text { tab.texts(css(".tally strong")).join("") }
 
 pub type Seen = floor | cloth | rubber | wood | hole | amber | blue | white

@@ -11,6 +11,7 @@ live saved = storage.slot("progress", Progress {})
 pub var level_index = levels.find_where(level => level.name == @saved.value.last_opened) else 0
 pub var play = Game(@saved.value.resume(levels[@level_index]))
 pub var shows_hint = false
+pub var drags_finely = false
 
 pub fn medal(level: Level) -> Medal { @saved.value.medal(level) }
 
@@ -21,6 +22,8 @@ pub fn open_level(index: Int) {
   @shows_hint = false
   @saved.change(it => it.last_opened = levels[index].name)
 }
+
+pub fn toggle_fine() { @drags_finely = not @drags_finely }
 
 pub fn toggle_hint() {
   @shows_hint = not @shows_hint
@@ -45,6 +48,7 @@ pub fn drag(pointer: Int, to: Point, is_fine: Bool) {
 
 pub fn lift(pointer: Int) { make_move(it => it.lift(pointer)) }
 pub fn cancel() { make_move(it => it.cancel()) }
+pub fn nudge(peg: Int, step: Int) { make_move(it => it.nudge(peg, step)) }
 pub fn undo() { make_move(it => it.undo()) }
 pub fn redo() { make_move(it => it.redo()) }
 pub fn reset() { make_move(it => it.reset()) }

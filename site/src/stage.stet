@@ -1,6 +1,7 @@
 // The canvas on which the table is drawn, and the pointer that bends it.
 import browser
 import ./paint/scene { paint_scene }
+import ./peg_keys { PegKeys }
 import ./rules/geometry { Point }
 import ./rules/grip { Grip }
 import ./session
@@ -22,14 +23,26 @@ fn reach(event: PointerEvent) -> F64 {
   (if event.touch { 32.0 } else { 26.0 }) / min(@viewport.scale(), 1.0)
 }
 
+// A peg that has been dragged takes the focus, so that the arrow keys can finish the job.
+fn lift(event: PointerEvent) {
+  if session.play.held_pegs() is [peg] { peg_keys.focus_peg(peg) }
+  session.lift(event.id)
+}
+
 pub view Stage() {
   var can_grip = false
 
   task paint {
-    restart on @viewport, session.play, session.shows_hint
+    restart on @viewport, session.play, session.shows_hint, peg_keys.focused_peg
 
     await next_draw()
-    paint_scene(document.element("canvas#table"), @viewport, session.play, session.shows_hint)
+    paint_scene(
+      document.element("canvas#table"),
+      @viewport,
+      session.play,
+      session.shows_hint,
+      peg_keys.focused_peg,
+    )
   }
 
   <div class="stage">
@@ -42,11 +55,12 @@ pub view Stage() {
       on.mount={watch_size(element)}
       on.pointerdown={if event.button == 0 { session.press(event.id, spot(event), reach(event)) }}
       on.pointermove={
-        session.drag(event.id, spot(event), event.shift)
+        session.drag(event.id, spot(event), event.shift or session.drags_finely)
         @can_grip = Grip.at(session.play.board, spot(event), reach(event)) is not none
       }
-      on.pointerup={session.lift(event.id)}
+      on.pointerup={lift(event)}
       on.pointercancel={session.cancel()}
     ></canvas>
+    <PegKeys key={session.level_index} screen={@viewport}/>
   </div>
 }

@@ -1,5 +1,5 @@
 import test_tabs { css, open_tab }
-import ./player { Seen, grab, lined_up, look_at, move_to, raise_first_peg, slide, touch }
+import ./player { Seen, bend_of, grab, lined_up, look_at, move_to, raise_first_peg, slide, touch }
 
 with test_tabs
 
@@ -79,4 +79,11 @@ test "a freehand line shows in chalk, bends the cushion and can win" {
   move_to(tab, 600, 138)
   tab.pointer_up()
   expect look_at(tab, 250, 138) == :floor and tab.is_visible("Next level")
+}
+
+test "Shift, or the Fine button, makes a drag a quarter as long" {
+  tab = open_tab("/")
+  if each(true, false) { tab.click("Fine") } else { tab.key_down("shift") }
+  raise_first_peg(tab, 100)
+  expect bend_of(tab, 1) == 25
 }

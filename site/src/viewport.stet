@@ -18,5 +18,9 @@ pub fn Viewport.to_room(self, x: F64, y: F64) -> Point {
   unturned / @scale()
 }
 
+pub fn Viewport.direction_in_room(self, on_screen: Point) -> Point {
+  if @is_turned() { point(on_screen.y, -on_screen.x) } else { on_screen }
+}
+
 expect Viewport { width: 500, height: 350 }.to_room(50, 100) == point(100, 200)
 expect Viewport { width: 350, height: 500 }.to_room(50, 100) == point(200, 600)

@@ -21,7 +21,7 @@ pub fn paint_tracks(pen: Pen, play: Game) {
   }
 }
 
-pub fn paint_pegs(pen: Pen, play: Game) {
+pub fn paint_pegs(pen: Pen, play: Game, focused_peg: Int?) {
   if play.obstacle is some(obstacle) {
     circle(pen, obstacle.center, obstacle.radius + 5.0)
     stroke(pen, "#ff6b5a", 4)
@@ -31,6 +31,10 @@ pub fn paint_pegs(pen: Pen, play: Game) {
     handle = play.board.handle(peg)
     if play.held_pegs().has(peg) { glow(pen, handle, peg_radius * 3.0, "255 225 150", 0.7) }
     paint_peg(pen, handle, play.board.level.knots[peg].outward)
+    if focused_peg == peg {
+      circle(pen, handle, peg_radius + 4.0)
+      stroke(pen, tint(chalk, 1.0), 2.5)
+    }
   }
 }
 

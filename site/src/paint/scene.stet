@@ -10,7 +10,13 @@ import ./volley { paint_volley }
 import ./shapes { Pen }
 import ./preview { paint_cues, paint_paths }
 
-pub fn paint_scene(canvas: HTMLCanvasElement, viewport: Viewport, play: Game, shows_hint: Bool) {
+pub fn paint_scene(
+  canvas: HTMLCanvasElement,
+  viewport: Viewport,
+  play: Game,
+  shows_hint: Bool,
+  focused_peg: Int?,
+) {
   pen = blank_pen(canvas, viewport) else return
   paint_table(pen, play.board)
   paint_tracks(pen, play)
@@ -24,7 +30,7 @@ pub fn paint_scene(canvas: HTMLCanvasElement, viewport: Viewport, play: Game, sh
   if play.phase is :rolling(seconds) { paint_volley(pen, play.board, seconds) }
   if shows_hint and not play.is_won() { paint_hint(pen, play.board.level) }
   if play.phase is :bending(held) and held.grip is none { paint_sketch(pen, held.line) }
-  paint_pegs(pen, play)
+  paint_pegs(pen, play, focused_peg)
 }
 
 // Wipes the canvas, and returns a pen that draws in the room's units, at the screen's sharpness.

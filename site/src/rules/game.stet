@@ -14,6 +14,8 @@ pub type Game {
   // The obstacle that stopped the latest bend.
   pub readonly obstacle: Disc? = none,
   history: History<List<Int>> = History.new(),
+  // A run of nudges to one peg is one step to undo.
+  last_nudged: Int? = none,
 }
 
 pub fn Game.new(take board: Board) -> Game { Game { board } }
@@ -47,12 +49,31 @@ pub fn Game.drag(edit self, pointer: Int, to: Point, is_fine: Bool = false) {
 }
 
 pub fn Game.lift(edit self, pointer: Int) {
-  if @phase is :bending(held) and held.pointer == pointer { @finish_change(copy held.before) }
+  :bending(held) = copy @phase else return
+  if held.pointer != pointer { return }
+  @phase = :resting
+  @obstacle = none
+  if held.before == @board.bends { return }
+  @history.record(held.before)
+  @last_nudged = none
+  @release_if_solved()
 }
 
 // Puts the cushion back as it was before the gesture.
 pub fn Game.cancel(edit self) {
   if @phase is :bending(held) { @restore(copy held.before) }
+}
+
+pub fn Game.nudge(edit self, peg: Int, step: Int) {
+  if @is_bending() { return }
+  before = copy @board.bends
+  var wanted = copy before
+  wanted[peg] += step
+  @obstacle = @board.bend_toward(wanted)
+  if before == @board.bends { return }
+  if @last_nudged != peg { @history.record(before) }
+  @last_nudged = peg
+  @release_if_solved()
 }
 
 pub fn Game.reset(edit self) {
@@ -85,16 +106,12 @@ pub fn Game.pass_time(edit self, seconds: F64) {
   @phase = if now < roll.duration(@board) { :rolling(now) } else { :resting }
 }
 
-// A change that solves the level releases the balls.
-fn Game.finish_change(edit self, take before: List<Int>) {
-  @phase = :resting
-  @obstacle = none
-  if before == @board.bends { return }
-  @history.record(before)
-  if @board.is_solved() { @shoot() }
+fn Game.release_if_solved(edit self) {
+  @phase = if @board.is_solved() { :rolling(0.0) } else { :resting }
 }
 
 fn Game.restore(edit self, bends: [Int]) {
   @phase = :resting
+  @last_nudged = none
   @obstacle = @board.bend_toward(bends)
 }

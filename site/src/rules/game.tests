@@ -95,3 +95,14 @@ test "changing the cushion calls off a roll" {
   game.press(mouse, point(200, -27), 20)
   expect not game.is_rolling()
 }
+
+test "nudges are one step until something else changes the cushion" {
+  var game = Game(Board(square()))
+  game.nudge(0, 1)
+  game.nudge(0, 1)
+  game.undo()
+  game.nudge(0, 5)
+  expect game.board.bends[0] == 5 and not game.can_redo()
+  game.undo()
+  expect game.board.bends[0] == 0 and not game.can_undo()
+}
