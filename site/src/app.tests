@@ -40,3 +40,13 @@ test "a win leads on to the next level, which starts with nothing to undo" {
   expect tab.texts(css(".rule")) == ["Level 2 · exactly 1 bounce"]
   expect tab.is_disabled("Undo") and tab.is_visible("Shoot")
 }
+
+test "a win chalks the rest of the ellipse, out beyond the table" {
+  tab = open_tab("/")
+  tab.set_frame_rate(5)
+  raise_first_peg(tab, 152)
+  wait(7s)
+
+  // With foci 130 from (500, 480) and a height of 342, it passes about (185, 655).
+  expect List.filled_by(9, i => look_at(tab, 181.0 + F64(i), 655)).has(:white)
+}

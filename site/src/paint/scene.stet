@@ -1,10 +1,11 @@
 // Paints the whole canvas, from the back to the front.
 import browser
 import math { pi }
+import ../rules/conic { conics_found }
 import ../rules/game { Game }
 import ./pegs { paint_pegs, paint_tracks }
 import ../viewport { Viewport }
-import ./chalk_marks { paint_hint, paint_sketch }
+import ./chalk_marks { paint_conic, paint_hint, paint_sketch }
 import ./furniture { paint_table }
 import ./volley { paint_volley }
 import ./shapes { Pen }
@@ -19,8 +20,13 @@ pub fn paint_scene(
 ) {
   pen = blank_pen(canvas, viewport) else return
   paint_table(pen, play.board)
-  paint_tracks(pen, play)
+  if not play.is_won() { paint_tracks(pen, play) }
+  paint_shots(pen, play)
+  paint_chalk(pen, play, shows_hint)
+  paint_pegs(pen, play, focused_peg)
+}
 
+fn paint_shots(pen: Pen, play: Game) {
   // The paths are dimmed so that the rolling balls stand out.
   pen.global_alpha = if play.is_rolling() { 0.35 } else { 1.0 }
   paint_paths(pen, play.board.shots)
@@ -28,9 +34,17 @@ pub fn paint_scene(
 
   paint_cues(pen, play.board.shots)
   if play.phase is :rolling(seconds) { paint_volley(pen, play.board, seconds) }
-  if shows_hint and not play.is_won() { paint_hint(pen, play.board.level) }
+}
+
+fn paint_chalk(pen: Pen, play: Game, shows_hint: Bool) {
+  if play.is_won() {
+    share = if play.phase is :rolling(seconds) { min(seconds / 3.0, 1.0) } else { 1.0 }
+    for found in conics_found(play.board) { paint_conic(pen, found, share) }
+  } else if shows_hint {
+    paint_hint(pen, play.board.level)
+  }
+
   if play.phase is :bending(held) and held.grip is none { paint_sketch(pen, held.line) }
-  paint_pegs(pen, play, focused_peg)
 }
 
 // Wipes the canvas, and returns a pen that draws in the room's units, at the screen's sharpness.
