@@ -6,7 +6,7 @@ import ./kit { corner, east, end_peg, north, peg, pocket, south, west }
 
 pub const crossfire = Level {
   name: "Crossfire",
-  brief: "Each color has a pocket of its own. The balls pass straight through one another, so let the paths cross.",
+  brief: "Each color has its own pocket, and balls pass straight through one another. Mind the post: a narrower table may help.",
   discovery: "Two ellipses on one table, and neither knows that the other is there. Beams of light cross just as freely.",
   knots: [
     end_peg(790, 70, east, (140, 100), answer: -54),
@@ -51,15 +51,15 @@ pub const cats_cradle = Level {
   bounces: 2,
   knots: [
     corner(80, 190),
-    peg(500, 220, north, (50, 160), answer: 125),
-    end_peg(920, 250, north, (80, 90), answer: -42),
-    end_peg(920, 450, south, (80, 90), answer: -42),
-    peg(500, 480, south, (50, 160), answer: 125),
+    peg(500, 190, north, (30, 140), answer: 92),
+    end_peg(920, 190, north, (110, 100), answer: -51),
+    end_peg(920, 510, south, (110, 100), answer: -51),
+    peg(500, 510, south, (30, 140), answer: 92),
     corner(80, 510),
   ],
   fans: [
-    Fan { count: 6, aim: :spreading(point(170, 320), -58, -40) },
-    Fan { color: :blue, count: 6, aim: :spreading(point(170, 380), 40, 58) },
+    Fan { count: 6, aim: :spreading(point(200, 475), -101, -83) },
+    Fan { color: :blue, count: 6, aim: :spreading(point(200, 225), 83, 101) },
   ],
-  pockets: [pocket(820, 395, 30), pocket(820, 305, 30, color: :blue)],
+  pockets: [pocket(700, 245, 28), pocket(700, 455, 28, color: :blue)],
 }
