@@ -33,7 +33,13 @@ body {
   gap: 0.9rem;
 }
 
+.masthead {
+  display: flex;
+  align-items: center;
+}
+
 h1 {
+  flex: 1;
   font-size: 1.45rem;
   font-style: italic;
   font-weight: 500;
@@ -217,4 +223,25 @@ canvas.holding { cursor: grabbing }
   height: auto;
   padding: 0.5rem 0;
   font-size: 0.78rem;
+}
+
+/* The help */
+
+.help {
+  width: min(54rem, 100% - 2rem);
+  max-width: none;
+}
+
+.help h2 {
+  font: 500 1.7rem var(--font-heading);
+  outline: none;
+}
+
+.help h3 {
+  margin: 0.75rem 0 0.4rem;
+  color: var(--mint);
+}
+
+.help li {
+  margin-bottom: 0.3rem;
 }

@@ -1,5 +1,8 @@
+import icons { Icon }
 import widgets/tooltips
+import ./commands
 import ./controls { Actions, Tools }
+import ./help { Help }
 import ./level_list { LevelList }
 import ./rules/level { Level }
 import ./session
@@ -15,9 +18,9 @@ task cancel_on_blur {
 }
 
 view Page() {
-  <main class="game dark" on.keydown.escape={session.cancel()}>
+  <main class="game dark" on.keydown={if event.key == "Escape" { session.cancel() } else { commands.press(event) }}>
     <header>
-      <h1>"Draw the Cushion"</h1>
+      <Masthead/>
       <LevelList/>
     </header>
     <Briefing level={session.play.board.level} is_won={session.play.is_won()}/>
@@ -27,8 +30,18 @@ view Page() {
       <Actions/>
       <Tools/>
     </section>
+    if commands.shows_help { <Help on.close={commands.close_help()}/> }
     <tooltips.Tooltips/>
   </main>
+}
+
+view Masthead() {
+  <div class="masthead">
+    <h1>"Draw the Cushion"</h1>
+    <button class="ghost icon" aria-label="How to play" data-tip="How to play" on.click={commands.open_help()}>
+      <Icon name={icons.circle_question_mark}/>
+    </button>
+  </div>
 }
 
 view Briefing(level: Level, is_won: Bool) {

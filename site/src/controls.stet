@@ -1,6 +1,5 @@
 // The buttons under the tally.
 import icons { Icon }
-import ./levels/catalog { levels }
 import ./session
 
 pub view Actions() {
@@ -9,8 +8,8 @@ pub view Actions() {
       <Icon name={icons.play}/>
       if session.play.is_won() { "Replay" } else { "Shoot" }
     </button>
-    if session.play.is_won() and session.level_index + 1 < levels.size {
-      <button class="primary" on.click={session.open_level(session.level_index + 1)}>
+    if session.can_advance {
+      <button class="primary" on.click={session.advance()}>
         "Next level"<Icon name={icons.arrow_right}/>
       </button>
     }

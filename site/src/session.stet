@@ -13,6 +13,8 @@ pub var play = Game(@saved.value.resume(levels[@level_index]))
 pub var shows_hint = false
 pub var drags_finely = false
 
+pub live can_advance = @play.is_won() and @level_index + 1 < levels.size
+
 pub fn medal(level: Level) -> Medal { @saved.value.medal(level) }
 
 pub fn open_level(index: Int) {
@@ -21,6 +23,10 @@ pub fn open_level(index: Int) {
   @play = Game(@saved.value.resume(levels[index]))
   @shows_hint = false
   @saved.change(it => it.last_opened = levels[index].name)
+}
+
+pub fn advance() {
+  if @can_advance { open_level(@level_index + 1) }
 }
 
 pub fn toggle_fine() { @drags_finely = not @drags_finely }

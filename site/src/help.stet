@@ -1,0 +1,35 @@
+// The rules and the controls, in a dialog.
+import widgets/dialog
+import widgets/shortcuts
+import ./commands
+
+pub view Help(on.close) {
+  <dialog.Dialog class="help" aria-label="How to play" on.close={on.close()}>
+    <h2 tabindex="-1" autofocus>"How to play"</h2>
+    <p>"You can't aim the shots. Bend the table until every one of them scores."</p>
+    <div class="columns">
+      <div class="wide">
+        <h3>"The rules"</h3>
+        <ul>
+          <li>"A ball leaves a cushion at the angle it arrived. Straight rails count too."</li>
+          <li>"It scores only in its own pocket, after exactly the level's number of bounces."</li>
+          <li>"A post stops it, and so does one cushion too many. Other balls don't."</li>
+          <li>"Solid lines score and dashed ones don't. The balls follow them exactly."</li>
+        </ul>
+        <h3>"Bending"</h3>
+        <ul>
+          <li>"Drag a brass peg, or drag the wood beside it to slide its whole stretch."</li>
+          <li>"Draw across the dotted tracks, and the pegs jump to your line."</li>
+          <li>"For small moves, turn on Fine or hold Shift. Escape drops a drag."</li>
+          <li>"Or Tab to a peg and use the arrow keys, with Shift for long steps."</li>
+          <li>"Hint chalks one answer. Win without it to earn a star."</li>
+        </ul>
+      </div>
+      <div class="wide-only">
+        <h3>"Keys"</h3>
+        <shortcuts.Sheet commands={commands.all}/>
+      </div>
+    </div>
+    <footer><button class="primary" on.click={on.close()}>"Back to the table"</button></footer>
+  </dialog.Dialog>
+}
