@@ -6,6 +6,7 @@ import ./help { Help }
 import ./level_list { LevelList }
 import ./rules/level { Level }
 import ./session
+import ./sound
 import ./stage { Stage }
 import ./tally { Tally }
 
@@ -18,7 +19,10 @@ task cancel_on_blur {
 }
 
 view Page() {
-  <main class="game dark" on.keydown={if event.key == "Escape" { session.cancel() } else { commands.press(event) }}>
+  <main
+    class="game dark"
+    on.keydown={if event.key == "Escape" { session.cancel() } else { commands.press(event) }}
+  >
     <header>
       <Masthead/>
       <LevelList/>
@@ -36,9 +40,24 @@ view Page() {
 }
 
 view Masthead() {
+  sound_label = if sound.is_muted { "Turn the sound on" } else { "Turn the sound off" }
+
   <div class="masthead">
     <h1>"Draw the Cushion"</h1>
-    <button class="ghost icon" aria-label="How to play" data-tip="How to play" on.click={commands.open_help()}>
+    <button
+      class="ghost icon"
+      aria-label={sound_label}
+      data-tip={sound_label}
+      on.click={sound.toggle()}
+    >
+      <Icon name={if sound.is_muted { icons.volume_x } else { icons.volume_2 }}/>
+    </button>
+    <button
+      class="ghost icon"
+      aria-label="How to play"
+      data-tip="How to play"
+      on.click={commands.open_help()}
+    >
       <Icon name={icons.circle_question_mark}/>
     </button>
   </div>

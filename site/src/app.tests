@@ -50,3 +50,10 @@ test "a win chalks the rest of the ellipse, out beyond the table" {
   // With foci 130 from (500, 480) and a height of 342, it passes about (185, 655).
   expect List.filled_by(9, i => look_at(tab, 181.0 + F64(i), 655)).has(:white)
 }
+
+test "the sound stays off after a reload" {
+  tab = open_tab("/")
+  tab.click("Turn the sound off")
+  tab.reload()
+  expect tab.is_visible("Turn the sound on")
+}

@@ -5,6 +5,7 @@ import ./rules/game { Game }
 import ./rules/geometry { Point }
 import ./rules/level { Level }
 import ./rules/progress { Medal, Progress }
+import ./sound
 
 live saved = storage.slot("progress", Progress {})
 
@@ -40,7 +41,9 @@ pub fn toggle_hint() {
 // Every move goes through here, so that a shape is saved as soon as it's settled.
 fn make_move(move: fn(edit Game)) {
   before = @play.settled_bends()
+  score = @play.board.score()
   move(edit @play)
+  if @play.board.score() > score { sound.chime(@play.board.score(), @play.board.shots.size) }
   if @play.settled_bends() == before { return }
   board = copy @play.board
   @saved.change(it => it.remember(board))
@@ -68,7 +71,9 @@ task roll_balls {
     now = await Window.next_frame()
 
     // A hidden tab gets no frames, and shouldn't miss the show.
-    @play.pass_time(min(now - last_frame, 250.0) / 1000.0)
+    seconds = min(now - last_frame, 250.0) / 1000.0
+    if @play.phase is :rolling(so_far) { sound.play_roll(@play.board, so_far, so_far + seconds) }
+    @play.pass_time(seconds)
     last_frame = now
   }
 }

@@ -62,11 +62,26 @@ pub fn position(shot: Shot, travel: F64) -> Point {
 // The part of a path that's between two distances, as its two ends and the bounces between them.
 pub fn trail(shot: Shot, from: F64, to: F64) -> List<Point> {
   var points: List<Point> = [position(shot, from)], travel = 0.0
-  for leg in shot.legs {
+  for leg in shot.legs[..shot.legs.size - 1] {
     travel += leg.length
     if from < travel < to { points.push(leg.end()) }
   }
 
   points.push(position(shot, to))
   points
+}
+
+// Whether a ball of the first wave bounces between two times.
+pub fn has_bounce(board: Board, from: F64, to: F64) -> Bool {
+  board.shots.any(shot => trail(shot, from * speed, to * speed).size > 2)
+}
+
+// The shots whose first ball scores between two times.
+pub fn pots(board: Board, from: F64, to: F64) -> List<Int> {
+  var potted = List<Int>()
+  for i, shot in board.shots {
+    if shot.scores() and from < shot.length() / speed <= to { potted.push(i) }
+  }
+
+  potted
 }

@@ -32,3 +32,10 @@ test "a roll lasts until its last ball has faded" {
   expect not balls_at(board, duration(board) - 0.01).is_empty()
   expect balls_at(board, duration(board) + 0.01).is_empty()
 }
+
+test "a bounce and a pot are heard when they happen" {
+  // Every ball bounces after 200, and the middle one drops after 500.
+  board = Board(square())
+  expect has_bounce(board, 0.4, 0.45) and not has_bounce(board, 0.45, 9.0)
+  expect pots(board, 1.05, 1.1) == [1] and pots(board, 1.1, 9.0) == []
+}
