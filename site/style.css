@@ -40,6 +40,7 @@ body {
 
 h1 {
   flex: 1;
+  margin: 0;
   font-size: 1.45rem;
   font-style: italic;
   font-weight: 500;
@@ -92,6 +93,10 @@ h1 {
 
 .stage {
   grid-area: stage;
+  position: sticky;
+  top: 0;
+  height: 100dvh;
+  margin-block: -1.5rem;
   container-type: size;
   display: grid;
   place-items: center;
@@ -162,6 +167,10 @@ canvas.holding { cursor: grabbing }
   border: 1px solid var(--hairline);
   border-radius: 1rem;
   background: rgb(255 255 255 / 0.035);
+}
+
+.tally p {
+  margin: 0;
 }
 
 .tally strong {
@@ -244,4 +253,48 @@ canvas.holding { cursor: grabbing }
 
 .help li {
   margin-bottom: 0.3rem;
+}
+
+/* An upright screen has one column, and the table is turned to fill it. */
+
+@media (max-aspect-ratio: 1) {
+  .game {
+    grid-template:
+      "header" auto
+      "briefing" auto
+      "stage" minmax(26rem, 1fr)
+      "console" auto
+      / minmax(0, 1fr);
+    gap: 0.4rem;
+    padding: 0.4rem 0.6rem 0.6rem;
+  }
+
+  .game > header { gap: 0.2rem }
+  h1 { font-size: 1.15rem }
+  .levels { grid-template-columns: repeat(14, minmax(0, 2.4rem)); gap: 2px }
+  .levels button { min-width: 0; font-size: 0.72rem }
+  .levels svg { width: 0.8rem; right: -0.15rem }
+
+  .briefing { grid-template-columns: 1fr auto; align-items: baseline; gap: 0.2rem; margin-top: 0.3rem }
+  .briefing h2 { order: -1; font-size: 1.2rem }
+  .rule { font-size: 0.72rem; letter-spacing: 0 }
+
+  /* These words change when a drag starts, and the table mustn't move under the finger. */
+  .story { grid-column: span 2; height: 3lh; overflow-y: auto; font-size: 0.85rem; line-height: 1.3 }
+
+  .stage { position: relative; height: auto; margin: 0 -0.6rem }
+
+  .console { grid-template-columns: minmax(0, 1fr) auto; gap: 0 0.5rem; padding: 0.5rem 0.75rem 0.1rem }
+  .tally { height: 3.3rem }
+  .tally strong { font-size: 1.2rem }
+  .misses { font-size: 0.75rem; line-height: 1.15 }
+  .balls { display: none }
+  .actions { align-items: center }
+  .actions svg { display: none }
+  .tools { grid-column: span 2 }
+  .tools button { padding: 0.3rem 0 }
+}
+
+@media (max-aspect-ratio: 3 / 4) {
+  canvas { width: min(100cqw, 100cqh * 7 / 10); aspect-ratio: 7 / 10 }
 }

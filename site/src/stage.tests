@@ -1,4 +1,4 @@
-import test_tabs { css, open_tab }
+import test_tabs { css, open_blank_tab, open_tab }
 import ./player { Seen, bend_of, grab, lined_up, look_at, move_to, raise_first_peg, slide, touch }
 
 with test_tabs
@@ -86,4 +86,22 @@ test "Shift, or the Fine button, makes a drag a quarter as long" {
   if each(true, false) { tab.click("Fine") } else { tab.key_down("shift") }
   raise_first_peg(tab, 100)
   expect bend_of(tab, 1) == 25
+}
+
+test "on a phone the table is turned, a finger can win, and nothing moves or spills" {
+  tab = open_blank_tab()
+  tab.add_touch_screen()
+  tab.resize(390, 800, pixel_ratio: 2.0)
+  tab.visit("/")
+  before = tab.bounding_box(css("canvas"))
+  expect before.height > before.width and look_at(tab, 630, 495) == :hole
+  touch(tab, 500, 263)
+  slide(tab, 500, 111)
+  tab.finger_up()
+  expect tab.is_visible("Next level") and tab.bounding_box(css("canvas")) == before
+  expect not tab.overflows_horizontally(css("html"))
+
+  // The peg's track now runs from left to right.
+  tab.press_in("Peg 1", "left")
+  expect bend_of(tab, 1) == 151
 }

@@ -6,7 +6,7 @@ import ./kit { corner, east, end_peg, north, peg, pocket, west }
 
 pub const first_bend = Level {
   name: "First Bend",
-  brief: "A straight cushion scatters the shots. Drag the brass peg up until they all bank into the pocket.",
+  brief: "A straight cushion scatters the shots. Drag the brass peg outward until they all bank into the pocket.",
   discovery: "You've drawn a piece of an ellipse. It has two special points, its foci, and sends every shot from one to the other.",
   knots: [
     corner(170, 290),

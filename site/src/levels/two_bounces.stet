@@ -6,7 +6,7 @@ import ./kit { corner, east, end_peg, north, peg, pocket, west }
 
 pub const off_the_rail = Level {
   name: "Off the Rail",
-  brief: "One bounce is no longer enough. Send the shots down to the straight rail, and let that pot them.",
+  brief: "One bounce is no longer enough. Send the shots across to the straight rail, and let that pot them.",
   discovery: "A straight rail is a mirror. You've aimed every shot at the pocket's reflection, out beyond the table's edge.",
   bounces: 2,
   knots: [
