@@ -3,7 +3,7 @@ import widgets/tooltips
 import ./commands
 import ./controls { Actions, Tools }
 import ./help { Help }
-import ./level_list { LevelList }
+import ./level_list { LevelList, Standing }
 import ./rules/level { Level }
 import ./session
 import ./sound
@@ -72,6 +72,7 @@ view Briefing(level: Level, is_won: Bool) {
     <div class="story" aria-live="polite">
       if is_won {
         <p class="discovery"><strong>"All in! "</strong>{level.discovery}</p>
+        if not session.can_advance { <Standing/> }
       } else {
         <p>{level.brief}</p>
       }

@@ -57,3 +57,10 @@ test "the sound stays off after a reload" {
   tab.reload()
   expect tab.is_visible("Turn the sound on")
 }
+
+test "random clicks, keys and reloads never break the page" {
+  set_time_limit(2m)
+  tab = open_tab("/")
+  tab.set_frame_rate(5)
+  tab.run_random_steps(40)
+}

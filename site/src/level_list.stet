@@ -27,3 +27,13 @@ pub view LevelList() {
     }
   </nav>
 }
+
+// What's said after the last level.
+pub view Standing() {
+  solved = levels.count(level => session.medal(level) != :unsolved)
+  stars = levels.count(level => session.medal(level) == :unaided)
+
+  <p>
+    "You've solved {solved} of {levels.size} tables, and earned {stars.with_noun("star", "stars")}."
+  </p>
+}

@@ -11,11 +11,13 @@ test "every level can be won with the mouse, and the last has no next one" {
   for i, level in levels {
     if i > 0 { tab.click("Next level") }
     expect tab.texts(css("h2")) == [level.name] and tab.is_visible("Shoot")
+    if i == 3 { tab.click("Hint") }
     solve(tab, level)
     expect tab.is_visible("Every shot scores.")
   }
 
   expect not tab.is_visible("Next level")
+  expect tab.is_visible("You've solved 14 of 14 tables, and earned 13 stars.")
 }
 
 test "a level of two bounces says so" {

@@ -33,6 +33,7 @@ pub fn advance() {
 pub fn toggle_fine() { @drags_finely = not @drags_finely }
 
 pub fn toggle_hint() {
+  if @play.is_won() { return }
   @shows_hint = not @shows_hint
   name = levels[@level_index].name
   @saved.change(it => it.remember_hint(name))

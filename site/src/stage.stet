@@ -59,7 +59,7 @@ pub view Stage() {
         @can_grip = Grip.at(session.play.board, spot(event), reach(event)) is not none
       }
       on.pointerup={lift(event)}
-      on.pointercancel={session.cancel()}
+      on.pointercancel={if session.play.is_held_by(event.id) { session.cancel() }}
     ></canvas>
     <PegKeys key={session.level_index} screen={@viewport}/>
   </div>

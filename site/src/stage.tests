@@ -105,3 +105,14 @@ test "on a phone the table is turned, a finger can win, and nothing moves or spi
   tab.press_in("Peg 1", "left")
   expect bend_of(tab, 1) == 151
 }
+
+test "a peg that's dragged at the pillar stops with its rail against the stone" {
+  tab = open_tab("/")
+  tab.click("Level 5: The Pillar")
+  grab(tab, 500, 303)
+  move_to(tab, 500, 100)
+  tab.pointer_up()
+
+  // The cushion starts 94 from the pillar, and the rail is 36 wide.
+  expect bend_of(tab, 3) == 58
+}

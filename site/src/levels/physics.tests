@@ -83,6 +83,10 @@ test "no ball leaves the cloth, goes through a post or rolls over a pocket" (
   board = bent_board(number, shares)
   edge = chain(board, 40)
   for leg in board.shots.flat_map(shot => shot.legs) {
+    // The proof of the law of reflection takes these two lengths for granted.
+    expect leg.ray.direction.length_squared().is_near(1.0, 1e-12)
+    if leg.stop is :cushion(tangent) { expect tangent.length_squared().is_near(1.0, 1e-12) }
+
     for step in 1..8 {
       expect edge.depth(leg.ray.at(leg.length * F64(step) / 8.0)) > -0.2
     }

@@ -46,7 +46,7 @@ pub const looking_glass = Level {
 
 pub const cats_cradle = Level {
   name: "Cat's Cradle",
-  brief: "Each color needs both cushions, in opposite orders. Whatever helps one will move the other.",
+  brief: "Each color needs both cushions, in opposite orders. The level is its own mirror image, so try keeping the table that way.",
   discovery: "Two mirrors, shared by two beams going opposite ways. Lasers fold their light back and forth like this.",
   bounces: 2,
   knots: [

@@ -1,7 +1,7 @@
 // The table, its pockets and its obstacles.
 import browser
 import ../rules/board { Board }
-import ../rules/geometry { Disc, distance }
+import ../rules/geometry { Disc, distance, heading }
 import ../rules/level { rail_width }
 import ../rules/outline { Outline }
 import ../rules/shot { Pocket, ball_radius }
@@ -100,5 +100,12 @@ fn paint_post(pen: Pen, post: Disc) {
 
 fn paint_pillar(pen: Pen, pillar: Disc) {
   dome(pen, pillar.center, pillar.radius, "#8b8d92", "#65676d", "#3a3c42")
-  dome(pen, pillar.center, pillar.radius * 0.78, "#c3c2bf", "#a09f9d", "#7c7c7e")
+  flutes = 18
+  for i in 0..flutes {
+    spoke = heading(360.0 * F64(i) / F64(flutes)) * (pillar.radius * 0.72)
+    dome(pen, pillar.center + spoke, pillar.radius * 0.13, "#d6d3cc", "#b3b0a9", "#85837e")
+  }
+
+  circle(pen, pillar.center, pillar.radius * 0.7)
+  fill(pen, "#b3b0a9")
 }

@@ -9,7 +9,7 @@ const peg_radius = 13.0
 pub fn paint_tracks(pen: Pen, play: Game) {
   for peg in play.board.level.pegs() {
     knot = play.board.level.knots[peg]
-    color = tint(chalk, if play.held_pegs().has(peg) { 0.6 } else { 0.22 })
+    color = tint(chalk, if play.held_pegs().has(peg) { 0.6 } else { 0.32 })
     ends = [knot.handle(knot.low), knot.handle(knot.high)]
     polyline(pen, ends)
     stroke_dashed(pen, color, 2, 0.1, 7)

@@ -21,6 +21,11 @@ pub type Game {
 pub fn Game.new(take board: Board) -> Game { Game { board } }
 
 pub fn Game.is_bending(self) -> Bool { @phase is :bending(_) }
+
+pub fn Game.is_held_by(self, pointer: Int) -> Bool {
+  @phase is :bending(held) and held.pointer == pointer
+}
+
 pub fn Game.is_rolling(self) -> Bool { @phase is :rolling(_) }
 pub fn Game.is_won(self) -> Bool { @board.is_solved() and not @is_bending() }
 pub fn Game.can_undo(self) -> Bool { @history.can_undo() and not @is_bending() }

@@ -106,3 +106,49 @@ test "nudges are one step until something else changes the cushion" {
   game.undo()
   expect game.board.bends[0] == 0 and not game.can_undo()
 }
+
+type Move =
+  | press(Bool, u8, i8)
+  | drag(Bool, u8, i8)
+  | lift(Bool)
+  | nudge(i8)
+  | cancel
+  | reset
+  | undo
+  | redo
+  | shoot
+  | tick
+
+fn make(edit game: Game, move: Move) {
+  match move {
+    :press(is_mouse, x, y) => game.press(pointer_of(is_mouse), point(F64(x), F64(y)), 80)
+    :drag(is_mouse, x, y) => game.drag(pointer_of(is_mouse), point(F64(x), F64(y)))
+    :lift(is_mouse) => game.lift(pointer_of(is_mouse))
+    :nudge(step) => game.nudge(0, Int(step))
+    :cancel => game.cancel()
+    :reset => game.reset()
+    :undo => game.undo()
+    :redo => game.redo()
+    :shoot => game.shoot()
+    :tick => game.pass_time(0.1)
+  }
+}
+
+fn pointer_of(is_mouse: Bool) -> Int {
+  if is_mouse { mouse } else { finger }
+}
+
+test "no path changes under a rolling ball, and undo always leads back to the start" (
+  moves: List<Move>,
+) {
+  var game = Game(Board(square(pillars: [disc(200, -150, 10)])))
+  for move in moves {
+    before = copy game.board.shots
+    make(edit game, move)
+    if game.phase is :rolling(seconds) and seconds > 0.0 { expect game.board.shots == before }
+  }
+
+  game.cancel()
+  while game.can_undo() { game.undo() }
+  expect game.board.bends[0] == 0
+}
