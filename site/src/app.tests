@@ -23,9 +23,9 @@ test "lining up every shot releases the balls, and says what was found" {
   raise_first_peg(tab, 152)
   expect tab.has_text(css(".discovery"), "a piece of an ellipse") and tab.is_visible("Replay")
 
-  // This is just beside the last shot's line, where only a ball is wide enough to show.
-  expect look_at(tab, 523, 333) == :cloth
-  expect sees_ball_pass(tab, 523, 333)
+  // This is on the last shot's line.
+  expect look_at(tab, 520, 330) == :cloth
+  expect sees_ball_pass(tab, 520, 330)
 
   tab.click("Undo")
   expect tab.count(css(".discovery")) == 0 and tab.is_visible("Shoot")

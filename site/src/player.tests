@@ -61,10 +61,10 @@ pub fn look_at(tab: BrowserTab, x: F64, y: F64) -> Seen {
   if r > g { :wood } else if g > 170 { :rubber } else { :cloth }
 }
 
-// Watches one point for a second, a frame at a time, since a ball is past in two frames.
+// Watches one point for a second, a frame at a time, for the white core of a rolling ball.
 pub fn sees_ball_pass(tab: BrowserTab, x: F64, y: F64) -> Bool {
   for _ in 0..60 {
-    if look_at(tab, x, y) is :amber | :white { return true }
+    if look_at(tab, x, y) == :white { return true }
     wait(16ms)
   }
 

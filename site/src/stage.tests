@@ -1,4 +1,4 @@
-import test_tabs { css, open_blank_tab, open_tab }
+import test_tabs { BrowserTab, css, open_blank_tab, open_tab }
 import ./player { Seen, bend_of, grab, lined_up, look_at, move_to, raise_first_peg, slide, touch }
 
 with test_tabs
@@ -115,4 +115,35 @@ test "a peg that's dragged at the pillar stops with its rail against the stone" 
 
   // The cushion starts 94 from the pillar, and the rail is 36 wide.
   expect bend_of(tab, 3) == 58
+}
+
+// How many of 24 rows, from y = 400 down, show a path that left the top cushion at `bounce_x`.
+fn rows_inked(tab: BrowserTab, bounce_x: F64, slope: F64) -> Int {
+  List.filled_by(24, row => 400.0 + F64(row)).count(y => {
+    x = bounce_x + (y - 290.0) / slope
+    [x, x - 1.0, x + 1.0].any(near => look_at(tab, near, y) == :amber)
+  })
+}
+
+test "after its bounce, a path that scores is solid, and one that misses is dashed" {
+  tab = open_tab("/")
+
+  // The last two shots leave (370, 480) at 53.3 and 45 degrees.
+  expect rows_inked(tab, 511.5, 1.343) == 24
+  expect 8 <= rows_inked(tab, 560, 1) <= 18
+}
+
+test "a post is drawn at the size that stops a ball" {
+  tab = open_tab("/")
+  tab.click("Level 3: The Gate")
+  expect look_at(tab, 569, 445) == :white and look_at(tab, 562, 445) == :cloth
+}
+
+test "leaving the tab drops a drag" {
+  tab = open_tab("/")
+  grab(tab, 500, 263)
+  move_to(tab, 500, 111)
+  tab.hide()
+  tab.show()
+  expect bend_of(tab, 1) == 0
 }
