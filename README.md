@@ -26,7 +26,7 @@ The proofs are about calls that return. They don't cover what's painted.
 |-|-|-|
 | A bounce leaves the cushion at the angle it arrived. | A path starts at its cue, and turns only by reflecting about the tangent that was found for it. Given directions of length 1, that keeps the speed along the tangent and reverses the speed across it, to within 1e-10. | Finding where a ball meets the cushion, the tangent there, and those lengths. |
 | Balls ignore one another. | Each path is what its ball would do alone on the table, as the table is now. | |
-| A ball scores only in its own pocket, after exactly the required bounces. | A shot scores just when its path ends that way. The score counts those shots, and a level is solved just when they all do. A medal needs a solved level. | Finding the first pocket, post or cushion in a ball's way. |
+| A ball scores only in its own pocket, after exactly the required bounces. | A shot scores just when its path ends that way. The score counts those shots, and a level is solved just when they all do. Saving a board earns a medal only if it's solved. | Finding the first pocket, post or cushion in a ball's way. |
 | The played shot follows the previewed path. | A rolling ball's position is always a point of that path, and neither shooting nor passing time changes a path. | That the ball goes along it in order and at a steady speed, and that bending the cushion calls off the roll. |
 | The cushion goes round obstacles. | Every board has its pegs on their tracks, and has passed the check for obstacles, which runs on every bend and every saved shape. | That check itself, which measures a close polygon and not the curve. |
 

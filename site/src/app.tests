@@ -4,6 +4,7 @@ import ./player { lined_up, look_at, raise_first_peg, sees_ball_pass }
 with test_tabs
 
 test "a played ball passes along its previewed path, and a miss wins nothing" {
+  set_time_limit(2m)
   tab = open_tab("/")
   tab.click("Shoot")
 

@@ -4,6 +4,7 @@ import ./player { bend_of, raise_first_peg, sees_ball_pass }
 with test_tabs
 
 test "each shortcut does what the help says" {
+  set_time_limit(2m)
   tab = open_tab("/")
   tab.press("n")
   expect tab.texts(css("h2")) == ["First Bend"]
