@@ -1,5 +1,7 @@
-import test_tabs { css, open_tab, wait }
-import ./player { lined_up, look_at, raise_first_peg, sees_ball_pass }
+import test_tabs { BrowserTab, css, open_tab, wait }
+import ./levels/one_bounce { sunbeams }
+import ./player { drag_pegs, lined_up, look_at, raise_first_peg, sees_ball_pass }
+import ./rules/samples { with_pegs }
 
 with test_tabs
 
@@ -50,6 +52,29 @@ test "a win chalks the rest of the ellipse, out beyond the table" {
 
   // With foci 130 from (500, 480) and a height of 342, it passes about (185, 655).
   expect List.filled_by(9, i => look_at(tab, 181.0 + F64(i), 655)).has(:white)
+}
+
+// A parabola with its focus at (640, 418) and its tip about 178 east of that crosses the bottom
+// rail near (745, 645).
+fn shows_parabola(tab: BrowserTab) -> Bool {
+  List.filled_by(30, i => 730.0 + F64(i)).any(x => look_at(tab, x, 645) == :white)
+}
+
+test "a win of the player's own on Sunbeams chalks a parabola, which outlasts a reload" {
+  set_time_limit(2m)
+  (pegs, count, is_chalked) = each(
+    ([-115, 53, 12], "8 of 8", true),
+    ([-130, 49, 3], "8 of 8", true),
+    ([-115, 30, 12], "2 of 8", false),
+  )
+  tab = open_tab("/")
+  tab.set_frame_rate(5)
+  tab.click("Level 4: Sunbeams")
+  drag_pegs(tab, sunbeams, with_pegs(sunbeams, pegs).bends)
+  wait(4s)
+  expect lined_up(tab) == count and shows_parabola(tab) == is_chalked
+  tab.reload()
+  expect lined_up(tab) == count and shows_parabola(tab) == is_chalked
 }
 
 test "the sound stays off after a reload" {

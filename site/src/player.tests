@@ -71,12 +71,15 @@ pub fn sees_ball_pass(tab: BrowserTab, x: F64, y: F64) -> Bool {
   false
 }
 
-// Drags each peg of a level that hasn't been touched to its answer. The pegs go half of the way
-// at a time, since one that ran far ahead could push the cushion against an obstacle.
-pub fn solve(tab: BrowserTab, level: Level) {
+pub fn solve(tab: BrowserTab, level: Level) { drag_pegs(tab, level, level.answer()) }
+
+// Drags each peg of a level that hasn't been touched to its bend. The pegs go half of the way at a
+// time, since one that ran far ahead could push the cushion against an obstacle.
+pub fn drag_pegs(tab: BrowserTab, level: Level, bends: [Int]) {
   for half in 0..2 {
-    for knot in level.knots.filter(knot => knot.is_peg()) {
-      (from, to) = (knot.handle(knot.answer * half / 2), knot.handle(knot.answer * (half + 1) / 2))
+    for peg in level.pegs() {
+      (knot, bend) = (level.knots[peg], bends[peg])
+      (from, to) = (knot.handle(bend * half / 2), knot.handle(bend * (half + 1) / 2))
       grab(tab, from.x, from.y)
       move_to(tab, to.x, to.y)
       tab.pointer_up()

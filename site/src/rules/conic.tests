@@ -1,7 +1,10 @@
 import ../levels/catalog { levels }
-import ../levels/one_bounce { first_bend, sunbeams, the_bulge }
-import ./geometry { point }
+import ../levels/finale { full_circle }
+import ../levels/one_bounce { first_bend, sunbeams, the_bulge, whispering_gallery }
+import ../levels/two_bounces { off_the_rail }
+import ./geometry { distance_to_segment, point }
 import ./level { Level }
+import ./samples { with_pegs }
 
 fn solved(level: Level) -> Board {
   Board.shaped(level, level.answer()) else panic("the answer is allowed")
@@ -32,3 +35,46 @@ test "each fan of one bounce has a curve, which goes through its bounces" {
 }
 
 test "an unsolved level gives nothing away" { expect conics_found(Board(first_bend)).is_empty() }
+
+test "a near miss has no curve, and nor has a win of two bounces" {
+  (near_miss, banked) = (with_pegs(sunbeams, [-115, 30, 12]), with_pegs(off_the_rail, [47, 102, 4]))
+  expect near_miss.score() == 2 and conics_found(near_miss).is_empty()
+  expect banked.score() == 8 and conics_found(banked).is_empty()
+}
+
+fn other_focus(curve: Conic) -> Point {
+  curve.focus
+    + curve.eccentricity * (2.0 * curve.size / (1.0 - curve.eccentricity.length_squared()))
+}
+
+fn distance_to_curve(spot: Point, curve: Conic) -> F64 {
+  var nearest = F64.infinity()
+  for degrees in 0..360 {
+    from = curve.point_toward(heading(F64(degrees))) else continue
+    to = curve.point_toward(heading(F64(degrees + 1))) else continue
+    nearest = min(nearest, distance_to_segment(spot, from, to))
+  }
+
+  nearest
+}
+
+test "a win that stands off the true parabola still has one" {
+  board = with_pegs(sunbeams, each([-115, 53, 12], [-130, 49, 3]))
+  found = conics_found(board)
+  expect board.score() == 8 and found.size == 1
+  expect found[0].focus == point(640, 418) and found[0].eccentricity.length() == 1.0
+}
+
+test "a win that stands off the true ellipse still has one" {
+  (board, cue, pocket) = each(
+    (with_pegs(full_circle, [80, 61, 34, 57, 86, 77, 41, 59]), point(330, 350), point(670, 350)),
+    (with_pegs(whispering_gallery, [43, 30, 69, 45, 71]), point(321, 470), point(679, 470)),
+  )
+  found = conics_found(board)
+  expect board.is_solved() and found.size == 1
+  expect found[0].eccentricity.length() < 1.0
+  expect found[0].focus == pocket and distance(other_focus(found[0]), cue) < 2.5
+  for shot in board.shots {
+    expect distance_to_curve(shot.legs[0].end(), found[0]) < 15.0
+  }
+}

@@ -1,4 +1,5 @@
-// Levels for the rules' tests to share.
+// Levels and boards for the tests to share.
+import ./board { Board }
 import ./fan { Fan }
 import ./geometry { Disc, disc, point }
 import ./level { Knot, Level }
@@ -32,4 +33,11 @@ pub fn two_stretches() -> Level {
     Knot { home: point(0, 400), is_corner: true },
   ]
   Level { ..square(), knots }
+}
+
+// The positions are those that the pegs' sliders report, from Peg 1 on.
+pub fn with_pegs(level: Level, positions: [Int]) -> Board {
+  var bends = level.unbent()
+  for i, peg in level.pegs() { bends[peg] = positions[i] }
+  Board.shaped(level, bends) else panic("the level allows this shape")
 }
