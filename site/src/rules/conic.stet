@@ -19,6 +19,12 @@ pub fn Conic.point_toward(self, direction: Point) -> Point? {
 
 // One curve for each fan. Two bounces can share the work in many ways, so those levels have none.
 pub fn conics_found(board: Board) -> List<Conic> {
+  claim if board.level.bounces == 1 and board.is_solved() {
+    result.size == board.level.fans.size
+  } else {
+    result.is_empty()
+  }
+
   if board.level.bounces != 1 or not board.is_solved() { return [] }
   board.level.fans.filter_map(fan => fit(board, fan))
 }

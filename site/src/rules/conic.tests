@@ -1,3 +1,4 @@
+import random
 import ../levels/catalog { levels }
 import ../levels/finale { full_circle }
 import ../levels/one_bounce { first_bend, sunbeams, the_bulge, whispering_gallery }
@@ -5,6 +6,7 @@ import ../levels/two_bounces { off_the_rail }
 import ./geometry { distance_to_segment, point }
 import ./level { Level }
 import ./samples { with_pegs }
+import ./shot { ball_radius }
 
 fn solved(level: Level) -> Board {
   Board.shaped(level, level.answer()) else panic("the answer is allowed")
@@ -76,5 +78,52 @@ test "a win that stands off the true ellipse still has one" {
   expect found[0].focus == pocket and distance(other_focus(found[0]), cue) < 2.5
   for shot in board.shots {
     expect distance_to_curve(shot.legs[0].end(), found[0]) < 15.0
+  }
+}
+
+// Hardly any random shape wins, so this wanders off from the answer by moves that keep the win.
+fn random_win(level: Level, seed: u32) -> Board {
+  var rng = random.new(seed), board = solved(level)
+  for _ in 0..100 {
+    var bends = copy board.bends
+    slide = rng.between(-8, 8)
+    for peg in level.pegs() {
+      bends[peg] += slide + (if rng.chance(0.4) { rng.between(-10, 10) } else { 0 })
+    }
+
+    if Board.shaped(level, bends) is some(moved) and moved.is_solved() { board = moved }
+  }
+
+  board
+}
+
+fn expect_to_fit(curve: Conic, board: Board, fan: Fan) {
+  pocket = board.level.pockets.filter(it => it.color == fan.color)[0].disc
+  expect curve.focus == pocket.center
+  match fan.aim {
+    :spreading(spot, _, _) | :converging(spot, _, _, _) => {
+      expect distance(other_focus(curve), spot) < ball_radius
+    }
+    :parallel(_, _, angle) => { expect curve.eccentricity == -heading(angle) }
+  }
+
+  // The curve runs among the bounces, with some on each side of it.
+  bounces = fan.balls().map(ball => trace_shot(board.table, ball, 1).legs[0].end())
+  beyond = bounces.count(spot => {
+    on_curve = curve.point_toward((spot - curve.focus).normalize_or_zero()) else return false
+    distance(spot, curve.focus) > distance(on_curve, curve.focus)
+  })
+
+  expect 0 < beyond < bounces.size
+  for spot in bounces { expect distance_to_curve(spot, curve) < pocket.radius }
+}
+
+test "any win of one bounce has a curve for each fan, with its foci and its size" (seed: u32) {
+  set_time_limit(120s)
+  for level in levels.filter(level => level.bounces == 1) {
+    board = random_win(level, seed)
+    found = conics_found(board)
+    expect found.size == level.fans.size
+    for i, fan in level.fans { expect_to_fit(found[i], board, fan) }
   }
 }
