@@ -7,7 +7,10 @@ parabola and the hyperbola to two bounces, two colors, and a whole elliptical ta
 - **Drag a brass peg,** or the wood beside it to slide its whole stretch. Or **draw freehand** across
   the dotted tracks, and the pegs jump to your line.
 - A solid path scores, and a dashed one doesn't. Let go when they're all solid, and the balls are
-  released. On a level of one bounce, the curve that you've found is then chalked in.
+  released.
+- Every win on a level of one bounce chalks in the curve that you've found, one for each fan, at a
+  size that fits your bounces. A pocket is wide, so a winning cushion may stand a little off the
+  true curve, which is chalked all the same.
 - For small moves, turn on **Fine**, hold Shift, or Tab to a peg and use the arrow keys.
 - **Hint** chalks one answer. A win without it earns a star. Progress is kept in the browser.
 
@@ -29,6 +32,7 @@ The proofs are about calls that return. They don't cover what's painted.
 | A ball scores only in its own pocket, after exactly the required bounces. | A shot scores just when its path ends that way. The score counts those shots, and a level is solved just when they all do. Saving a board earns a medal only if it's solved. | Finding the first pocket, post or cushion in a ball's way. |
 | The played shot follows the previewed path. | A rolling ball's position is always a point of that path, and neither shooting nor passing time changes a path. | That the ball goes along it in order and at a steady speed, and that bending the cushion calls off the roll. |
 | The cushion goes round obstacles. | Every board has its pegs on their tracks, and has passed the check for obstacles, which runs on every bend and every saved shape. | That check itself, which measures a close polygon and not the curve. |
+| Every win on a level of one bounce chalks one curve for each fan. | A solved table of one bounce has as many curves as fans, and any other table has none. | Each curve's foci and size, on random wins, and that it's painted. |
 
 The tests compare the shots on randomly bent tables with a slow, plain model of the cushion. Page
 tests win every level with the mouse, read pixels back from the canvas, and try touch, keys,

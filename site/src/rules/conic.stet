@@ -4,9 +4,6 @@ import ./fan { Aim, Fan }
 import ./geometry { Point, distance, heading }
 import ./shot { trace_shot }
 
-// A curve is only shown if every bounce of its fan is about this near to it.
-const tolerance = 15.0
-
 // At a distance r from the focus, in direction u, the curve has r = size / (1 - eccentricity · u).
 pub data Conic { focus: Point, eccentricity: Point, size: F64 }
 
@@ -26,16 +23,18 @@ pub fn conics_found(board: Board) -> List<Conic> {
   }
 
   if board.level.bounces != 1 or not board.is_solved() { return [] }
-  board.level.fans.filter_map(fan => fit(board, fan))
+  board.level.fans.map(fan => fit(board, fan))
 }
 
-// The fan and its pocket fix the foci, and the player's bounces choose the size.
-fn fit(board: Board, fan: Fan) -> Conic? {
-  focus = (try board.level.pockets.first_where(pocket => pocket.color == fan.color)).disc.center
+// The fan and its pocket fix the foci, and the player's bounces choose the size. A pocket is wide,
+// so they may stand a little off the curve.
+fn fit(board: Board, fan: Fan) -> Conic {
+  pocket = board.level.pockets.first_where(it => it.color == fan.color)
+    else panic("a fan that scores has a pocket of its color")
+  focus = pocket.disc.center
   bounces = fan.balls().map(ball => trace_shot(board.table, ball, 1).legs[0].end() - focus)
   eccentricity = eccentricity_for(fan.aim, focus, bounces)
   sizes = bounces.map(spot => spot.length() - eccentricity.dot(spot))
-  if sizes.any(size => (size - mean(sizes)).abs() > tolerance) { return none }
   Conic { focus, eccentricity, size: mean(sizes) }
 }
 
