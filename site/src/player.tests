@@ -61,6 +61,14 @@ pub fn look_at(tab: BrowserTab, x: F64, y: F64) -> Seen {
   if r > g { :wood } else if g > 170 { :rubber } else { :cloth }
 }
 
+// How many of 12 points, a unit apart from (x, y) eastward, have little or no amber on the cloth.
+// That spans one dash and one gap. The table mustn't be turned.
+pub fn bare_in_twelve(tab: BrowserTab, x: F64, y: F64) -> Int {
+  scale = tab.bounding_box(canvas()).width / 1000.0
+  List.filled_by(12, i => x + F64(i))
+    .count(east => tab.color_at(canvas(), east * scale, y * scale).r < 60)
+}
+
 // Watches one point for a second, a frame at a time, for the white core of a rolling ball.
 pub fn sees_ball_pass(tab: BrowserTab, x: F64, y: F64) -> Bool {
   for _ in 0..60 {

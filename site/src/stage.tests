@@ -1,5 +1,7 @@
 import test_tabs { BrowserTab, css, open_blank_tab, open_tab }
-import ./player { Seen, bend_of, grab, lined_up, look_at, move_to, raise_first_peg, slide, touch }
+import ./player {
+  Seen, bare_in_twelve, bend_of, grab, lined_up, look_at, move_to, raise_first_peg, slide, touch,
+}
 
 with test_tabs
 
@@ -131,6 +133,30 @@ test "after its bounce, a path that scores is solid, and one that misses is dash
   // The last two shots leave (370, 480) at 53.3 and 45 degrees.
   expect rows_inked(tab, 511.5, 1.343) == 24
   expect 8 <= rows_inked(tab, 560, 1) <= 18
+}
+
+test "Telescope's misses are dashed, though each runs three times along one line" {
+  set_time_limit(2m)
+  tab = open_tab("/")
+  tab.click("Level 10: Telescope")
+  expect lined_up(tab) == "0 of 10"
+  for y in [90.0, 117.5, 145.0, 172.5, 200.0, 500.0, 527.5, 555.0, 582.5, 610.0] {
+    for x in [85.0, 400.0, 760.0] { expect 3 <= bare_in_twelve(tab, x, y) <= 6 }
+  }
+}
+
+test "Sunbeams' misses are dashed, wherever a straight cushion sends them back from" {
+  set_time_limit(5m)
+  tab = open_tab("/")
+  tab.click("Level 4: Sunbeams")
+  for position in 0..=12 {
+    expect [1, 2, 3].all(peg => bend_of(tab, peg) == position) and lined_up(tab) == "0 of 8"
+    for path in 0..8 {
+      expect 3 <= bare_in_twelve(tab, 170.0 + 50.0 * F64(path), 112.0 + 68.0 * F64(path)) <= 6
+    }
+
+    for peg in 1..=3 { tab.press_in("Peg {peg}", "right") }
+  }
 }
 
 test "a post is drawn at the size that stops a ball" {
