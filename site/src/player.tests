@@ -65,7 +65,8 @@ pub fn look_at(tab: BrowserTab, x: F64, y: F64) -> Seen {
 // That spans one dash and one gap. The table mustn't be turned.
 pub fn bare_in_twelve(tab: BrowserTab, x: F64, y: F64) -> Int {
   scale = tab.bounding_box(canvas()).width / 1000.0
-  List.filled_by(12, i => x + F64(i))
+  List
+    .filled_by(12, i => x + F64(i))
     .count(east => tab.color_at(canvas(), east * scale, y * scale).r < 60)
 }
 

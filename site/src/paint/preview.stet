@@ -2,17 +2,18 @@
 import browser
 import ../rules/geometry { Point, point }
 import ../rules/shot { Color, Shot, ball_radius }
-import ./shapes { Pen, circle, dome, fill, ink, polyline, stroke, stroke_dashed }
+import ./dashes { dash_width, dashes_of }
+import ./shapes { Pen, circle, dome, fill, ink, polyline, stroke }
 
 // A shot that scores is a solid, glowing line. Any other is dashed, and ends in a cross.
 pub fn paint_paths(pen: Pen, shots: [Shot]) {
   for shot in shots {
-    polyline(pen, shot.legs.map(leg => leg.ray.from) + [shot.last_leg().end()])
     if shot.scores() {
+      polyline(pen, shot.legs.map(leg => leg.ray.from) + [shot.last_leg().end()])
       stroke(pen, ink(shot.color, opacity: 0.14), 7)
       stroke(pen, ink(shot.color), 2)
     } else {
-      stroke_dashed(pen, ink(shot.color, opacity: 0.7), 1.5, 6, 6)
+      paint_dashes(pen, shot)
       paint_cross(pen, shot.last_leg().end())
     }
 
@@ -21,6 +22,17 @@ pub fn paint_paths(pen: Pen, shots: [Shot]) {
       fill(pen, ink(shot.color))
     }
   }
+}
+
+// They're all one stroke, so that they're no brighter where they overlap.
+fn paint_dashes(pen: Pen, shot: Shot) {
+  pen.begin_path()
+  for dash in dashes_of(shot) {
+    pen.move_to(dash.from.x, dash.from.y)
+    pen.line_to(dash.to.x, dash.to.y)
+  }
+
+  stroke(pen, ink(shot.color, opacity: 0.7), dash_width)
 }
 
 fn paint_cross(pen: Pen, center: Point) {
