@@ -33,6 +33,7 @@ The proofs are about calls that return. They don't cover what's painted.
 | The played shot follows the previewed path. | A rolling ball's position is always a point of that path, and neither shooting nor passing time changes a path. | That the ball goes along it in order and at a steady speed, and that bending the cushion calls off the roll. |
 | The cushion goes round obstacles. | Every board has its pegs on their tracks, and has passed the check for obstacles, which runs on every bend and every saved shape. | That check itself, which measures a close polygon and not the curve. |
 | Every win on a level of one bounce chalks one curve for each fan. | A solved table of one bounce has as many curves as fans, and any other table has none. | Each curve's foci and size, on random wins, and that it's painted. |
+| A ball's own path is drawn solid only if that ball scores. Different balls' paths may cover one another. | | On random tables, a miss has clear gaps all along it, even where it doubles back. Where it crosses itself, a gap or two may be narrower. |
 
 The tests compare the shots on randomly bent tables with a slow, plain model of the cushion. Page
 tests win every level with the mouse, read pixels back from the canvas, and try touch, keys,

@@ -1,5 +1,5 @@
 // Where the dashes go on the path of a shot that misses.
-import ../rules/geometry { Point }
+import ../rules/geometry { Point, distance_to_segment }
 import ../rules/shot { Leg, Shot }
 
 pub const dash_width = 1.5
@@ -10,10 +10,20 @@ const spacing = 12.0
 
 pub data Dash { from: Point, to: Point }
 
+fn Dash.lies_on(self, leg: Leg) -> Bool {
+  [@from, @to].all(end => distance_to_segment(end, leg.ray.from, leg.end()) < dash_width + 1.0)
+}
+
 pub fn dashes_of(shot: Shot) -> List<Dash> {
   var placed = List<Dash>(), start = 0.0
-  for leg in shot.legs {
-    placed.append(dashes_along(leg, start))
+  for i, leg in shot.legs {
+    // A ball that turns back retraces its dashes. If they carried on, they could fill its own gaps.
+    turns_back = i > 0 and leg.ray.direction.dot(shot.legs[i - 1].ray.direction) < 0.0
+    if turns_back { start = -(start + dash_length) }
+
+    // It may still be out of step with an older leg, whose dashes then serve for both.
+    older = shot.legs[..max(i - 1, 0)]
+    placed.append(dashes_along(leg, start).filter(dash => not older.any(it => dash.lies_on(it))))
     start -= leg.length
   }
 

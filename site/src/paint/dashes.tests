@@ -2,7 +2,6 @@ import random
 import ../levels/catalog { levels }
 import ../levels/two_bounces { telescope }
 import ../rules/board { Board }
-import ../rules/geometry { distance_to_segment }
 import ../rules/level { Level }
 import ../rules/samples { with_pegs }
 
