@@ -1,0 +1,55 @@
+// Checks that what's needed for play is on the screen together.
+import test_tabs { BrowserTab, css, open_blank_tab }
+import ./player { bend_of, lined_up, slide, touch }
+
+with test_tabs
+
+type WindowSize = (Int, Int)
+
+const phones: List<WindowSize> = [(390, 664), (360, 640), (320, 568), (844, 390)]
+
+fn open_phone(size: WindowSize, level_name: Str) -> BrowserTab {
+  tab = open_blank_tab()
+  tab.add_touch_screen()
+  tab.resize(size.0, size.1)
+  tab.store(:local, "progress", `{"last_opened": "` + level_name + `"}`)
+  tab.visit("/")
+  tab.set_frame_rate(5)
+  tab
+}
+
+// Each part is wholly in the window, holds all its words, and covers no other.
+fn expect_all_in_sight(tab: BrowserTab, size: WindowSize, actions: List<Text>) {
+  var parts: List<Text> = [css("canvas"), css(".rule"), css(".tally [role=status]"), css(".misses")]
+  parts += actions + ["Undo", "Redo", "Reset", "Fine", "Hint"]
+  boxes = parts.map(part => tab.bounding_box(part))
+  for i, box in boxes {
+    expect 0.0 <= box.x and box.x + box.width <= F64(size.0)
+    expect 0.0 <= box.y and box.y + box.height <= F64(size.1)
+    expect not boxes[..i].any(other => other.overlaps(box))
+  }
+
+  expect not tab.overflows_horizontally(css("html, .rule, .tally, .console button"))
+  expect tab.bounding_box(css("html")).height <= F64(size.1)
+}
+
+test "on a phone the table, the bounces, the count and the buttons show together" {
+  set_time_limit(2m)
+  size = each(phones)
+  tab = open_phone(size, "Crossfire")
+  expect tab.has_text(css(".rule"), "exactly 1 bounce") and lined_up(tab) == "2 of 14"
+  expect_all_in_sight(tab, size, ["Shoot"])
+}
+
+test "a win on a phone keeps them all in sight, and doesn't move the table" {
+  set_time_limit(2m)
+  size = each(phones)
+  tab = open_phone(size, "First Bend")
+  before = tab.bounding_box(css("canvas"))
+  touch(tab, 500, 263)
+  slide(tab, 500, 111)
+  expect tab.bounding_box(css("canvas")) == before
+  tab.finger_up()
+  expect bend_of(tab, 1) == 152 and tab.bounding_box(css("canvas")) == before
+  expect_all_in_sight(tab, size, ["Replay", "Next level"])
+}
