@@ -1,6 +1,8 @@
 // Checks that what's needed for play is on the screen together.
+import random
 import test_tabs { BrowserTab, css, open_blank_tab }
-import ./player { bend_of, lined_up, slide, touch }
+import ./levels/catalog { levels }
+import ./player { bend_of, lined_up, slide, solve, touch }
 
 with test_tabs
 
@@ -52,4 +54,32 @@ test "a win on a phone keeps them all in sight, and doesn't move the table" {
   tab.finger_up()
   expect bend_of(tab, 1) == 152 and tab.bounding_box(css("canvas")) == before
   expect_all_in_sight(tab, size, ["Replay", "Next level"])
+}
+
+// The smallest phone's, and some others that are mostly small, each held both ways.
+fn random_sizes(seed: Int) -> List<WindowSize> {
+  var rng = random.new(seed), upright: List<WindowSize> = [(320, 568)]
+  for widest in [440, 600, 900] {
+    upright.push((rng.between(320, widest), rng.between(568, widest + 500)))
+  }
+
+  upright + upright.map(size => (size.1, size.0))
+}
+
+test "in a window of any size, every level keeps them all in sight, before and after a win" {
+  set_time_limit(5m)
+  number = each(0..levels.size)
+  tab = open_phone((1280, 800), levels[number].name)
+  solve(tab, levels[number])
+  actions: List<Text> = if number + 1 < levels.size { ["Replay", "Next level"] } else { ["Replay"] }
+  for size in random_sizes(number) {
+    tab.press("r")
+    tab.resize(size.0, size.1)
+    expect_all_in_sight(tab, size, ["Shoot"])
+    before = tab.bounding_box(css("canvas"))
+
+    tab.press("ctrl+z")
+    expect_all_in_sight(tab, size, actions)
+    expect tab.bounding_box(css("canvas")) == before
+  }
 }

@@ -34,3 +34,11 @@ test "no table can be bent out of the room" {
     }
   }
 }
+
+test "every peg is wholly in the room at both ends of its track" {
+  for knot in levels.flat_map(level => level.knots).filter(knot => knot.is_peg()) {
+    for spot in [knot.handle(knot.low), knot.handle(knot.high)] {
+      expect 13.0 <= spot.x <= 987.0 and 13.0 <= spot.y <= 687.0
+    }
+  }
+}
