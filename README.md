@@ -13,6 +13,8 @@ parabola and the hyperbola to two bounces, two colors, and a whole elliptical ta
   true curve, which is chalked all the same.
 - For small moves, turn on **Fine**, hold Shift, or Tab to a peg and use the arrow keys.
 - **Hint** chalks one answer. A win without it earns a star. Progress is kept in the browser.
+- On a phone, the table takes all the room that it can. If the levels, the level's words, the sound
+  and the help don't fit beside it, they're under **More**. In a low window the words scroll.
 
 It's written in Stet, whose pages are experimental. It has been tried only in Chromium, and its
 sound hasn't been checked by ear.
@@ -34,6 +36,7 @@ The proofs are about calls that return. They don't cover what's painted.
 | The cushion goes round obstacles. | Every board has its pegs on their tracks, and has passed the check for obstacles, which runs on every bend and every saved shape. | That check itself, which measures a close polygon and not the curve. |
 | Every win on a level of one bounce chalks one curve for each fan. | A solved table of one bounce has as many curves as fans, and any other table has none. | Each curve's foci and size, on random wins, and that it's painted. |
 | A ball's own path is drawn solid only if that ball scores. Different balls' paths may cover one another. | | On random tables, a miss has clear gaps all along it, even where it doubles back. Where it crosses itself, a gap or two may be narrower. |
+| On a phone, held either way, the table, the bounces, the count and the buttons for play are in sight together. The page doesn't scroll, and the table doesn't move under a finger. | | Every level, before and after a win, in windows from 320 by 568 up. |
 
 The tests compare the shots on randomly bent tables with a slow, plain model of the cushion. Page
 tests win every level with the mouse, read pixels back from the canvas, and try touch, keys,

@@ -14,15 +14,16 @@ body {
   background: #0d1011;
 }
 
+/* The page is as tall as the window. The table and the level's words make do with what's left. */
 .game {
   display: grid;
   grid-template:
     "header stage" auto
-    "briefing stage" 1fr
+    "briefing stage" minmax(0, 1fr)
     "console stage" auto
     / 18.5rem minmax(0, 1fr);
   gap: 1.5rem 1rem;
-  min-height: 100dvh;
+  height: 100dvh;
   padding: 1.5rem 0.5rem 1.5rem 1.75rem;
   background: radial-gradient(ellipse at 62% 45%, #252a29, #0d1011 70%);
 }
@@ -93,9 +94,7 @@ h1 {
 
 .stage {
   grid-area: stage;
-  position: sticky;
-  top: 0;
-  height: 100dvh;
+  position: relative;
   margin-block: -1.5rem;
   container-type: size;
   display: grid;
@@ -119,7 +118,7 @@ canvas.holding { cursor: grabbing }
 .briefing {
   grid-area: briefing;
   display: grid;
-  align-content: start;
+  grid-template-rows: auto auto minmax(0, 1fr);
   gap: 0.5rem;
 }
 
@@ -139,6 +138,7 @@ canvas.holding { cursor: grabbing }
 }
 
 .story {
+  overflow-y: auto;
   color: #cfcac0;
   font-size: 1rem;
   line-height: 1.5;
@@ -255,6 +255,24 @@ canvas.holding { cursor: grabbing }
   margin-bottom: 0.3rem;
 }
 
+/* The dialog that has the header and the level's words, where the page has no room for them */
+
+.more-button {
+  display: none;
+  flex-direction: column;
+  gap: 0;
+  width: 2.75rem;
+  height: 2.375rem;
+  min-height: 0;
+  padding: 0;
+  font-size: 0.72rem;
+  line-height: 1.2;
+}
+
+.more { width: min(24rem, 100% - 1rem); max-width: none; padding: 1rem }
+.more .levels button { min-width: 0 }
+.more h2 { font: 500 1.2rem var(--font-heading) }
+
 /* An upright screen has one column, and the table is turned to fill it. */
 
 @media (max-aspect-ratio: 1) {
@@ -262,7 +280,7 @@ canvas.holding { cursor: grabbing }
     grid-template:
       "header" auto
       "briefing" auto
-      "stage" minmax(26rem, 1fr)
+      "stage" minmax(0, 1fr)
       "console" auto
       / minmax(0, 1fr);
     gap: 0.4rem;
@@ -271,18 +289,18 @@ canvas.holding { cursor: grabbing }
 
   .game > header { gap: 0.2rem }
   h1 { font-size: 1.15rem }
-  .levels { grid-template-columns: repeat(14, minmax(0, 2.4rem)); gap: 2px }
-  .levels button { min-width: 0; font-size: 0.72rem }
-  .levels svg { width: 0.8rem; right: -0.15rem }
+  header .levels { grid-template-columns: repeat(14, minmax(0, 2.4rem)); gap: 2px }
+  header .levels button { min-width: 0; font-size: 0.72rem }
+  header .levels svg { width: 0.8rem; right: -0.15rem }
 
-  .briefing { grid-template-columns: 1fr auto; align-items: baseline; gap: 0.2rem; margin-top: 0.3rem }
+  .briefing { grid-template: auto auto / 1fr auto; align-items: baseline; gap: 0.2rem; margin-top: 0.3rem }
   .briefing h2 { order: -1; font-size: 1.2rem }
   .rule { font-size: 0.72rem; letter-spacing: 0 }
 
   /* These words change when a drag starts, and the table mustn't move under the finger. */
-  .story { grid-column: span 2; height: 3lh; overflow-y: auto; font-size: 0.85rem; line-height: 1.3 }
+  .story { grid-column: span 2; height: 3lh; font-size: 0.85rem; line-height: 1.3 }
 
-  .stage { position: relative; height: auto; margin: 0 -0.6rem }
+  .stage { margin: 0 -0.6rem }
 
   .console { grid-template-columns: minmax(0, 1fr) auto; gap: 0 0.5rem; padding: 0.5rem 0.75rem 0.1rem }
   .tally { height: 3.3rem }
@@ -297,4 +315,80 @@ canvas.holding { cursor: grabbing }
 
 @media (max-aspect-ratio: 3 / 4) {
   canvas { width: min(100cqw, 100cqh * 7 / 10); aspect-ratio: 7 / 10 }
+}
+
+/* On an upright phone, the table takes the whole width if it can, and the words get what's left. */
+
+@media (max-aspect-ratio: 1) and (height < 50rem) {
+  .game {
+    grid-template:
+      "briefing more" minmax(2.375rem, 1fr)
+      "stage stage" minmax(0, calc(100vw * 10 / 7))
+      "console console" auto
+      / minmax(0, 1fr) auto;
+    gap: 0;
+    padding: 0 0.3rem;
+  }
+
+  .game > header { display: none }
+  .more-button { grid-area: more; display: flex }
+  .stage { margin: 0 -0.3rem }
+
+  .briefing { grid-template: auto minmax(0, 1fr) / minmax(0, 1fr) auto; gap: 0 0.2rem; margin-top: 0.15rem }
+  .briefing h2 { overflow-x: clip; font-size: 0.95rem; text-overflow: ellipsis; white-space: nowrap }
+  .briefing p { margin: 0 }
+  .rule { font-size: 0.7rem; line-height: 1.1 }
+
+  .story { container-type: size; height: 100%; align-self: start; font-size: 0.8rem; line-height: 1rem }
+  .story p { display: -webkit-box; -webkit-box-orient: vertical; overflow: hidden }
+  @container (height < 4rem) { .story p { -webkit-line-clamp: 3 } .story p + p { display: none } }
+  @container (height < 3rem) { .story p { -webkit-line-clamp: 2 } }
+  @container (height < 2rem) { .story p { -webkit-line-clamp: 1 } }
+}
+
+/* The count takes one row and the buttons another, even on a tall phone. */
+
+@media (max-aspect-ratio: 1) and ((height < 50rem) or (width < 30rem)) {
+  .console { grid-template-columns: 36% minmax(0, 1fr); gap: 0; padding: 0; border: 0; background: none }
+  .tally { grid-column: span 2; display: flex; align-items: center; gap: 0.6rem; height: 1.55rem }
+  .tally [role="status"] { flex: none; font-size: 0.8rem; line-height: 1 }
+  .tally strong { font-size: 1.1rem; line-height: 1 }
+  .misses { min-height: 0; font-size: 0.7rem; line-height: 1.05 }
+  .actions { gap: 0.2rem }
+  .actions button { height: 2.5rem; min-height: 0; padding: 0 0.3rem; font-size: 0.8rem; line-height: 1.1; white-space: normal }
+  .tools { grid-column: auto }
+  .tools button { gap: 0; min-width: 0; height: 2.75rem; padding: 0; font-size: 0.72rem }
+}
+
+/* On a sideways phone, or in a low window, the column shrinks to give the table the whole height. */
+
+@media (aspect-ratio > 1) and (height < 40rem) {
+  .game {
+    grid-template-columns: clamp(13rem, 100vw - 100dvh * 10 / 7 - 0.6rem, 18.5rem) minmax(0, 1fr);
+    gap: 0.4rem 0;
+    padding: 0.3rem 0 0.3rem 0.6rem;
+  }
+
+  .game > header { gap: 0 }
+  h1 { font-size: 1rem }
+  header .levels { grid-template-columns: repeat(7, minmax(0, 2rem)); justify-content: space-between; gap: 0.2rem }
+  header .levels button { min-width: 0 }
+  .stage { margin-block: -0.3rem }
+
+  .briefing { gap: 0.1rem }
+  .briefing h2 { font-size: 1.2rem }
+  .briefing p { margin: 0 }
+  .rule { justify-self: start; font-size: 0.72rem; letter-spacing: 0 }
+  .story { font-size: 0.85rem; line-height: 1.3 }
+
+  .console { gap: 0; padding: 0.3rem 0.4rem 0 }
+  .tally strong { font-size: 1.2rem }
+  .misses { font-size: 0.75rem }
+  .balls, .actions svg { display: none }
+  .tools button { gap: 0; min-width: 0; height: 2.75rem; padding: 0 }
+}
+
+@media (aspect-ratio > 1) and (height < 23rem) {
+  .game > header { display: none }
+  .more-button { grid-area: briefing; justify-self: end; display: flex }
 }

@@ -1,4 +1,5 @@
 import icons { Icon }
+import widgets/dialog
 import widgets/tooltips
 import ./commands
 import ./controls { Actions, Tools }
@@ -28,13 +29,21 @@ view Page() {
       <LevelList/>
     </header>
     <Briefing level={session.play.board.level} is_won={session.play.is_won()}/>
+    <button
+      class="ghost more-button"
+      aria-haspopup="dialog"
+      on.click={commands.open_overlay(:more)}
+    >
+      <Icon name={icons.menu}/>"More"
+    </button>
     <Stage/>
     <section class="console" aria-label="Controls">
       <Tally board={session.play.board}/>
       <Actions/>
       <Tools/>
     </section>
-    if commands.shows_help { <Help on.close={commands.close_help()}/> }
+    if commands.overlay == :help { <Help on.close={commands.close_overlay()}/> }
+    if commands.overlay == :more { <More on.close={commands.close_overlay()}/> }
     <tooltips.Tooltips/>
   </main>
 }
@@ -56,7 +65,7 @@ view Masthead() {
       class="ghost icon"
       aria-label="How to play"
       data-tip="How to play"
-      on.click={commands.open_help()}
+      on.click={commands.open_overlay(:help)}
     >
       <Icon name={icons.circle_question_mark}/>
     </button>
@@ -69,13 +78,28 @@ view Briefing(level: Level, is_won: Bool) {
       "Level {session.level_index + 1} · exactly {Int(level.bounces).with_noun("bounce", "bounces")}"
     </p>
     <h2>{level.name}</h2>
-    <div class="story" aria-live="polite">
-      if is_won {
-        <p class="discovery"><strong>"All in! "</strong>{level.discovery}</p>
-        if not session.can_advance { <Standing/> }
-      } else {
-        <p>{level.brief}</p>
-      }
-    </div>
+    <div class="story" aria-live="polite"><Story level={level} is_won={is_won}/></div>
   </section>
+}
+
+view Story(level: Level, is_won: Bool) {
+  if is_won {
+    <p class="discovery"><strong>"All in! "</strong>{level.discovery}</p>
+    if not session.can_advance { <Standing/> }
+  } else {
+    <p>{level.brief}</p>
+  }
+}
+
+// What a phone has no room for beside the table.
+view More(on.close) {
+  level = session.play.board.level
+
+  <dialog.Dialog class="more" aria-label="Levels and words" on.close={on.close()}>
+    <Masthead/>
+    <LevelList on.choose={on.close()}/>
+    <h2>{level.name}</h2>
+    <Story level={level} is_won={session.play.is_won()}/>
+    <footer><button class="primary" on.click={on.close()}>"Back to the table"</button></footer>
+  </dialog.Dialog>
 }

@@ -14,15 +14,17 @@ pub const all: List<Command<Shortcut>> = [
   Command { id: Shortcut.help, label: "This help", keys: "?" },
 ]
 
-pub var shows_help = false
+pub type Overlay = help | more
+
+pub var overlay: Overlay? = none
 var listener = shortcuts.Listener()
 
-pub fn open_help() {
+pub fn open_overlay(wanted: Overlay) {
   session.cancel()
-  @shows_help = true
+  @overlay = wanted
 }
 
-pub fn close_help() { @shows_help = false }
+pub fn close_overlay() { @overlay = none }
 
 pub fn press(event: KeyEvent) {
   shortcut = @listener.press(event, all) else return
@@ -33,6 +35,6 @@ pub fn press(event: KeyEvent) {
     :reset => session.reset()
     :undo => session.undo()
     :redo => session.redo()
-    :help => open_help()
+    :help => open_overlay(:help)
   }
 }

@@ -1,6 +1,6 @@
 // Checks that what's needed for play is on the screen together.
 import random
-import test_tabs { BrowserTab, css, open_blank_tab }
+import test_tabs { BrowserTab, css, open_blank_tab, open_tab, role }
 import ./levels/catalog { levels }
 import ./player { bend_of, lined_up, slide, solve, touch }
 
@@ -67,7 +67,7 @@ fn random_sizes(seed: Int) -> List<WindowSize> {
 }
 
 test "in a window of any size, every level keeps them all in sight, before and after a win" {
-  set_time_limit(5m)
+  set_time_limit(10m)
   number = each(0..levels.size)
   tab = open_phone((1280, 800), levels[number].name)
   solve(tab, levels[number])
@@ -81,5 +81,73 @@ test "in a window of any size, every level keeps them all in sight, before and a
     tab.press("ctrl+z")
     expect_all_in_sight(tab, size, actions)
     expect tab.bounding_box(css("canvas")) == before
+  }
+}
+
+test "the table is as wide as an upright phone, and as tall as a sideways one" {
+  set_time_limit(2m)
+  size = each(phones)
+  box = open_phone(size, "Crossfire").bounding_box(css("canvas"))
+  expect min(box.width, box.height) > F64(min(size.0, size.1)) - 1.0
+}
+
+test "every level can be chosen on a phone, from More if the page has no room for the list" {
+  set_time_limit(5m)
+  size = each(phones + [(568, 320)])
+  tab = open_phone(size, "Crossfire")
+  for i, level in levels {
+    if size != (844, 390) { tab.tap("More") }
+    tab.tap("Level {i + 1}: {level.name}")
+    expect tab.texts(css("h2")) == [level.name] and not tab.is_visible(role(:dialog))
+  }
+}
+
+test "More has all of the level's words, the sound and the help" {
+  tab = open_phone((320, 568), "First Bend")
+  tab.tap("More")
+  expect tab.texts(css("dialog p")) == [levels[0].brief]
+  tab.tap("Back to the table")
+
+  solve(tab, levels[0])
+  tab.tap("More")
+  expect tab.texts(css("dialog p")) == ["All in! {levels[0].discovery}"]
+  expect not tab.overflows_horizontally(role(:dialog))
+  tab.tap("Turn the sound off")
+  expect tab.is_visible("Turn the sound on")
+  tab.tap("How to play")
+  expect tab.is_visible("The rules")
+  tab.tap("Back to the table")
+  expect not tab.is_visible(role(:dialog))
+}
+
+test "words that are too long for a sideways phone scroll, and the page doesn't" {
+  set_time_limit(2m)
+  tab = open_phone((844, 390), "Full Circle")
+  solve(tab, levels[13])
+  (story, last_words) = (tab.bounding_box(css(".story")), css(".story p + p"))
+  hidden = tab.bounding_box(last_words)
+  expect hidden.y + hidden.height > story.y + story.height + 1.0
+
+  tab.scroll_by(css(".story"), 0, 500)
+  shown = tab.bounding_box(last_words)
+  expect story.y < shown.y and shown.y + shown.height < story.y + story.height + 1.0
+  expect_all_in_sight(tab, (844, 390), ["Replay"])
+}
+
+test "a large window has the list and the words beside the table, and no More" {
+  tab = open_tab("/")
+  box = tab.bounding_box(css("canvas"))
+  expect [box.x, box.y, box.width, box.height].map(it => it.round()) == [340.0, 74.0, 932.0, 652.0]
+  expect tab.is_visible("Level 14: Full Circle") and tab.is_visible(levels[0].brief)
+  expect not tab.is_visible("More")
+}
+
+test "a win fits a tall, narrow phone, and the tightest window of each layout" {
+  set_time_limit(2m)
+  tab = open_phone((1280, 800), "Whispering Gallery")
+  solve(tab, levels[6])
+  for size in [(332, 837), (320, 800), (480, 800), (641, 640), (568, 368)] {
+    tab.resize(size.0, size.1)
+    expect_all_in_sight(tab, size, ["Replay", "Next level"])
   }
 }

@@ -10,7 +10,7 @@ table standing(medal: Medal) -> Str {
   :unaided  => ", solved with no hint"
 }
 
-pub view LevelList() {
+pub view LevelList(on.choose) {
   <nav class="levels" aria-label="Levels">
     for i, level in levels key i {
       medal = session.medal(level)
@@ -19,7 +19,10 @@ pub view LevelList() {
         aria-label="Level {i + 1}: {level.name}{standing(medal)}"
         aria-current={if i == session.level_index { "step" } else { none }}
         data-tip="{level.name}{standing(medal)}"
-        on.click={session.open_level(i)}
+        on.click={
+          session.open_level(i)
+          on.choose()
+        }
       >
         "{i + 1}"
         if medal == :unaided { <Icon name={icons.star}/> }
