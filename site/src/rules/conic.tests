@@ -5,12 +5,8 @@ import ../levels/one_bounce { first_bend, sunbeams, the_bulge, whispering_galler
 import ../levels/two_bounces { off_the_rail }
 import ./geometry { distance_to_segment, point }
 import ./level { Level }
-import ./samples { with_pegs }
+import ./samples { solved, with_pegs }
 import ./shot { ball_radius }
-
-fn solved(level: Level) -> Board {
-  Board.shaped(level, level.answer()) else panic("the answer is allowed")
-}
 
 fn eccentricity_of(level: Level) -> F64 { conics_found(solved(level))[0].eccentricity.length() }
 

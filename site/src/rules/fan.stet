@@ -11,6 +11,8 @@ pub type Aim =
 pub data Fan { color: Color = :amber, count: Size, aim: Aim } where count >= 2
 
 pub fn Fan.balls(self) -> List<Ball> {
+  claim result.size == @count and every ball in result { ball.color == @color }
+
   List.filled_by(@count, i => Ball { color: @color, ray: @aim.ray(F64(i) / F64(@count - 1)) })
 }
 

@@ -40,7 +40,12 @@ pub data Level {
   pillars: List<Disc> = [],
 }
 
-pub fn Level.balls(self) -> List<Ball> { @fans.flat_map(fan => fan.balls()) }
+pub fn Level.balls(self) -> List<Ball> {
+  claim result.size == @fans.sum(fan => fan.count)
+
+  @fans.flat_map(fan => fan.balls())
+}
+
 pub fn Level.unbent(self) -> List<Int> { List.filled(@knots.size, 0) }
 pub fn Level.answer(self) -> List<Int> { @knots.map(knot => knot.answer) }
 

@@ -17,12 +17,41 @@ const fade_time = 0.6
 // One ball on its way along `board.shots[shot]`. Once it has stopped, `faded` rises from 0 to 1.
 pub data Rolling { shot: Int, travel: F64, faded: F64 }
 
+spec fn wave_travel(wave: Int, seconds: F64) -> F64 { (seconds - F64(wave) * wave_gap) * speed }
+
+spec fn has_ball_for_each(balls: [Rolling], shots: [Shot], travel: F64) -> Bool {
+  every i, shot in shots {
+    if 0.0 <= travel < shot.length() { balls.has(Rolling { shot: i, travel, faded: 0.0 }) }
+  }
+}
+
 // The balls that can be seen this long after the shot.
 pub fn balls_at(board: Board, seconds: F64) -> List<Rolling> {
+  // Every wave has a ball for every shot, which is in full view until it gets to the end.
+  claim every wave in 0..waves(board) {
+    has_ball_for_each(result, board.shots, wave_travel(wave, seconds))
+  }
+
+  // There are no others, so each ball keeps a steady speed.
+  claim every ball in result {
+    0 <= ball.shot < board.shots.size
+      and ball.travel >= 0.0
+      and any wave in 0..waves(board) { ball.travel == wave_travel(wave, seconds) }
+  }
+
   var balls = List<Rolling>()
   for wave in 0..waves(board) {
+    invariant every sent in 0..wave {
+      has_ball_for_each(balls, board.shots, wave_travel(sent, seconds))
+    }
+
     travel = (seconds - F64(wave) * wave_gap) * speed
     for i, shot in board.shots {
+      invariant has_ball_for_each(balls, board.shots[..i], travel)
+      invariant every sent in 0..wave {
+        has_ball_for_each(balls, board.shots, wave_travel(sent, seconds))
+      }
+
       faded = max(travel - shot.length(), 0.0) / speed / fade_time
       if travel >= 0.0 and faded < 1.0 { balls.push(Rolling { shot: i, travel, faded }) }
     }
@@ -38,6 +67,8 @@ pub fn duration(board: Board) -> F64 {
 }
 
 fn waves(board: Board) -> Int {
+  claim if board.is_solved() { result > 1 } else { result == 1 }
+
   if board.is_solved() { winning_waves } else { 1 }
 }
 

@@ -1,5 +1,6 @@
+import ../levels/catalog { levels }
 import ./geometry { distance, point }
-import ./samples { square }
+import ./samples { solved, square, with_pegs }
 
 fn is_at(spot: Point, x: F64, y: F64) -> Bool { distance(spot, point(x, y)) < 1e-5 }
 
@@ -26,11 +27,21 @@ test "an unsolved table plays each ball once, and a solved one sends waves" {
   expect balls_at(board, 0.5).size == 9
 }
 
+test "every level releases all of its balls, and a win does so in each wave" {
+  counts = [7, 9, 9, 8, 12, 10, 15, 8, 8, 10, 14, 14, 12, 24]
+  for i, level in levels {
+    wave = List.filled_by(counts[i], shot => shot)
+    expect balls_at(Board(level), 0.2).map(ball => ball.shot) == wave
+    expect balls_at(solved(level), 0.2).map(ball => ball.shot) == wave + wave
+  }
+}
+
 test "a roll lasts until its last ball has faded" {
-  var board = Board(square())
-  _ = board.bend_toward([each(0, 30), 0, 0, 0, 0])
-  expect not balls_at(board, duration(board) - 0.01).is_empty()
-  expect balls_at(board, duration(board) + 0.01).is_empty()
+  squares = [0, 30].map(bend => with_pegs(square(), [bend]))
+  for board in squares + levels.map(level => Board(level)) + levels.map(solved) {
+    expect not balls_at(board, duration(board) - 0.01).is_empty()
+    expect balls_at(board, duration(board) + 0.01).is_empty()
+  }
 }
 
 test "a bounce and a pot are heard when they happen" {

@@ -41,3 +41,7 @@ pub fn with_pegs(level: Level, positions: [Int]) -> Board {
   for i, peg in level.pegs() { bends[peg] = positions[i] }
   Board.shaped(level, bends) else panic("the level allows this shape")
 }
+
+pub fn solved(level: Level) -> Board {
+  Board.shaped(level, level.answer()) else panic("the answer is allowed")
+}
