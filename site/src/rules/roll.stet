@@ -72,6 +72,20 @@ fn waves(board: Board) -> Int {
   if board.is_solved() { winning_waves } else { 1 }
 }
 
+// What's left of a distance after this many legs.
+spec fn left_after(shot: Shot, legs: Int, travel: F64) -> F64 {
+  require 0 <= legs <= shot.legs.size
+
+  if legs == 0 { return max(travel, 0.0) }
+  left_after(shot, legs - 1, travel) - shot.legs[legs - 1].length
+}
+
+spec fn has_passed(shot: Shot, legs: Int, travel: F64) -> Bool {
+  require 0 <= legs <= shot.legs.size
+
+  every i in 0..legs { left_after(shot, i, travel) > shot.legs[i].length }
+}
+
 // Where a ball is after going this far. It stays at the end of its path once it gets there.
 pub fn position(shot: Shot, travel: F64) -> Point {
   // A played ball is never off its previewed path.
@@ -81,8 +95,20 @@ pub fn position(shot: Shot, travel: F64) -> Point {
     }
   }
 
+  // It skips nothing: it's as far along each leg as the legs before it leave over, and it's only
+  // held at the end once it has passed them all.
+  claim every i, leg in shot.legs {
+    if has_passed(shot, i, travel) and left_after(shot, i, travel) <= leg.length {
+      identical(result, leg.ray.at(left_after(shot, i, travel)))
+    }
+  }
+
+  claim if has_passed(shot, shot.legs.size, travel) { identical(result, shot.last_leg().end()) }
+
   var along = max(travel, 0.0)
-  for leg in shot.legs {
+  for i, leg in shot.legs {
+    invariant identical(along, left_after(shot, i, travel))
+
     if 0.0 <= along <= leg.length { return leg.ray.at(along) }
     along -= leg.length
   }

@@ -13,6 +13,27 @@ test "a ball goes along its legs in turn, and stays at the end" {
   }
 }
 
+test "on every level, a ball is as far along its path as it has traveled, with its trail behind" {
+  level = levels[each(0..levels.size)]
+  for shot in Board(level).shots + solved(level).shots {
+    corners = shot.legs.map(leg => leg.ray.from) + [shot.last_leg().end()]
+    var passed = 0.0
+    for i in 1..corners.size {
+      (from, to) = (corners[i - 1], corners[i])
+      for share in [0.01, 0.25, 0.5, 0.75, 0.99] {
+        travel = passed + distance(from, to) * share
+        expect distance(position(shot, travel), from.mix(to, share)) < 1e-9
+        expect trail(shot, 0, travel) == corners[..i] + [position(shot, travel)]
+      }
+
+      passed += distance(from, to)
+    }
+
+    expect shot.length().is_near(passed, 1e-9)
+    expect position(shot, passed + 1.0) == corners.last()
+  }
+}
+
 test "a trail bends at a bounce, and doesn't cut across it" {
   [tail, bounce, head] = trail(left_shot(), 150, 230) else panic("a trail of three points")
   expect is_at(tail, 100, 50) and is_at(bounce, 100, 0) and is_at(head, 100, 30)
