@@ -1,6 +1,21 @@
 // What the page tests do as a player would. Positions are in the room's units.
-import test_tabs { BrowserTab, TestColor, css, wait }
+import json
+import test_tabs { BrowserTab, TestColor, css, open_blank_tab, wait }
+import ./rules/board { Board }
+import ./rules/geometry { Point }
 import ./rules/level { Level }
+import ./rules/progress { Progress }
+import ./rules/shot { Color }
+
+// Opens the page as if it had been left on this board.
+pub fn open_board(board: Board) -> BrowserTab {
+  var saved = Progress { last_opened: board.level.name }
+  saved.remember(board)
+  tab = open_blank_tab()
+  tab.store(:local, "progress", json.encode(saved))
+  tab.visit("/")
+  tab
+}
 
 fn canvas() -> Text { css("canvas") }
 
@@ -47,12 +62,27 @@ pub fn bend_of(tab: BrowserTab, peg: Int) -> Int? {
 
 pub fn lined_up(tab: BrowserTab) -> Text { tab.texts(css(".tally strong")).join("") }
 
+// The table mustn't be turned.
+pub fn colors_at(tab: BrowserTab, spots: [Point]) -> List<TestColor> {
+  scale = tab.bounding_box(canvas()).width / 1000.0
+  spots.map(spot => tab.color_at(canvas(), spot.x * scale, spot.y * scale))
+}
+
 pub type Seen = floor | cloth | rubber | wood | hole | amber | blue | white
+
+pub table paint_of(color: Color) -> Seen {
+  :amber => :amber
+  :blue  => :blue
+}
 
 // What the canvas shows at a point, going by its color.
 pub fn look_at(tab: BrowserTab, x: F64, y: F64) -> Seen {
   (left, top) = pixel(tab, x, y)
-  TestColor { r, g, b, a } = tab.color_at(canvas(), left, top)
+  seen_as(tab.color_at(canvas(), left, top))
+}
+
+pub fn seen_as(color: TestColor) -> Seen {
+  TestColor { r, g, b, a } = color
   if a < 128 { return :floor }
   if r > 170 and g > 170 and b > 170 { return :white }
   if r > 150 and g > 130 and r > b + 60 { return :amber }

@@ -3,9 +3,9 @@ import ../levels/catalog { levels }
 import ../levels/finale { full_circle }
 import ../levels/one_bounce { first_bend, sunbeams, the_bulge, whispering_gallery }
 import ../levels/two_bounces { off_the_rail }
-import ./geometry { distance_to_segment, point }
+import ./geometry { point }
 import ./level { Level }
-import ./samples { solved, with_pegs }
+import ./samples { distance_to_curve, solved, with_pegs }
 import ./shot { ball_radius }
 
 fn eccentricity_of(level: Level) -> F64 { conics_found(solved(level))[0].eccentricity.length() }
@@ -43,17 +43,6 @@ test "a near miss has no curve, and nor has a win of two bounces" {
 fn other_focus(curve: Conic) -> Point {
   curve.focus
     + curve.eccentricity * (2.0 * curve.size / (1.0 - curve.eccentricity.length_squared()))
-}
-
-fn distance_to_curve(spot: Point, curve: Conic) -> F64 {
-  var nearest = F64.infinity()
-  for degrees in 0..360 {
-    from = curve.point_toward(heading(F64(degrees))) else continue
-    to = curve.point_toward(heading(F64(degrees + 1))) else continue
-    nearest = min(nearest, distance_to_segment(spot, from, to))
-  }
-
-  nearest
 }
 
 test "a win that stands off the true parabola still has one" {

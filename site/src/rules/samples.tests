@@ -1,7 +1,8 @@
-// Levels and boards for the tests to share.
+// Levels, boards and measures for the tests to share.
 import ./board { Board }
+import ./conic { Conic }
 import ./fan { Fan }
-import ./geometry { Disc, disc, point }
+import ./geometry { Disc, Point, disc, distance_to_segment, heading, point }
 import ./level { Knot, Level }
 import ./shot { Pocket }
 
@@ -44,4 +45,15 @@ pub fn with_pegs(level: Level, positions: [Int]) -> Board {
 
 pub fn solved(level: Level) -> Board {
   Board.shaped(level, level.answer()) else panic("the answer is allowed")
+}
+
+pub fn distance_to_curve(spot: Point, curve: Conic) -> F64 {
+  var nearest = F64.infinity()
+  for degrees in 0..360 {
+    from = curve.point_toward(heading(F64(degrees))) else continue
+    to = curve.point_toward(heading(F64(degrees + 1))) else continue
+    nearest = min(nearest, distance_to_segment(spot, from, to))
+  }
+
+  nearest
 }
