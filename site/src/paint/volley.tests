@@ -1,11 +1,15 @@
 // Reads the rolling balls back from the canvas. A page's clock moves only while a test waits, so
 // it's known where each ball should be.
-import test_tabs { BrowserTab, wait }
+import test_tabs { BrowserTab, TestColor, wait }
 import ../levels/catalog { levels }
-import ../player { colors_at, open_board, paint_of, seen_as }
+import ../levels/finale { full_circle }
+import ../levels/one_bounce { first_bend }
+import ../levels/two_colors { cats_cradle, crossfire }
+import ../player { colors_at, open_board, paint_of, seen_as, solve }
 import ../rules/conic { conics_found }
 import ../rules/geometry { Point, distance, point }
 import ../rules/samples { distance_to_curve, solved }
+import ../rules/shot { Color }
 
 with test_tabs
 
@@ -76,4 +80,56 @@ test "on every level, a win paints wave after wave, with each ball on its own pa
     // The middle of a narrow fan is too crowded for every ball to be seen alone.
     expect not expect_balls(tab, board, seconds).is_empty()
   }
+}
+
+// A spot on each side of a ball, which only its glow reaches, and one that only its tail does.
+fn spots_to_light(shot: Shot, travel: F64) -> List<Point> {
+  center = position(shot, travel)
+  side = (center - position(shot, travel - 0.01)).normalize_or_zero().perpendicular() * 10.0
+  [center + side, center - side, position(shot, travel - 35.0)]
+}
+
+// A glow adds about 55 to these spots, and the dimming lamp takes up to 20 from one on a path.
+fn is_lit_up(before: TestColor, after: TestColor, color: Color) -> Bool {
+  (red, blue) = (after.r - before.r, after.b - before.b)
+  if color == :amber { red >= 30 and red > blue } else { blue >= 30 and blue > red }
+}
+
+// At these times the first wave is well spread out, and on cloth that no ball has lit before.
+test "a win gives every ball a glow and a tail of its own color" {
+  set_time_limit(5m)
+  (level, time, travel) =
+    each((full_circle, 300ms, 138.0), (crossfire, 700ms, 322.0), (cats_cradle, 1600ms, 736.0))
+  tab = open_board(Board(level))
+  tab.set_frame_rate(10)
+  solve(tab, level)
+  shots = solved(level).shots
+
+  wait(time - 200ms)
+  unlit = shots.map(shot => colors_at(tab, spots_to_light(shot, travel)))
+  wait(200ms)
+  for i, shot in shots {
+    for spot, lit in colors_at(tab, spots_to_light(shot, travel)) {
+      expect is_lit_up(unlit[i][spot], lit, shot.color)
+    }
+  }
+}
+
+test "the later waves glow too, on a cloth that's dark until the last ball has gone" {
+  set_time_limit(5m)
+  board = solved(first_bend)
+  tab = open_board(board)
+  tab.set_frame_rate(5)
+  spots = expected_balls(board, 3.2).flat_map(it => spots_to_light(board.shots[it.shot], it.travel))
+  bare_cloth = point(250, 560)
+  (resting, lamplit) = (colors_at(tab, spots), colors_at(tab, [bare_cloth])[0])
+
+  tab.click("Replay")
+  wait(3200ms)
+  dimmed = colors_at(tab, [bare_cloth])[0]
+  expect dimmed.g < lamplit.g / 2 and dimmed.r < 10
+  for lit in colors_at(tab, spots) { expect lit.r >= 45 }
+
+  wait(3s)
+  expect colors_at(tab, spots) == resting and colors_at(tab, [bare_cloth]) == [lamplit]
 }
