@@ -38,9 +38,71 @@ pub fn Disc.grown(self, margin: F64) -> Disc { Disc { center: @center, radius: @
 
 // How far a ray that starts outside the disc travels before it enters, if it ever does.
 pub fn Disc.entry(self, ray: Ray) -> F64? {
+  // The ray is then on the rim, and hasn't yet passed the middle.
+  claim if is_in_range(self, ray) and result is some(travel) {
+    @excess(ray.at(travel)).abs() <= 1e-3 and travel <= ray.travel_to(@center)
+  }
+
+  // A ray that's said to miss never gets inside.
+  claim if is_in_range(self, ray) and result is none and @excess(ray.from) >= 0.0 {
+    every travel: F64 {
+      if 0.0 <= travel <= 2000.0 { @excess(ray.at(travel)) >= -1e-3 }
+    }
+  }
+
   (nearest, gap) = (ray.travel_to(@center), ray.side_of(@center))
-  if not (nearest > 0.0 and gap.abs() < @radius) { return none }
+  if not (nearest > 0.0 and gap.abs() < @radius) {
+    prove every travel: F64 {
+      if is_in_range(self, ray) and @excess(ray.from) >= 0.0 and 0.0 <= travel <= 2000.0 {
+        @excess(ray.at(travel)) >= -1e-3
+      }
+    } by {
+      stays_outside(self, ray, travel)
+    }
+
+    return none
+  }
+
+  prove if is_in_range(self, ray) { @radius * @radius - gap * gap >= 0.0 }
   nearest - (@radius * @radius - gap * gap).sqrt()
+}
+
+// The square of a point's distance from the center, less that of the radius.
+spec fn Disc.excess(self, spot: Point) -> F64 {
+  (spot - @center).length_squared() - @radius * @radius
+}
+
+spec fn is_in_range(disc: Disc, ray: Ray) -> Bool {
+  is_unit(ray.direction)
+    and is_near_room(ray.from)
+    and is_near_room(disc.center)
+    and 0.0 <= disc.radius <= 1000.0
+}
+
+spec fn is_near_room(spot: Point) -> Bool { spot.x.abs() <= 2000.0 and spot.y.abs() <= 2000.0 }
+
+proof fn stays_outside(hole: Disc, ray: Ray, travel: F64) {
+  require is_in_range(hole, ray) and hole.excess(ray.from) >= 0.0 and 0.0 <= travel <= 2000.0
+  require not (ray.travel_to(hole.center) > 0.0 and ray.side_of(hole.center).abs() < hole.radius)
+  claim hole.excess(ray.at(travel)) >= -1e-3
+
+  (nearest, gap) = (ray.travel_to(hole.center), ray.side_of(hole.center))
+  if nearest > 0.0 {
+    ahead = (travel - nearest) * (travel - nearest)
+    beside = gap * gap - hole.radius * hole.radius
+    prove ahead >= 0.0
+    prove beside >= 0.0
+    prove (hole.excess(ray.at(travel)) - ahead - beside).abs() <= 5e-4
+  } else {
+    prove travel * nearest <= 0.0
+    prove travel * travel >= 0.0
+    prove (
+      hole.excess(ray.at(travel))
+        - hole.excess(ray.from)
+        - travel * travel
+        + 2.0 * (travel * nearest)
+    ).abs() <= 5e-4
+  }
 }
 
 pub spec fn is_unit(v: Point) -> Bool {

@@ -67,6 +67,8 @@ pub fn Level.outline(self, bends: [Int]) -> Outline {
 }
 
 pub fn Level.table(self, bends: [Int]) -> Table {
+  claim identical(result.pockets, @pockets) and identical(result.posts, @posts)
+
   Table { outline: @outline(bends), pockets: copy @pockets, posts: copy @posts }
 }
 

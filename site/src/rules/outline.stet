@@ -54,15 +54,46 @@ pub data Contact { travel: F64, tangent: Point }
 
 // Where a ray that starts on the table first meets the cushion.
 pub fn Outline.contact(self, ray: Ray) -> Contact? {
+  // It's the nearest of the crossings ahead, and the tangent is the curve's at that spot.
+  claim if result is some(found) {
+    found.travel > 0.0 and any curve in @curves {
+      any t in curve.exits(ray) {
+        identical(found, Contact { travel: ray.travel_to(curve.at(t)), tangent: curve.tangent(t) })
+      }
+    }
+  }
+
+  claim every curve in @curves {
+    every t in curve.exits(ray) {
+      if ray.travel_to(curve.at(t)) > 0.0 {
+        result is some(found) and found.travel <= ray.travel_to(curve.at(t))
+      }
+    }
+  }
+
   var contacts = List<Contact>()
-  for curve in @curves {
-    for t in curve.exits(ray) {
+  for i, curve in @curves {
+    invariant every done in @curves[..i] { lists_all(contacts, ray, done, done.exits(ray)) }
+
+    exits = curve.exits(ray)
+    for j, t in exits {
+      invariant every done in @curves[..i] { lists_all(contacts, ray, done, done.exits(ray)) }
+      invariant lists_all(contacts, ray, curve, exits[..j])
+
       travel = ray.travel_to(curve.at(t))
       if travel > 0.0 { contacts.push(Contact { travel, tangent: curve.tangent(t) }) }
     }
   }
 
   contacts.min_by(contact => contact.travel)
+}
+
+spec fn lists_all(contacts: [Contact], ray: Ray, curve: Curve, exits: [F64]) -> Bool {
+  every t in exits {
+    if ray.travel_to(curve.at(t)) > 0.0 {
+      any contact in contacts { contact.travel == ray.travel_to(curve.at(t)) }
+    }
+  }
 }
 
 // A close likeness, for measuring the room round obstacles. Balls never bounce off it.

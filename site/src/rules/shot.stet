@@ -1,6 +1,6 @@
 // The path of one ball, and whether it scores. No other ball is passed in, so none can affect it.
 import ./geometry { Disc, Point, Ray, reflect }
-import ./outline { Outline }
+import ./outline { Contact, Outline }
 
 pub const ball_radius = 7.0
 
@@ -41,6 +41,56 @@ pub spec fn is_potted(shot: Shot, bounces: u8) -> Bool {
     and pocket.color == shot.color
 }
 
+// Where the cushion is looked for from, after these legs: the cue, or a hair short of the bounce.
+spec fn lookout_after(cue: Point, legs: [Leg]) -> Point {
+  last = legs.last() else return cue
+  lookout_after(cue, legs[..legs.size - 1]) + last.ray.direction * (last.length * nearly_all)
+}
+
+// The ball touches no post, and crosses no pocket's rim, before it has gone this far.
+spec fn is_clear_of(posts: [Disc], pockets: [Pocket], ray: Ray, travel: F64) -> Bool {
+  posts.all(post => not enters_before(post.grown(ball_radius), ray, travel))
+    and pockets.all(pocket => not enters_before(pocket.disc, ray, travel))
+}
+
+spec fn enters_before(disc: Disc, ray: Ray, travel: F64) -> Bool {
+  disc.entry(ray) is some(entry) and entry < travel
+}
+
+// The ball gets to this thing on the table after going this far, with no cushion before it.
+spec fn meets(table: Table, ray: Ray, cushion: Contact, stop: Stop, travel: F64) -> Bool {
+  match stop {
+    :cushion(tangent) => identical(cushion, Contact { travel, tangent })
+    :post => travel < cushion.travel
+      and any post in table.posts { post.grown(ball_radius).entry(ray) == travel }
+    :pocket(pocket) =>
+      travel < cushion.travel and is_on(table, pocket) and pocket.disc.entry(ray) == travel
+  }
+}
+
+spec fn is_on(table: Table, pocket: Pocket) -> Bool {
+  any other in table.pockets { identical(other, pocket) }
+}
+
+spec fn ends_at_first_thing(table: Table, leg: Leg, lookout: Point) -> Bool {
+  cushion = table.outline.contact(Ray { ..leg.ray, from: lookout }) else return false
+  var travel = leg.length
+  if leg.stop is :pocket(pocket) {
+    if not ends_in(leg, pocket.disc) { return false }
+    travel = pocket.disc.entry(leg.ray) else return false
+  }
+
+  meets(table, leg.ray, cushion, leg.stop, travel)
+    and is_clear_of(table.posts, table.pockets, leg.ray, travel)
+}
+
+// The ball rolls forward until it's level with the middle, and is then within the rim.
+pub spec fn ends_in(leg: Leg, hole: Disc) -> Bool {
+  leg.length > 0.0
+    and leg.length == leg.ray.travel_to(hole.center)
+    and leg.ray.side_of(hole.center).abs() < hole.radius
+}
+
 // Follows a ball until it drops or hits a post. If it has used up its bounces, it can't score any
 // more, so it stops at the next cushion.
 pub fn trace_shot(table: Table, ball: Ball, bounces: u8) -> Shot {
@@ -50,10 +100,30 @@ pub fn trace_shot(table: Table, ball: Ball, bounces: u8) -> Shot {
   // The ball only ever turns at a cushion, and by the law of reflection.
   claim every i in 1..result.legs.size { is_bounce(result.legs[i - 1], result.legs[i].ray) }
 
+  // What stops each leg is on the table, the ball gets to it, and nothing else comes sooner.
+  claim every i, leg in result.legs {
+    ends_at_first_thing(table, leg, lookout_after(ball.ray.from, result.legs[..i]))
+  }
+
+  // No ball is given an extra bounce, or denied one.
+  claim result.legs.size <= Int(bounces) + 1
+  claim if result.last_leg().stop is :cushion(_) { result.legs.size == Int(bounces) + 1 }
+
   claim result.scores() == is_potted(result, bounces)
+  claim if result.scores() {
+    any pocket in table.pockets {
+      pocket.color == ball.color and ends_in(result.last_leg(), pocket.disc)
+    }
+  }
 
   var legs = List<Leg>(), lookout = ball.ray.from, leg = run(table, ball.ray, ball.ray.from)
   while legs.size < Int(bounces) {
+    invariant identical(lookout, lookout_after(ball.ray.from, legs))
+    invariant ends_at_first_thing(table, leg, lookout)
+    invariant every i, earlier in legs {
+      ends_at_first_thing(table, earlier, lookout_after(ball.ray.from, legs[..i]))
+    }
+
     :cushion(tangent) = leg.stop else break
     legs.push(leg)
     rebound = Ray { from: leg.end(), direction: reflect(leg.ray.direction, tangent) }
@@ -77,16 +147,24 @@ fn judge(stop: Stop, color: Color, bounces_left: Int) -> Outcome {
 
 // The straight run to the first thing in the ball's way, as seen from `lookout`.
 fn run(table: Table, ray: Ray, lookout: Point) -> Leg {
+  claim identical(result.ray, ray) and ends_at_first_thing(table, result, lookout)
+
   contact = table.outline.contact(Ray { ..ray, from: lookout })
     else panic("the cushion goes all the way round the table")
   var nearest = contact.travel, stop = Stop.cushion(contact.tangent)
-  for post in table.posts {
+  for i, post in table.posts {
+    invariant is_clear_of(table.posts[..i], [], ray, nearest)
+    invariant meets(table, ray, contact, stop, nearest)
+
     if post.grown(ball_radius).entry(ray) is some(travel) and travel < nearest {
       (nearest, stop) = (travel, Stop.post)
     }
   }
 
-  for pocket in table.pockets {
+  for i, pocket in table.pockets {
+    invariant is_clear_of(table.posts, table.pockets[..i], ray, nearest)
+    invariant meets(table, ray, contact, stop, nearest)
+
     if pocket.disc.entry(ray) is some(travel) and travel < nearest {
       (nearest, stop) = (travel, Stop.pocket(pocket))
     }
