@@ -1,7 +1,9 @@
 // Checks the shots on randomly bent tables against a slow, plain model of the cushion: a chain of
 // very short straight lines.
 import ../rules/board { Board }
+import ../rules/curve { Curve }
 import ../rules/geometry { Point, Polygon, distance, distance_to_segment }
+import ../rules/samples { solved }
 import ../rules/shot { Leg }
 import ./catalog { levels }
 
@@ -17,24 +19,43 @@ fn bent_board(number: u8, shares: [u8; 12]) -> Board {
   board
 }
 
+// A point of the curve that a canvas would draw, found without the game's own formula.
+fn point_on(curve: Curve, t: F64) -> Point {
+  middle = curve.start_control.mix(curve.end_control, t)
+  early = curve.start.mix(curve.start_control, t).mix(middle, t)
+  late = middle.mix(curve.end_control.mix(curve.end, t), t)
+  early.mix(late, t)
+}
+
 fn chain(board: Board, links: Size) -> Polygon {
   Polygon {
     corners: board.table.outline.curves.flat_map(
-      curve => List.filled_by(links, i => curve.at(F64(i) / F64(links)))
+      curve => List.filled_by(links, i => point_on(curve, F64(i) / F64(links)))
     ),
   }
 }
 
-fn nearest_link(edge: Polygon, spot: Point) -> (Point, Point) {
-  var best = (spot, spot), gap = F64.infinity()
-  for i, from in edge.corners {
-    to = edge.corners[(i + 1) % edge.corners.size]
-    if distance_to_segment(spot, from, to) < gap {
-      (best, gap) = ((from, to), distance_to_segment(spot, from, to))
-    }
+// Each round looks ten times as closely around the best place so far.
+fn nearest_t(curve: Curve, spot: Point) -> F64 {
+  var best = 0.5, step = 0.05
+  for _ in 0..10 {
+    places = List.filled_by(21, i => (best + F64(i - 10) * step).clamp(0.0, 1.0))
+    best = places.min_by(t => distance(point_on(curve, t), spot)) else panic("there are 21")
+    step /= 10.0
   }
 
   best
+}
+
+// A tiny link, with its middle at the point of the cushion that's nearest to the spot.
+fn nearest_link(board: Board, spot: Point) -> (Point, Point) {
+  links = board.table.outline.curves.map(curve => {
+    t = nearest_t(curve, spot)
+    (point_on(curve, t - 1e-6), point_on(curve, t + 1e-6))
+  })
+
+  links.min_by(((from, to)) => distance_to_segment(spot, from, to))
+    else panic("a table has an edge")
 }
 
 fn degrees_between(from: Point, to: Point) -> F64 {
@@ -49,25 +70,50 @@ fn is_at_corner(board: Board, spot: Point) -> Bool {
   false
 }
 
-test "every bounce is on the cushion, and leaves it at the angle that it arrived" (
-  number: u8,
-  shares: [u8; 12],
-) {
-  set_time_limit(120s)
-  board = bent_board(number, shares)
-  edge = chain(board, 400)
+// A ten-thousandth of a degree is under a thousandth of a unit at a pocket 400 away.
+fn expect_true_bounces(board: Board) {
   for shot in board.shots {
     for i in 1..shot.legs.size {
       spot = shot.legs[i].ray.from
-      (from, to) = nearest_link(edge, spot)
-      expect distance_to_segment(spot, from, to) < 0.01
+      (from, to) = nearest_link(board, spot)
+      expect distance_to_segment(spot, from, to) < 1e-5
 
       // A corner has no one direction.
       if is_at_corner(board, spot) { continue }
       arrived = degrees_between(to - from, shot.legs[i - 1].ray.direction)
       left = degrees_between(to - from, shot.legs[i].ray.direction)
-      expect (arrived + left).abs() < 1.0
+      expect (arrived + left).abs() < 1e-4 and left > 0.0
     }
+  }
+}
+
+test "every bounce is on the cushion, and leaves it at the angle that it arrived" (
+  number: u8,
+  shares: [u8; 12],
+) {
+  set_time_limit(120s)
+  expect_true_bounces(bent_board(number, shares))
+}
+
+test "the bounces are true on every level, at its start and at its answer" {
+  level = levels[each(0..levels.size)]
+  expect_true_bounces(Board(level))
+  expect_true_bounces(solved(level))
+}
+
+test "the cushion goes through every knot, and has a kink only at a corner" (
+  number: u8,
+  shares: [u8; 12],
+) {
+  set_time_limit(120s)
+  board = bent_board(number, shares)
+  curves = board.table.outline.curves
+  for i, knot in board.level.knots {
+    (before, after) = (curves[(i + curves.size - 1) % curves.size], curves[i])
+    expect before.end == after.start
+      and after.start == knot.home + knot.outward * F64(board.bends[i])
+    turn = degrees_between(before.end - before.end_control, after.start_control - after.start)
+    expect knot.is_corner or turn.abs() < 1e-9
   }
 }
 
