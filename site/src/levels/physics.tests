@@ -146,3 +146,19 @@ test "no ball leaves the cloth, goes through a post or rolls over a pocket" (
     }
   }
 }
+
+// The game's own check measures a coarser polygon, which may be out by half a unit.
+test "the curve itself keeps 6 from what's on the cloth, and the rail's 36 from a pillar" (
+  number: u8,
+  shares: [u8; 12],
+) {
+  set_time_limit(120s)
+  board = bent_board(number, shares)
+  edge = chain(board, 200)
+  for thing in board.level.posts + board.level.pockets.map(pocket => pocket.disc) {
+    expect edge.depth(thing.center) - thing.radius > 5.5
+  }
+
+  for shot in board.shots { expect edge.depth(shot.legs[0].ray.from) - 7.0 > 5.5 }
+  for pillar in board.level.pillars { expect -edge.depth(pillar.center) - pillar.radius > 35.5 }
+}

@@ -51,6 +51,21 @@ pub fn Board.is_solved(self) -> Bool {
 // obstacle that stopped it, if one did.
 pub fn Board.bend_toward(edit self, wanted: [Int]) -> Disc? {
   require wanted.size == @bends.size
+  claim identical(@level, old @level)
+
+  // It always gets to a shape that's allowed, which undo, reset and cancel rely on.
+  claim if @level.allows(wanted) { @bends == wanted and result is none }
+
+  // No peg goes the wrong way or too far, and only an obstacle holds one back on its track.
+  claim every i, bend in @bends {
+    min(old @bends[i], wanted[i]) <= bend <= max(old @bends[i], wanted[i])
+  }
+
+  claim if result is none {
+    every i, knot in @level.knots { @bends[i] == wanted[i].clamp(knot.low, knot.high) }
+  }
+
+  claim if @bends == old @bends { identical(self, old self) }
 
   goal =
     List.filled_by(wanted.size, i => wanted[i].clamp(@level.knots[i].low, @level.knots[i].high))

@@ -34,6 +34,13 @@ test "the cushion stops short of a cue" {
   expect board.bends[0] == -187
 }
 
+test "the cushion stops short of a pocket" {
+  pockets = square().pockets + [shot.Pocket { color: :blue, disc: disc(200, 80, 20) }]
+  var board = Board(Level { ..square(), pockets })
+  expect board.bend_toward([-150, 0, 0, 0, 0]) == disc(200, 80, 20)
+  expect board.bends[0] == -54
+}
+
 test "a shape that's off its tracks, or for another level, is refused" {
   expect Board.shaped(square(), [201, 0, 0, 0, 0]) is none
   expect Board.shaped(square(), [0, 0]) is none

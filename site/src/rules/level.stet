@@ -1,7 +1,7 @@
 // What a level fixes, and which shapes of cushion it allows. A shape is given by its bends: how far
 // each knot has been slid outward along its track.
 import ./fan { Fan }
-import ./geometry { Disc, Point, point }
+import ./geometry { Disc, Point, Polygon, point }
 import ./outline { Node, Outline }
 import ./shot { Ball, Pocket, Table, ball_radius }
 
@@ -83,6 +83,8 @@ pub fn Level.allows(self, bends: [Int]) -> Bool {
 
 // Something that a cushion of this shape would touch, or would leave on its wrong side.
 pub fn Level.obstruction(self, bends: [Int]) -> Disc? {
+  claim if result is none { @has_room_in(@outline(bends).polygon()) }
+
   edge = @outline(bends).polygon()
   cues = @balls().map(ball => Disc { center: ball.ray.from, radius: ball_radius })
   for thing in @posts + @pockets.map(pocket => pocket.disc) + cues {
@@ -90,4 +92,16 @@ pub fn Level.obstruction(self, bends: [Int]) -> Disc? {
   }
 
   @pillars.first_where(pillar => -edge.depth(pillar.center) < pillar.radius + rail_width)
+}
+
+// Every post, pocket and cue is well inside the edge, and every pillar is beyond the rail.
+spec fn Level.has_room_in(self, edge: Polygon) -> Bool {
+  not @posts.any(post => is_crowded(edge, post.center, post.radius))
+    and not @pockets.any(pocket => is_crowded(edge, pocket.disc.center, pocket.disc.radius))
+    and not @balls().any(ball => is_crowded(edge, ball.ray.from, ball_radius))
+    and not @pillars.any(pillar => -edge.depth(pillar.center) < pillar.radius + rail_width)
+}
+
+spec fn is_crowded(edge: Polygon, center: Point, radius: F64) -> Bool {
+  edge.depth(center) < radius + clearance
 }
