@@ -13,6 +13,7 @@ pub type Board {
   claim @bends.size == @level.knots.size
   claim every i, knot in @level.knots { knot.low <= @bends[i] <= knot.high }
   claim @level.obstruction(@bends) is none
+  claim @level.allows(@bends)
   // The shots are never out of date, and each is what its ball would do alone on the table.
   claim identical(@table, @level.table(@bends))
   claim identical(@shots, @level.balls().map(ball => trace_shot(@table, ball, @level.bounces)))

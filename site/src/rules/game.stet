@@ -17,6 +17,22 @@ pub type Game {
   // A run of nudges to one peg is one step to undo.
   last_nudged: Int? = none,
 }
+  // A gesture can always be taken back.
+  claim if @phase is :bending(held) { @board.level.allows(held.before) }
+  claim every method { identical(@board.level, old @board.level) }
+  // No path changes under a rolling ball. A new shape ends the roll, or wins and starts afresh.
+  claim every method {
+    if @is_rolling() {
+      identical(@board, old @board) or (@board.is_solved() and @phase == :rolling(0.0))
+    }
+  }
+  // A shape is never settled, and so saved, in the middle of a gesture.
+  claim every method {
+    if @is_bending() { @settled_bends() == old @settled_bends() }
+  }
+
+// The cushion is at rest in this shape.
+spec fn Game.rests_at(self, bends: [Int]) -> Bool { @phase is :resting and @board.bends == bends }
 
 pub fn Game.new(take board: Board) -> Game { Game { board } }
 
@@ -54,6 +70,13 @@ pub fn Game.drag(edit self, pointer: Int, to: Point, is_fine: Bool = false) {
 }
 
 pub fn Game.lift(edit self, pointer: Int) {
+  claim identical(@board, old @board)
+
+  // Letting go of a new shape releases the balls just when it's solved.
+  claim if old @is_held_by(pointer) and @board.bends != old @settled_bends() {
+    @phase == if @board.is_solved() { :rolling(0.0) } else { :resting }
+  }
+
   :bending(held) = copy @phase else return
   if held.pointer != pointer { return }
   @phase = :resting
@@ -66,10 +89,16 @@ pub fn Game.lift(edit self, pointer: Int) {
 
 // Puts the cushion back as it was before the gesture.
 pub fn Game.cancel(edit self) {
+  claim if old @is_bending() { @rests_at(old @settled_bends()) } else { identical(self, old self) }
+
   if @phase is :bending(held) { @restore(copy held.before) }
 }
 
 pub fn Game.nudge(edit self, peg: Int, step: Int) {
+  claim if @board.bends != old @board.bends {
+    @phase == if @board.is_solved() { :rolling(0.0) } else { :resting }
+  }
+
   if @is_bending() { return }
   before = copy @board.bends
   var wanted = copy before
@@ -82,29 +111,54 @@ pub fn Game.nudge(edit self, peg: Int, step: Int) {
 }
 
 pub fn Game.reset(edit self) {
+  claim if old @can_reset() and @board.level.allows(@board.level.unbent()) {
+    @rests_at(@board.level.unbent())
+  }
+
   if not @can_reset() { return }
   @history.record(@board.bends)
   @restore(@board.level.unbent())
 }
 
 pub fn Game.undo(edit self) {
+  spec earlier = shape_before(old @history, old @board.bends)
+  claim if old @can_undo() and @board.level.allows(earlier) { @rests_at(earlier) }
+
   var bends = copy @board.bends
   if @can_undo() and @history.undo(edit bends) { @restore(bends) }
 }
 
 pub fn Game.redo(edit self) {
+  spec later = shape_after(old @history, old @board.bends)
+  claim if old @can_redo() and @board.level.allows(later) { @rests_at(later) }
+
   var bends = copy @board.bends
   if @can_redo() and @history.redo(edit bends) { @restore(bends) }
 }
 
+// For those claims, the shapes that the history holds on either side of this one.
+fn shape_before(take history: History<List<Int>>, take bends: List<Int>) -> List<Int> {
+  history.undo(edit bends)
+  bends
+}
+
+fn shape_after(take history: History<List<Int>>, take bends: List<Int>) -> List<Int> {
+  history.redo(edit bends)
+  bends
+}
+
 pub fn Game.shoot(edit self) {
   claim identical(@board, old @board)
+  claim old @is_bending() or @phase == :rolling(0.0)
 
   if not @is_bending() { @phase = :rolling(0.0) }
 }
 
 pub fn Game.pass_time(edit self, seconds: F64) {
   claim identical(@board, old @board)
+  claim if old @phase is :rolling(so_far) and so_far + seconds < roll.duration(@board) {
+    @phase == :rolling(so_far + seconds)
+  }
 
   :rolling(before) = @phase else return
   now = before + seconds

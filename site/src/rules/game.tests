@@ -1,5 +1,6 @@
 import ./geometry { disc, point }
-import ./samples { square }
+import ./level { Level }
+import ./samples { square, two_stretches }
 
 const mouse = 1
 const finger = 2
@@ -151,4 +152,41 @@ test "no path changes under a rolling ball, and undo always leads back to the st
   game.cancel()
   while game.can_undo() { game.undo() }
   expect game.board.bends[0] == 0
+}
+
+test "undo, redo, reset and cancel agree with a plain list of the shapes" (moves: List<Move>) {
+  level = Level { ..two_stretches(), pillars: [disc(200, -100, 10)], posts: [disc(60, 70, 10)] }
+  var game = Game(Board(level))
+  var shapes: List<List<Int>> = [level.unbent()], current = 0, is_nudging = false
+  for move in moves {
+    was_bending = game.is_bending()
+    make(edit game, move)
+    shape = if move == :reset { level.unbent() } else { copy game.board.bends }
+    is_new = shape != shapes[current] and not game.is_bending()
+    match move {
+      :undo if not was_bending and current > 0 => (current, is_nudging) = (current - 1, false)
+      :redo if not was_bending and current + 1 < shapes.size => current += 1
+      :nudge(_) if is_new and is_nudging => shapes[current] = shape
+      :nudge(_) | :lift(_) | :reset if is_new => {
+        current += 1
+        shapes.truncate(current)
+        shapes.push(shape)
+        is_nudging = move is :nudge(_)
+      }
+      :cancel if was_bending => is_nudging = false
+      else => {}
+    }
+
+    expect game.settled_bends() == shapes[current]
+    expect game.can_undo() == (current > 0 and not game.is_bending())
+    expect game.can_redo() == (current + 1 < shapes.size and not game.is_bending())
+  }
+}
+
+test "nudges to two pegs are two steps" {
+  var game = Game(Board(two_stretches()))
+  game.nudge(0, 3)
+  game.nudge(1, 4)
+  game.undo()
+  expect game.board.bends[..2] == [3, 0]
 }
