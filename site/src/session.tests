@@ -41,6 +41,20 @@ test "the hint chalks a ring for the peg, and a reload doesn't win back the star
   expect tab.is_visible("Level 1: First Bend, solved with a hint")
 }
 
+test "a hint costs the star even if it's in another tab, or can't be saved" {
+  tab = open_tab("/")
+  if each(true, false) {
+    open_tab("/").click("Hint")
+  } else {
+    tab.set_storage_full(true)
+    tab.click("Hint")
+    tab.set_storage_full(false)
+  }
+
+  raise_first_peg(tab, 152)
+  expect tab.texts(css(".hinted")) == ["1"]
+}
+
 test "a hint doesn't follow the player to another level" {
   tab = open_tab("/")
   tab.click("Hint")

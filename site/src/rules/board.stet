@@ -31,6 +31,8 @@ pub fn Board.shaped(level: Level, bends: [Int]) -> Board? {
 }
 
 pub fn Board.new(level: Level) -> Board {
+  claim identical(result.level, level) and result.bends == level.unbent()
+
   Board.shaped(level, level.unbent()) else panic("a level starts clear of its obstacles")
 }
 

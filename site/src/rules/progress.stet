@@ -18,26 +18,63 @@ pub fn Record.update(edit self, board: Board) {
   claim if not board.is_solved() { @medal == old @medal } else { @medal != :unsolved }
   claim Int(@medal) >= Int(old @medal)
 
+  // The first win settles it, and earns a star just when the hint hasn't been seen.
+  claim if old @medal != :unsolved { @medal == old @medal }
+  claim if old @medal == :unsolved and board.is_solved() {
+    (@medal == :unaided) == not old @has_seen_hint
+  }
+
+  claim @has_seen_hint == old @has_seen_hint and @bends == board.bends
+
   @bends = copy board.bends
   if board.is_solved() and @medal == :unsolved {
     @medal = if @has_seen_hint { :hinted } else { :unaided }
   }
 }
 
+// For the claims, which can't call a function that edits.
+fn updated(take record: Record, board: Board) -> Record {
+  record.update(board)
+  record
+}
+
+spec fn Progress.record(self, level_name: Str) -> Record { @records.get(level_name) else Record {} }
+
+spec fn agree_except_on(level_name: Str, before: Progress, after: Progress) -> Bool {
+  before.last_opened == after.last_opened and every name: Text {
+    name == level_name or before.records.get(name) == after.records.get(name)
+  }
+}
+
 pub fn Progress.remember(edit self, board: Board) {
+  claim @record(board.level.name) == updated(old @record(board.level.name), board)
+  claim agree_except_on(board.level.name, old self, self)
+
   @records.get_or_insert(board.level.name, Record {}).update(board)
 }
 
 pub fn Progress.remember_hint(edit self, level_name: Str) {
+  claim @record(level_name) == Record { ..old @record(level_name), has_seen_hint: true }
+  claim agree_except_on(level_name, old self, self)
+
   @records.get_or_insert(level_name, Record {}).has_seen_hint = true
 }
 
 pub fn Progress.medal(self, level: Level) -> Medal {
+  claim result == @record(level.name).medal
+
   @records.get(level.name)?.medal else :unsolved
 }
 
 // The level as it was left. A saved shape that the level doesn't allow is ignored.
 pub fn Progress.resume(self, level: Level) -> Board {
+  claim identical(result.level, level)
+  claim if @records.get(level.name) is some(saved) and level.allows(saved.bends) {
+    result.bends == saved.bends
+  } else {
+    result.bends == level.unbent()
+  }
+
   record = @records.get(level.name) else return Board(level)
   Board.shaped(level, record.bends) else Board(level)
 }
