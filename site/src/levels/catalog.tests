@@ -1,4 +1,6 @@
 import ../rules/board { Board }
+import ../rules/geometry { distance }
+import ../rules/shot { ball_radius }
 
 test "every level starts unsolved, and can be bent to its answer" {
   level = levels[each(0..levels.size)]
@@ -40,5 +42,20 @@ test "every peg is wholly in the room at both ends of its track" {
     for spot in [knot.handle(knot.low), knot.handle(knot.high)] {
       expect 13.0 <= spot.x <= 987.0 and 13.0 <= spot.y <= 687.0
     }
+  }
+}
+
+test "no two levels have the same name, under which they'd share a medal" {
+  expect Set.of(levels.map(level => level.name)).size == levels.size
+}
+
+// A disc's entry is only found from outside it.
+test "no cue is in a pocket or against a post, and none of those overlap" {
+  level = levels[each(0..levels.size)]
+  discs =
+    level.pockets.map(pocket => pocket.disc) + level.posts.map(post => post.grown(ball_radius))
+  for i, one in discs {
+    expect level.balls().all(ball => distance(ball.ray.from, one.center) > one.radius)
+    expect discs[..i].all(other => distance(other.center, one.center) > other.radius + one.radius)
   }
 }
