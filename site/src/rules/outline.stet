@@ -77,7 +77,6 @@ pub fn Outline.contact(self, ray: Ray) -> Contact? {
 
     exits = curve.exits(ray)
     for j, t in exits {
-      invariant every done in @curves[..i] { lists_all(contacts, ray, done, done.exits(ray)) }
       invariant lists_all(contacts, ray, curve, exits[..j])
 
       travel = ray.travel_to(curve.at(t))

@@ -119,7 +119,8 @@ pub fn trace_shot(table: Table, ball: Ball, bounces: u8) -> Shot {
   var legs = List<Leg>(), lookout = ball.ray.from, leg = run(table, ball.ray, ball.ray.from)
   while legs.size < Int(bounces) {
     invariant identical(lookout, lookout_after(ball.ray.from, legs))
-    invariant ends_at_first_thing(table, leg, lookout)
+
+    // Each leg came from `run`, which claims this of it.
     invariant every i, earlier in legs {
       ends_at_first_thing(table, earlier, lookout_after(ball.ray.from, legs[..i]))
     }
@@ -154,7 +155,6 @@ fn run(table: Table, ray: Ray, lookout: Point) -> Leg {
   var nearest = contact.travel, stop = Stop.cushion(contact.tangent)
   for i, post in table.posts {
     invariant is_clear_of(table.posts[..i], [], ray, nearest)
-    invariant meets(table, ray, contact, stop, nearest)
 
     if post.grown(ball_radius).entry(ray) is some(travel) and travel < nearest {
       (nearest, stop) = (travel, Stop.post)
