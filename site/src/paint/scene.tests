@@ -1,6 +1,7 @@
 // Reads the table at rest back from the canvas, on every level.
 import test_tabs { BrowserTab, TestColor }
 import ../levels/catalog { levels }
+import ../levels/one_bounce { first_bend }
 import ../levels/two_bounces { off_the_rail }
 import ../player { Seen, colors_at, open_board, paint_of, seen_as }
 import ../rules/board { Board }
@@ -148,4 +149,18 @@ test "every miss is painted in dashes, whatever is wrong with it" {
 
   // Two of these run along one line, and cover each other.
   expect hidden == if board.level.name == "Cat's Cradle" { 2 } else { 0 }
+}
+
+test "the hint chalks a cushion that wins" {
+  set_time_limit(2m)
+  tab = open_sharply(Board(first_bend))
+  for curve in solved(first_bend).table.outline.curves[..2] {
+    spots = List.filled_by(40, i => curve.at(0.3 + F64(i) / 100.0))
+    expect not colors_at(tab, spots).map(seen_as).has(:white)
+    tab.click("Hint")
+
+    // Its dashes cover two thirds of it.
+    expect 20 < colors_at(tab, spots).count(color => seen_as(color) == :white) < 33
+    tab.click("Hint")
+  }
 }

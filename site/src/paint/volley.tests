@@ -68,6 +68,19 @@ test "on every level, each ball that's shot is painted along its own path, frame
   expect Set.of(seen).size == board.shots.size and expected_balls(board, 5).is_empty()
 }
 
+test "a ball is seen at the end of its path, on the cushion or in the pocket, and then goes" {
+  set_time_limit(2m)
+  board = Board(first_bend)
+  shot = board.shots[each(5, 6)]
+  tab = open_board(board)
+  tab.set_frame_rate(10)
+  tab.click("Shoot")
+  wait(100ms * (shot.length() / 46.0).ceil().to_int_clamped())
+  expect colors_at(tab, [shot.last_leg().end()]).map(seen_as) == [:white]
+  wait(600ms)
+  expect colors_at(tab, [shot.last_leg().end()]).map(seen_as) != [:white]
+}
+
 test "on every level, a win paints wave after wave, with each ball on its own path" {
   set_time_limit(5m)
   board = solved(levels[each(0..levels.size)])
