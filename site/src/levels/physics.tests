@@ -133,6 +133,9 @@ test "no ball leaves the cloth, goes through a post or rolls over a pocket" (
     expect leg.ray.direction.length_squared().is_near(1.0, 1e-12)
     if leg.stop is :cushion(tangent) { expect tangent.length_squared().is_near(1.0, 1e-12) }
 
+    // The proof of where a rolling ball is takes this for granted.
+    expect leg.length > 0.0
+
     for step in 1..8 {
       expect edge.depth(leg.ray.at(leg.length * F64(step) / 8.0)) > -0.2
     }
