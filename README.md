@@ -25,18 +25,27 @@ sound hasn't been checked by ear.
 
 ## The rules, and how they're kept
 
-The proofs are about calls that return. They don't cover what's painted.
+The proofs are about the code in rules/, and about calls that return. They stop at the page: that it
+passes on the player's moves and the time, saves each result and paints what the rules work out is
+only tested. So are small helpers that the claims share with the code, such as a path's length.
 
 | Rule | Proved | Only tested |
 |-|-|-|
-| A bounce leaves the cushion at the angle it arrived. | A path starts at its cue, and turns only by reflecting about the tangent that was found for it. Given directions of length 1, that keeps the speed along the tangent and reverses the speed across it, to within 1e-10. | Finding where a ball meets the cushion, the tangent there, and those lengths. |
+| A bounce leaves the cushion at the angle it arrived. | A path starts at its cue, and turns only by reflecting about the tangent that was found for its spot on the cushion. Given directions of length 1, that keeps the speed along the tangent and reverses the speed across it, to within 1e-10. | The tangent's formula, and those lengths. On random tables, the two angles agree to 0.0001 degrees, except in a corner. |
+| A ball runs to the first thing in its way. | Each straight run ends at the nearest crossing of the cushion that was found, unless one of the level's posts or pockets comes sooner, and then at the first of those. Given a direction of length 1 and a start outside them, each is met at its rim, and none is passed through. | Finding where a line crosses one curve of the cushion, and that no ball starts inside a post or a pocket. |
 | Balls ignore one another. | Each path is what its ball would do alone on the table, as the table is now. | |
-| A ball scores only in its own pocket, after exactly the required bounces. | A shot scores just when its path ends that way. The score counts those shots, and a level is solved just when they all do. Saving a board earns a medal only if it's solved. | Finding the first pocket, post or cushion in a ball's way. |
-| The played shot follows the previewed path. | A rolling ball's position is always a point of that path, and neither shooting nor passing time changes a path. | That the ball goes along it in order and at a steady speed, and that bending the cushion calls off the roll. |
-| The cushion goes round obstacles. | Every board has its pegs on their tracks, and has passed the check for obstacles, which runs on every bend and every saved shape. | That check itself, which measures a close polygon and not the curve. |
-| Every win on a level of one bounce chalks one curve for each fan. | A solved table of one bounce has as many curves as fans, and any other table has none. | Each curve's foci and size, on random wins, and that it's painted. |
-| A ball's own path is drawn solid only if that ball scores. Different balls' paths may cover one another. | | On random tables, a miss has clear gaps all along it, even where it doubles back. Where it crosses itself, a gap or two may be narrower. |
+| A ball scores only in its own pocket, after exactly the required bounces. | A shot scores just when its path ends that way, within the rim of a pocket that's on the table. No path stops at a cushion with a bounce to spare. The score counts those shots, and a level is solved just when they all do. | |
+| The played shot follows the previewed path. | A rolling ball has a steady speed, and is just as far along its own path as it has traveled, through every bounce. No move changes a path under a rolling ball: a new shape ends the roll, or wins and starts a new one. | That no leg has a negative length. On every level, that each path is painted, and each ball on it, in its color and on time. |
+| Success releases all the balls, in a glowing pattern. | A drag or an arrow key that ends on a new, solved shape starts a roll. That has several waves, each with a ball for every shot, and there are as many shots as the fans call for. | That the roll lasts until its last ball has faded. On three levels, each ball's glow and tail, in its color. |
+| The cushion goes round obstacles. | Every board has its pegs on their tracks, and has passed the check for obstacles, which runs on every bend and every saved shape. That check leaves out no post, pocket, cue or pillar. | Its measuring, which uses a close polygon. On random tables, the curve itself comes at most half a unit nearer. |
+| A move can be taken back. | No move changes the level. A bend gets to any shape that's allowed, and otherwise takes no peg the wrong way or too far. Canceling a drag puts the cushion back exactly. Undo, redo and reset get to their shape, if it's allowed. | That the history holds the right shapes, and that each level's first shape is allowed. |
+| A win without the hint earns a star. | Saving a board earns a medal only if it's solved. The first win earns a star just when no hint is on record, and no later win or hint changes the medal. Saving a board never forgets a hint, and neither kind of save touches another level. | That the page records each hint and each win, with reloads, two tabs and full storage. That no two levels share a name. |
+| Every win on a level of one bounce chalks one curve for each fan. | A solved table of one bounce has as many curves as fans, and any other table has none. | Each curve's foci and size, on random wins, and that each is painted. |
+| A ball's own path is drawn solid only if that ball scores. Different balls' paths may cover one another. | | On random tables, a miss has clear gaps all along it, even where it doubles back. Where it crosses itself, a gap or two may be narrower. Every kind of miss is painted that way. |
 | On a phone, held either way, the table, the bounces, the count and the buttons for play are in sight together. The page doesn't scroll, and the table doesn't move under a finger. | | Every level, before and after a win, in windows from 320 by 568 up. |
+
+Some things are checked at run time, by a panic. The main ones are that a ball has a cushion ahead
+of it, that the cushion has a direction there, and that a blocked bend ends on an allowed shape.
 
 The tests compare the shots on randomly bent tables with a slow, plain model of the cushion. Page
 tests win every level with the mouse, read pixels back from the canvas, and try touch, keys,
@@ -47,6 +56,7 @@ interrupted drags, two tabs and bad saves.
 - The straight rails are cushions too, and a bounce off one counts.
 - A ball that has used up its bounces stops at the next cushion. A post stops any ball.
 - A ball drops once its center crosses the rim of any pocket, even too early or in the wrong color.
+- Coming back to a win, by undo, redo or a reload, doesn't release the balls again. Replay does.
 - No level is locked. A level's first win settles its medal, and opening its hint before then costs
   the star for good.
 
