@@ -119,6 +119,20 @@ test "a peg that's dragged at the pillar stops with its rail against the stone" 
   expect bend_of(tab, 3) == 58
 }
 
+test "a line that's drawn too near the pillar still moves the pegs beyond it" {
+  tab = open_tab("/")
+  tab.click("Level 5: The Pillar")
+  grab(tab, 30, 375)
+  for (x, y) in [(70, 350), (285, 247), (500, 262), (715, 259), (930, 367)] {
+    move_to(tab, F64(x), F64(y))
+  }
+
+  tab.pointer_up()
+
+  // The line asks for 68 of the middle peg, whose rail meets the stone at 51.
+  expect [1, 2, 3, 4, 5].map(peg => bend_of(tab, peg)) == [-20, 83, 51, 71, -37]
+}
+
 // How many of 24 rows, from y = 400 down, show a path that left the top cushion at `bounce_x`.
 fn rows_inked(tab: BrowserTab, bounce_x: F64, slope: F64) -> Int {
   List.filled_by(24, row => 400.0 + F64(row)).count(y => {
