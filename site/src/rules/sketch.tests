@@ -1,3 +1,7 @@
+import random
+import ../levels/catalog { levels }
+import ./board { Board }
+import ./game { Game }
 import ./geometry { point }
 import ./samples { two_stretches }
 
@@ -21,4 +25,24 @@ test "going back over a track replaces the first crossing" {
 test "a slipped click, or a line that's far beyond the tracks, moves nothing" {
   expect top_bends([point(195, -60), point(205, -60)]) == [5, 5, 5]
   expect top_bends([point(-50, 200), point(450, 200)]) == [5, 5, 5]
+}
+
+test "on any level, each peg gets to a random line, unless its own next step is blocked" (
+  seed: u32,
+) {
+  set_time_limit(120s)
+  var rng = random.new(seed)
+  for level in levels {
+    pegs = level.knots.filter(knot => knot.is_peg())
+    line = [point(0, 350)] + pegs.map(knot => knot.at(rng.between(knot.low, knot.high)))
+    var game = Game(Board(level))
+    game.press(1, line[0], 0)
+    for spot in line[1..] { game.drag(1, spot) }
+
+    for i, wanted in sketched_bends(level, level.unbent(), line) {
+      var nearer = copy game.board.bends
+      nearer[i] += (wanted - nearer[i]).sign()
+      expect game.board.bends[i] == wanted or not level.allows(nearer)
+    }
+  }
 }
