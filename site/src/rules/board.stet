@@ -77,6 +77,35 @@ pub fn Board.bend_toward(edit self, wanted: [Int]) -> Disc? {
   obstacle
 }
 
+// Does the same, but a peg that an obstacle stops doesn't hold back the others.
+pub fn Board.bend_each_toward(edit self, wanted: [Int]) -> Disc? {
+  require wanted.size == @bends.size
+  claim identical(@level, old @level)
+  claim every peg in 0..@bends.size { step_toward(@level, @bends, peg, wanted[peg]) is none }
+
+  obstacle = @bend_toward(wanted)
+  var bends = copy @bends
+  while any_step_toward(@level, bends, wanted) is some(nearer) { bends = nearer }
+  self = Board.shaped(@level, bends) else panic("each step ends on a shape that's allowed")
+  obstacle
+}
+
+fn any_step_toward(level: Level, bends: [Int], wanted: [Int]) -> List<Int>? {
+  for peg in 0..bends.size {
+    if step_toward(level, bends, peg, wanted[peg]) is some(nearer) { return nearer }
+  }
+
+  none
+}
+
+// It's none if the peg is there already, or if the level doesn't allow it any nearer.
+fn step_toward(level: Level, bends: [Int], peg: Int, wanted: Int) -> List<Int>? {
+  if bends[peg] == wanted { return none }
+  var nearer: List<Int> = bends
+  nearer[peg] += if bends[peg] < wanted { 1 } else { -1 }
+  if level.allows(nearer) { nearer } else { none }
+}
+
 // If the goal is obstructed, this creeps toward it, and returns the last shape that was clear.
 fn approach(level: Level, start: [Int], goal: [Int]) -> (List<Int>, Disc?) {
   if level.obstruction(goal) is none { return (goal, none) }

@@ -65,7 +65,14 @@ pub fn Game.press(edit self, pointer: Int, at: Point, reach: F64) {
 pub fn Game.drag(edit self, pointer: Int, to: Point, is_fine: Bool = false) {
   if edit @phase is :bending(held) and held.pointer == pointer {
     held.move_to(to, is_fine)
-    @obstacle = @board.bend_toward(held.wanted(@board.level))
+    wanted = held.wanted(@board.level)
+
+    // A stretch that's gripped keeps its shape, so its pegs all stop together.
+    @obstacle = if held.grip is none {
+      @board.bend_each_toward(wanted)
+    } else {
+      @board.bend_toward(wanted)
+    }
   }
 }
 

@@ -65,6 +65,13 @@ test "an obstacle is named for as long as it holds the cushion back" {
   expect game.obstacle is none and game.board.bends[0] == 80
 }
 
+test "a stretch that's slid against an obstacle keeps its shape" {
+  var game = Game(Board(Level { ..two_stretches(), pillars: [disc(200, -100, 10)] }))
+  game.press(mouse, point(100, -27), 20)
+  game.drag(mouse, point(100, -120))
+  expect game.board.bends[..3] == [54, 54, 54]
+}
+
 test "a reset can be undone" {
   var game = holding_peg()
   game.drag(mouse, point(205, -30))
