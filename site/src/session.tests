@@ -1,6 +1,6 @@
 import test_tabs { css, open_blank_tab, open_tab }
 import ./levels/catalog { levels }
-import ./player { grab, lined_up, look_at, move_to, raise_first_peg, solve }
+import ./player { bend_of, grab, lined_up, look_at, move_to, raise_first_peg, solve }
 
 with test_tabs
 
@@ -71,6 +71,14 @@ test "two tabs keep each other's medals, even in the middle of a drag" {
   first.pointer_up()
   second.reload()
   expect first.texts(css(".unaided")) == ["1", "2"] and second.texts(css(".unaided")) == ["1", "2"]
+}
+
+test "a tab that was left open doesn't save its old cushion over another tab's win" {
+  (first, second) = (open_tab("/"), open_tab("/"))
+  raise_first_peg(second, 152)
+  first.press_in("Peg 1", "up")
+  second.reload()
+  expect bend_of(second, 1) == 153
 }
 
 test "a saved shape that the level doesn't allow is ignored" {
