@@ -1,4 +1,5 @@
-import test_tabs { css, open_blank_tab, open_tab }
+import random
+import test_tabs { BrowserTab, css, open_blank_tab, open_tab }
 import ./levels/catalog { levels }
 import ./player { bend_of, grab, lined_up, look_at, move_to, raise_first_peg, solve }
 
@@ -79,6 +80,66 @@ test "a tab that was left open doesn't save its old cushion over another tab's w
   first.press_in("Peg 1", "up")
   second.reload()
   expect bend_of(second, 1) == 153
+}
+
+fn three_bends(tab: BrowserTab) -> List<Int> {
+  [1, 2, 3].map(peg => bend_of(tab, peg) else panic("the level has three pegs"))
+}
+
+test "tabs that take random turns share one cushion, and neither undoes the other's work" {
+  set_time_limit(5m)
+  var rng = random.new(each(0..3))
+  tabs = [open_tab("/"), open_tab("/")]
+  for tab in tabs { tab.click("Level 2: Off Center") }
+
+  // Only the tab that made the latest change has anything to undo.
+  var shape: List<Int> = [0, 0, 0], earlier = List<List<Int>>(), author = 0
+  for _ in 0..20 {
+    (mover, key) = (rng.below(2), ["up", "up", "ctrl+z", "r"][rng.below(4)])
+    if key == "ctrl+z" {
+      tabs[mover].press(key)
+      if mover == author and earlier.pop() is some(before) { shape = before }
+    } else if key == "up" or shape != [0, 0, 0] {
+      if mover != author { earlier.clear() }
+      author = mover
+      earlier.push(shape)
+
+      // No peg is nudged twice running, so each key is one step.
+      peg = shape.sum() % 3
+      tabs[mover].press_in("Peg {peg + 1}", key)
+      if key == "up" { shape[peg] += 1 } else { shape.fill(0) }
+    }
+
+    for tab in tabs { expect three_bends(tab) == shape }
+  }
+
+  expect three_bends(open_tab("/")) == shape
+}
+
+test "another tab's hint, or its work on another level, leaves this tab's undo alone" {
+  (first, second) = (open_tab("/"), open_tab("/"))
+  raise_first_peg(first, 50)
+  second.click("Hint")
+  second.click("Level 2: Off Center")
+  second.press_in("Peg 1", "up")
+  expect first.texts(css("h2")) == ["First Bend"] and bend_of(first, 1) == 50
+  first.click("Undo")
+  expect bend_of(first, 1) == 0
+}
+
+test "a bad save from elsewhere, or an old one, doesn't take the cushion from the screen" {
+  tab = open_tab("/")
+  (text, is_full) = each(
+    ("?", false),
+    (`{}`, false),
+    (`{"records": {"First Bend": {"bends": [0, 9999, 0, 0, 0]}}}`, false),
+    (`{"records": {"First Bend": {"bends": [0, 0, 0, 0, 0]}}}`, true),
+  )
+  tab.set_storage_full(is_full)
+  raise_first_peg(tab, 50)
+  tab.set_storage_full(false)
+  tab.store(:local, "progress", text)
+  expect bend_of(tab, 1) == 50
 }
 
 test "a saved shape that the level doesn't allow is ignored" {
