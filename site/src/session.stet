@@ -7,7 +7,7 @@ import ./rules/level { Level }
 import ./rules/progress { Medal, Progress }
 import ./sound
 
-live saved = storage.slot("progress", Progress {})
+live saved = storage.slot("progress", Progress {}, on.outside_change: follow_other_tab())
 
 pub var level_index = levels.find_where(level => level.name == @saved.value.last_opened) else 0
 pub var play = Game(@saved.value.resume(levels[@level_index]))
@@ -24,6 +24,12 @@ pub fn open_level(index: Int) {
   @play = Game(@saved.value.resume(levels[index]))
   @shows_hint = false
   @saved.change(it => it.last_opened = levels[index].name)
+}
+
+// Otherwise the next move or undo here would save an old shape over the other tab's.
+fn follow_other_tab() {
+  board = @saved.value.saved_board(@play.board.level) else return
+  if board.bends != @play.settled_bends() { @play = Game(board) }
 }
 
 pub fn advance() {

@@ -75,6 +75,10 @@ pub fn Progress.resume(self, level: Level) -> Board {
     result.bends == level.unbent()
   }
 
-  record = @records.get(level.name) else return Board(level)
-  Board.shaped(level, record.bends) else Board(level)
+  @saved_board(level) else Board(level)
+}
+
+pub fn Progress.saved_board(self, level: Level) -> Board? {
+  record = try @records.get(level.name)
+  Board.shaped(level, record.bends)
 }
