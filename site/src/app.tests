@@ -1,6 +1,6 @@
 import test_tabs { BrowserTab, css, open_tab, wait }
 import ./levels/one_bounce { sunbeams }
-import ./player { drag_pegs, lined_up, look_at, raise_first_peg, sees_ball_pass }
+import ./player { drag_pegs, grab, lined_up, look_at, raise_first_peg, sees_ball_pass }
 import ./rules/samples { with_pegs }
 
 with test_tabs
@@ -32,6 +32,15 @@ test "lining up every shot releases the balls, and says what was found" {
 
   tab.click("Undo")
   expect tab.count(css(".discovery")) == 0 and tab.is_visible("Shoot")
+}
+
+test "a stray click just after a win doesn't lose its balls" {
+  set_time_limit(2m)
+  tab = open_tab("/")
+  raise_first_peg(tab, 152)
+  grab(tab, 500, each(111.0, 680.0))
+  tab.pointer_up()
+  expect sees_ball_pass(tab, 520, 330)
 }
 
 test "a win leads on to the next level, which starts with nothing to undo" {
