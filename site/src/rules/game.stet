@@ -79,8 +79,8 @@ pub fn Game.drag(edit self, pointer: Int, to: Point, is_fine: Bool = false) {
 pub fn Game.lift(edit self, pointer: Int) {
   claim identical(@board, old @board)
 
-  // Letting go of a new shape releases the balls just when it's solved.
-  claim if old @is_held_by(pointer) and @board.bends != old @settled_bends() {
+  // Letting go releases the balls just when the table is solved.
+  claim if old @is_held_by(pointer) {
     @phase == if @board.is_solved() { :rolling(0.0) } else { :resting }
   }
 
