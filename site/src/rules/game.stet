@@ -86,12 +86,11 @@ pub fn Game.lift(edit self, pointer: Int) {
 
   :bending(held) = copy @phase else return
   if held.pointer != pointer { return }
-  @phase = :resting
+  @release_if_solved()
   @obstacle = none
   if held.before == @board.bends { return }
   @history.record(held.before)
   @last_nudged = none
-  @release_if_solved()
 }
 
 // Puts the cushion back as it was before the gesture.
