@@ -27,3 +27,11 @@ test "a peg that has been dragged takes the keys, and a held key stops at the wi
   for _ in 0..8 { tab.key_repeat("up") }
   expect bend_of(tab, 1) == 144 and tab.is_visible("Level 1: First Bend, solved with no hint")
 }
+
+test "undo comes back to a win that the arrow keys have gone past" {
+  tab = open_tab("/")
+  for _ in 0..18 { tab.press_in("Peg 1", "shift+up") }
+  expect not tab.is_visible("Next level")
+  tab.click("Undo")
+  expect bend_of(tab, 1) == 160 and tab.is_visible("Next level")
+}
