@@ -161,6 +161,20 @@ test "no path changes under a rolling ball, and undo always leads back to the st
   expect game.board.bends[0] == 0
 }
 
+test "undo leads back through every win that was made on the way" (moves: List<Move>) {
+  var game = Game(Board(square())), wins = List<List<Int>>()
+  for move in moves.filter(move => move != :undo) {
+    make(edit game, move)
+    if game.is_won() { wins.push(game.board.bends) }
+  }
+
+  game.cancel()
+  for win in wins.reversed() {
+    while game.board.bends != win and game.can_undo() { game.undo() }
+    expect game.board.bends == win
+  }
+}
+
 test "undo, redo, reset and cancel agree with a plain list of the shapes" (moves: List<Move>) {
   level = Level { ..two_stretches(), pillars: [disc(200, -100, 10)], posts: [disc(60, 70, 10)] }
   var game = Game(Board(level))
