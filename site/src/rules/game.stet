@@ -14,7 +14,7 @@ pub type Game {
   // The obstacle that stopped the latest bend.
   pub readonly obstacle: Disc? = none,
   history: History<List<Int>> = History.new(),
-  // A run of nudges to one peg is one step to undo.
+  // A run of nudges to one peg is one step to undo. A win ends the run, so undo can't skip it.
   last_nudged: Int? = none,
 }
   // A gesture can always be taken back.
@@ -112,7 +112,7 @@ pub fn Game.nudge(edit self, peg: Int, step: Int) {
   @obstacle = @board.bend_toward(wanted)
   if before == @board.bends { return }
   if @last_nudged != peg { @history.record(before) }
-  @last_nudged = peg
+  @last_nudged = if @board.is_solved() { none } else { peg }
   @release_if_solved()
 }
 

@@ -192,7 +192,7 @@ test "undo, redo, reset and cancel agree with a plain list of the shapes" (moves
         current += 1
         shapes.truncate(current)
         shapes.push(shape)
-        is_nudging = move is :nudge(_)
+        is_nudging = move is :nudge(_) and not game.is_won()
       }
       :cancel if was_bending => is_nudging = false
       else => {}
