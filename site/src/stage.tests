@@ -187,3 +187,18 @@ test "leaving the tab drops a drag" {
   tab.show()
   expect bend_of(tab, 1) == 0
 }
+
+test "turning a phone in the middle of a drag doesn't fling the peg" {
+  tab = open_blank_tab()
+  tab.add_touch_screen()
+  tab.resize(390, 664)
+  tab.visit("/")
+  touch(tab, 500, 263)
+  slide(tab, 500, 200)
+  tab.resize(664, 390)
+
+  // The finger stays where it was on the glass, which is now over the table's far corner.
+  slide(tab, 135, 655)
+  tab.finger_up()
+  expect bend_of(tab, 1) == 0
+}
