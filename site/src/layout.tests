@@ -84,6 +84,23 @@ test "in a window of any size, every level keeps them all in sight, before and a
   }
 }
 
+test "any change of the window's size drops a drag of a peg, a rail or a line" {
+  set_time_limit(5m)
+  x = each(500, 350, 100)
+  tab = open_phone((1280, 800), "First Bend")
+
+  // The first of these moves the table without changing its size.
+  for (width, height) in [(1280, 900)] + random_sizes(x) {
+    touch(tab, F64(x), 263)
+    slide(tab, 600, 200)
+    expect bend_of(tab, 1) != 0
+    tab.resize(width, height)
+    slide(tab, 600, 150)
+    tab.finger_up()
+    expect bend_of(tab, 1) == 0 and tab.is_disabled("Undo")
+  }
+}
+
 test "the table is as wide as an upright phone, and as tall as a sideways one" {
   set_time_limit(2m)
   size = each(phones)
