@@ -11,10 +11,11 @@ import ./sound
 import ./stage { Stage }
 import ./tally { Tally }
 
-// A button that's let go in another window may never be reported.
-task cancel_on_blur {
+// A button that's let go in another window may never be reported. And a resize moves the table
+// under the pointer, which would count as a pull.
+task drop_interrupted_drag {
   loop {
-    await Window.wait_for(["blur"])
+    await Window.wait_for(["blur", "resize"])
     session.cancel()
   }
 }
