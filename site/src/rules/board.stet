@@ -81,6 +81,12 @@ pub fn Board.bend_toward(edit self, wanted: [Int]) -> Disc? {
 pub fn Board.bend_each_toward(edit self, wanted: [Int]) -> Disc? {
   require wanted.size == @bends.size
   claim identical(@level, old @level)
+  claim if @level.allows(wanted) { @bends == wanted and result is none }
+  claim every i, bend in @bends {
+    min(old @bends[i], wanted[i]) <= bend <= max(old @bends[i], wanted[i])
+  }
+
+  // No peg is left short of its place if it could go any nearer.
   claim every peg in 0..@bends.size { step_toward(@level, @bends, peg, wanted[peg]) is none }
 
   obstacle = @bend_toward(wanted)
