@@ -81,6 +81,26 @@ test "a ball is seen at the end of its path, on the cushion or in the pocket, an
   expect colors_at(tab, [shot.last_leg().end()]).map(seen_as) != [:white]
 }
 
+test "a ring spreads from the pocket when a ball scores" {
+  set_time_limit(2m)
+  board = Board(first_bend)
+  tab = open_board(board)
+  tab.set_frame_rate(10)
+
+  // It leaves the rim at y = 508 as the ball drops, and goes 70 further in 0.6 seconds.
+  drop = board.shots[5].length() / 460.0
+  frame = (drop * 10.0).ceil().to_int_clamped() + 1
+  spots = [frame, frame + 1].map(it => point(630, 508.0 + (F64(it) / 10.0 - drop) * 70.0 / 0.6))
+  unlit = colors_at(tab, spots)
+
+  tab.click("Shoot")
+  wait(100ms * (frame - 1))
+  for ringed in 0..2 {
+    wait(100ms)
+    for i, color in colors_at(tab, spots) { expect (color.r > unlit[i].r + 5) == (i == ringed) }
+  }
+}
+
 test "on every level, a win paints wave after wave, with each ball on its own path" {
   set_time_limit(5m)
   board = solved(levels[each(0..levels.size)])
