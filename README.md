@@ -5,7 +5,7 @@ the table until they all bank into their pocket. The fourteen levels lead throug
 parabola and the hyperbola to two bounces, two colors, and a whole elliptical table.
 
 - **Drag a brass peg,** or the wood beside it to slide its whole stretch. Or **draw freehand** across
-  the dotted tracks, and the pegs jump to your line.
+  the dotted tracks, and the pegs jump to your line, each as near as the obstacles let it.
 - A solid path scores, and a dashed one doesn't. Let go when they're all solid, and the balls are
   released.
 - Every win on a level of one bounce chalks in the curve that you've found, one for each fan, at a
@@ -23,6 +23,16 @@ sound hasn't been checked by ear.
     stet prove          # proves the claims
     stet test           # runs the tests, some of them in Chromium
 
+## Questions for the owner
+
+- **Should undo outlast leaving a level?** Today each level saves one shape, and its history ends
+  with a reload or a change of level. So Reset, and then either of those, loses a winning cushion
+  for good, though not its medal. The last win could be saved beside the shape.
+- **Should coming back to a win release the balls again?** After undo, redo, a dropped drag or a
+  reload, it doesn't. Replay does, and so does a click on the table.
+- **May two misses look like one solid line?** Two do as Cat's Cradle opens, where each covers the
+  other's gaps. Turning its fans a little would part them, but could spoil saved wins.
+
 ## The rules, and how they're kept
 
 The proofs are about the code in rules/, and about calls that return. They stop at the page: that it
@@ -36,9 +46,11 @@ only tested. So are small helpers that the claims share with the code, such as a
 | Balls ignore one another. | Each path is what its ball would do alone on the table, as the table is now. | |
 | A ball scores only in its own pocket, after exactly the required bounces. | A shot scores just when its path ends that way, within the rim of a pocket that's on the table. No path stops at a cushion with a bounce to spare. The score counts those shots, and a level is solved just when they all do. | |
 | The played shot follows the previewed path. | A rolling ball has a steady speed, and is just as far along its own path as it has traveled, through every bounce. No move changes a path under a rolling ball: a new shape ends the roll, or wins and starts a new one. | That no leg has a negative length. On every level, that each path is painted, and each ball on it, in its color and on time. |
-| Success releases all the balls, in a glowing pattern. | A drag or an arrow key that ends on a new, solved shape starts a roll. That has several waves, each with a ball for every shot, and there are as many shots as the fans call for. | That the roll lasts until its last ball has faded. On three levels, each ball's glow and tail, in its color. |
+| Success releases all the balls, in a glowing pattern. | Letting go of a solved table starts a roll, and so does an arrow key that makes a new, solved shape. That has several waves, each with a ball for every shot, and there are as many shots as the fans call for. | That the roll lasts until its last ball has faded. On three levels, each ball's glow and tail, in its color. On one, the ring that spreads from the pocket. |
 | The cushion goes round obstacles. | Every board has its pegs on their tracks, and has passed the check for obstacles, which runs on every bend and every saved shape. That check leaves out no post, pocket, cue or pillar. | Its measuring, which uses a close polygon. On random tables, the curve itself comes at most half a unit nearer. |
-| A move can be taken back. | No move changes the level. A bend gets to any shape that's allowed, and otherwise takes no peg the wrong way or too far. Canceling a drag puts the cushion back exactly. Undo, redo and reset get to their shape, if it's allowed. | That the history holds the right shapes, and that each level's first shape is allowed. |
+| The pegs jump to a freehand line. | Given the shape that a line asks for, each peg gets to its place, unless its own next step isn't allowed. | Which shape a line or any other drag asks for, and that the game bends toward it. |
+| A move can be taken back. | No move changes the level. A bend gets to any shape that's allowed, and otherwise takes no peg the wrong way or too far. Canceling a drag puts the cushion back exactly. Undo, redo and reset get to their shape, if it's allowed. | That the history holds the right shapes, with every win on the way among them, and that each level's first shape is allowed. |
+| Tabs on the same level share one cushion. | | With two tabs taking random turns, each shows the other's moves, and neither undoes them. |
 | A win without the hint earns a star. | Saving a board earns a medal only if it's solved. The first win earns a star just when no hint is on record, and no later win or hint changes the medal. Saving a board never forgets a hint, and neither kind of save touches another level. | That the page records each hint and each win, with reloads, two tabs and full storage. That no two levels share a name. |
 | Every win on a level of one bounce chalks one curve for each fan. | A solved table of one bounce has as many curves as fans, and any other table has none. | Each curve's foci and size, on random wins, and that each is painted. |
 | A ball's own path is drawn solid only if that ball scores. Different balls' paths may cover one another. | | On random tables, a miss has clear gaps all along it, even where it doubles back. Where it crosses itself, a gap or two may be narrower. Every kind of miss is painted that way. |
@@ -56,7 +68,11 @@ interrupted drags, two tabs and bad saves.
 - The straight rails are cushions too, and a bounce off one counts.
 - A ball that has used up its bounces stops at the next cushion. A post stops any ball.
 - A ball drops once its center crosses the rim of any pocket, even too early or in the wrong color.
-- Coming back to a win, by undo, redo or a reload, doesn't release the balls again. Replay does.
+- A run of arrow keys on one peg is one step to undo. A win ends the run, as does a dropped drag.
+- A drag is dropped by Escape, or if the window loses the focus, is resized or is turned.
+- A tab that takes another tab's cushion forgets its own undo history.
+- If a save fails, a notice says so, and covers a phone's buttons until it's dismissed. If another
+  tab saves meanwhile, this one neither follows it nor saves again until it's reloaded.
 - No level is locked. A level's first win settles its medal, and opening its hint before then costs
   the star for good.
 
