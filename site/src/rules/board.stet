@@ -104,8 +104,17 @@ fn any_step_toward(level: Level, bends: [Int], wanted: [Int]) -> List<Int>? {
   none
 }
 
-// It's none if the peg is there already, or if the level doesn't allow it any nearer.
 fn step_toward(level: Level, bends: [Int], peg: Int, wanted: Int) -> List<Int>? {
+  require 0 <= peg < bends.size
+
+  // It's none only if the peg is there already, or if the level doesn't allow its next step.
+  claim if result is none and bends[peg] != wanted {
+    any refused: List<Int> {
+      refused == bends[..peg] + [bends[peg] + (wanted - bends[peg]).sign()] + bends[peg + 1..]
+        and not level.allows(refused)
+    }
+  }
+
   if bends[peg] == wanted { return none }
   var nearer: List<Int> = bends
   nearer[peg] += if bends[peg] < wanted { 1 } else { -1 }
