@@ -15,6 +15,7 @@ parabola and the hyperbola to two bounces, two colors, and a whole elliptical ta
 - **Hint** chalks one answer. A win without it earns a star. Progress is kept in the browser.
 - On a phone, the table takes all the room that it can. If the levels, the level's words, the sound
   and the help don't fit beside it, they're under **More**. In a low window the words scroll.
+  First Bend, where a newcomer starts, gives up a little of the table to show its words whole.
 
 It's written in Stet, whose pages are experimental. It has been tried only in Chromium, and its
 sound hasn't been checked by ear.
@@ -23,15 +24,33 @@ sound hasn't been checked by ear.
     stet prove          # proves the claims
     stet test           # runs the tests, some of them in Chromium
 
-## Questions for the owner
+## Tables of your own
 
-- **Should undo outlast leaving a level?** Today each level saves one shape, and its history ends
-  with a reload or a change of level. So Reset, and then either of those, loses a winning cushion
-  for good, though not its medal. The last win could be saved beside the shape.
-- **Should coming back to a win release the balls again?** After undo, redo, a dropped drag or a
-  reload, it doesn't. Replay does, and so does a click on the table.
-- **May two misses look like one solid line?** Two do as Cat's Cradle opens, where each covers the
-  other's gaps. Turning its fans a little would part them, but could spoil saved wins.
+**Make a table** copies the open table, with its cushion as it stands, into **My tables**, where it
+can be opened, copied, renamed (1 to 40 characters) and, after confirming, deleted. It keeps the
+original's rails, pegs and tracks, has no Hint and earns no medal. Every other rule of play holds.
+
+**Arrange** lets you add, select, move and remove pieces, and type their numbers, in whole units of
+a room of 1000 by 700 and in degrees clockwise from east. A table has:
+
+- one to four fans, amber or blue, of 2 to 24 balls. Any fan can be turned. A new one spreads from
+  one cue, between a first and a last direction.
+- at most one pocket of each color, of radius 18 to 40.
+- up to six posts and two pillars, of radius 10 to 60.
+- exactly 1, 2 or 3 required bounces.
+
+Pieces stay in the room, never overlap (a fan counts as its cue balls), and keep a level's distance
+from the cushion, both as it stands and unbent. A change that breaks a rule is refused, with the
+reason, and a dragged piece stays at its last allowed spot. Each change is saved, ends any roll, and
+is one step in the same history as the bends. Reset only unbends.
+
+**Share** works only if the table is won as it stands, and isn't won unbent, and otherwise says which
+is wrong. It copies and shows a link of at most 2,000 characters, which holds the table, its name and
+the winning cushion. The link's table opens unbent and plays like a level, with the maker's cushion
+as its Hint. It joins My tables, marked as shared, with its medal, and can be copied or deleted. The
+same link resumes it, and different tables never share progress, whatever their names. A link that's
+cut short, can't be read, or holds a table that Share wouldn't have given is refused, and nothing
+saved changes.
 
 ## The rules, and how they're kept
 
@@ -68,6 +87,9 @@ interrupted drags, two tabs and bad saves.
 - The straight rails are cushions too, and a bounce off one counts.
 - A ball that has used up its bounces stops at the next cushion. A post stops any ball.
 - A ball drops once its center crosses the rim of any pocket, even too early or in the wrong color.
+- Each level saves one shape, and its history ends with a reload or a change of level.
+- Coming back to a win by undo, redo, a dropped drag or a reload releases no balls. Replay does, and
+  so does a click on the table.
 - A run of arrow keys on one peg is one step to undo. A win ends the run, as does a dropped drag.
 - A drag is dropped by Escape, or if the window loses the focus, is resized or is turned.
 - A tab that takes another tab's cushion forgets its own undo history.
