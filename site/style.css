@@ -322,13 +322,16 @@ canvas.holding { cursor: grabbing }
 @media (max-aspect-ratio: 1) and (height < 50rem) {
   .game {
     grid-template:
-      "briefing more" minmax(2.375rem, 1fr)
+      "briefing more" minmax(var(--words-height, 2.375rem), 1fr)
       "stage stage" minmax(0, calc(100vw * 10 / 7))
       "console console" auto
       / minmax(0, 1fr) auto;
     gap: 0;
     padding: 0 0.3rem;
   }
+
+  /* A newcomer needs all of the first level's words, which take three lines. */
+  .game.first-level { --words-height: 4.5rem }
 
   .game > header { display: none }
   .more-button { grid-area: more; display: flex }

@@ -23,6 +23,7 @@ task drop_interrupted_drag {
 view Page() {
   <main
     class="game dark"
+    class.first-level={session.level_index == 0}
     on.keydown={if event.key == "Escape" { session.cancel() } else { commands.press(event) }}
   >
     <header>
@@ -85,10 +86,10 @@ view Briefing(level: Level, is_won: Bool) {
 
 view Story(level: Level, is_won: Bool) {
   if is_won {
-    <p class="discovery"><strong>"All in! "</strong>{level.discovery}</p>
+    <p class="discovery"><strong>"All in! "</strong><span>{level.discovery}</span></p>
     if not session.can_advance { <Standing/> }
   } else {
-    <p>{level.brief}</p>
+    <p><span>{level.brief}</span></p>
   }
 }
 

@@ -56,6 +56,21 @@ test "a win on a phone keeps them all in sight, and doesn't move the table" {
   expect_all_in_sight(tab, size, ["Replay", "Next level"])
 }
 
+// A paragraph that's cut short is less tall than the words in it.
+fn expect_words_whole(tab: BrowserTab, words: Str) {
+  expect tab.texts(css(".story p")) == [words]
+  (shown, whole) = (tab.bounding_box(css(".story p")), tab.bounding_box(css(".story p span")))
+  expect whole.y + whole.height <= shown.y + shown.height <= tab.bounding_box(css("canvas")).y
+}
+
+test "an upright phone shows all of First Bend's words, and all of its discovery" {
+  set_time_limit(2m)
+  tab = open_phone(each((390, 664), (360, 640)), "First Bend")
+  expect_words_whole(tab, levels[0].brief)
+  solve(tab, levels[0])
+  expect_words_whole(tab, "All in! {levels[0].discovery}")
+}
+
 // The smallest phone's, and some others that are mostly small, each held both ways.
 fn random_sizes(seed: Int) -> List<WindowSize> {
   var rng = random.new(seed), upright: List<WindowSize> = [(320, 568)]
