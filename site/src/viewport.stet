@@ -1,9 +1,7 @@
 // How the room fits on the canvas. On a canvas that's taller than it's wide, as on a phone, the
 // room is turned a quarter turn clockwise.
 import ./rules/geometry { Point, point }
-
-pub const room_width = 1000.0
-pub const room_height = 700.0
+import ./rules/level { room_height, room_width }
 
 // The canvas's size in CSS pixels. The style sheet gives it the room's proportions.
 pub data Viewport { width: F64 = room_width, height: F64 = room_height }

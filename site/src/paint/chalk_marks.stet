@@ -2,8 +2,7 @@
 import browser
 import ../rules/conic { Conic }
 import ../rules/geometry { Point, heading }
-import ../rules/level { Level }
-import ../viewport { room_height }
+import ../rules/level { Level, room_height }
 import ./shapes { Pen, chalk, circle, curves, polyline, stroke, stroke_dashed, tint }
 
 pub fn paint_sketch(pen: Pen, line: [Point]) {

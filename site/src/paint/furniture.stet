@@ -2,10 +2,9 @@
 import browser
 import ../rules/board { Board }
 import ../rules/geometry { Disc, distance, heading }
-import ../rules/level { rail_width }
+import ../rules/level { rail_width, room_height, room_width }
 import ../rules/outline { Outline }
 import ../rules/shot { Pocket, ball_radius }
-import ../viewport { room_height, room_width }
 import ./shapes { Pen, black, circle, curves, dome, fill, glow, ink, polyline, stroke, tint }
 
 const rubber_width = 18.0

@@ -1,9 +1,9 @@
 // The balls as they roll, each with a tail of light.
 import browser
 import ../rules/board { Board }
+import ../rules/level { room_height, room_width }
 import ../rules/roll { Rolling, balls_at, duration, position, trail }
 import ../rules/shot { Shot, ball_radius }
-import ../viewport { room_height, room_width }
 import ./shapes { Pen, black, chalk, channels, circle, fill, glow, ink, polyline, stroke, tint }
 
 pub fn paint_volley(pen: Pen, board: Board, seconds: F64) {

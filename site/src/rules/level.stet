@@ -5,6 +5,9 @@ import ./geometry { Disc, Point, Polygon, point }
 import ./outline { Node, Outline }
 import ./shot { Ball, Pocket, Table, ball_radius }
 
+pub const room_width = 1000.0
+pub const room_height = 700.0
+
 // How far the rubber and the wood reach beyond the outline.
 pub const rail_width = 36.0
 

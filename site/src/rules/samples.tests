@@ -1,9 +1,11 @@
 // Levels, boards and measures for the tests to share.
+import ./arrangement { Arrangement }
 import ./board { Board }
 import ./conic { Conic }
 import ./fan { Fan }
 import ./geometry { Disc, Point, disc, distance_to_segment, heading, point }
 import ./level { Knot, Level }
+import ./piece { Kind, Piece }
 import ./shot { Pocket }
 
 // A square table of 400, whose top edge has one peg in the middle.
@@ -57,3 +59,14 @@ pub fn distance_to_curve(spot: Point, curve: Conic) -> F64 {
 
   nearest
 }
+
+pub fn placed(kind: Kind, x: Int, y: Int, size: Int) -> Piece { Piece { kind, x, y, size } }
+
+// First Bend's pieces, moved down to y = 560.
+pub fn low_road() -> Arrangement {
+  fan = placed(:fan(:amber, :spreading(-95, -45)), 370, 560, 7)
+  Arrangement { bounces: 1, pieces: [fan, placed(:pocket(:amber), 630, 560, 28)] }
+}
+
+// A shape for First Bend's cushion.
+pub fn peg_at(bend: Int) -> List<Int> { [0, bend, 0, 0, 0] }

@@ -1,4 +1,5 @@
 // The path of one ball, and whether it scores. No other ball is passed in, so none can affect it.
+import json { Json }
 import ./geometry { Disc, Point, Ray, reflect }
 import ./outline { Contact, Outline }
 
@@ -9,6 +10,8 @@ pub const ball_radius = 7.0
 const nearly_all = 1.0 - 1e-9
 
 pub type Color = amber | blue
+pub Color is Json
+
 pub data Ball { color: Color, ray: Ray }
 pub data Pocket { color: Color, disc: Disc }
 
