@@ -17,6 +17,8 @@ pub type Refusal =
   | overlap(Kind, Kind)
   | cushion
   | unbent_cushion
+  | no_space(Kind)
+  | too_large
 
 pub fn Arrangement.of(level: Level) -> Arrangement {
   pieces = level.fans.map(fan => Piece.of_fan(fan))

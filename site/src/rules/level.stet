@@ -88,7 +88,10 @@ pub fn Level.allows(self, bends: [Int]) -> Bool {
 pub fn Level.obstruction(self, bends: [Int]) -> Disc? {
   claim if result is none { @has_room_in(@outline(bends).polygon()) }
 
-  edge = @outline(bends).polygon()
+  @obstruction_at(@outline(bends).polygon())
+}
+
+pub fn Level.obstruction_at(self, edge: Polygon) -> Disc? {
   cues = @balls().map(ball => Disc { center: ball.ray.from, radius: ball_radius })
   for thing in @posts + @pockets.map(pocket => pocket.disc) + cues {
     if edge.depth(thing.center) < thing.radius + clearance { return thing }

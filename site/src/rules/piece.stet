@@ -57,6 +57,65 @@ pub fn Piece.bodies(self) -> List<Disc> {
   shots.balls().map(ball => Disc { center: ball.ray.from, radius: ball_radius })
 }
 
+// The numbers that can be typed. A fan's aim is its middle direction, and setting that turns it.
+pub type Field = x | y | size | aim | first | last
+
+// It's none if this kind of piece has no such number.
+pub fn Piece.get(self, field: Field) -> Int? {
+  match (field, @kind) {
+    (:x, _) => @x
+    (:y, _) => @y
+    (:size, _) => @size
+    (:aim, :fan(_, spread)) => spread.aim()
+    (:first, :fan(_, :spreading(first, _))) => Int(first)
+    (:last, :fan(_, :spreading(_, last))) => Int(last)
+    else => none
+  }
+}
+
+pub fn Piece.set(edit self, field: Field, number: i32) {
+  match (field, copy @kind) {
+    (:x, _) => @x = number
+    (:y, _) => @y = number
+    (:size, _) => @size = number
+    (:aim, :fan(color, spread)) => @kind = :fan(color, spread.turned(Int(number) - spread.aim()))
+    (:first, :fan(color, :spreading(_, last))) => @kind = :fan(color, :spreading(number, last))
+    (:last, :fan(color, :spreading(first, _))) => @kind = :fan(color, :spreading(first, number))
+    else => panic("only a number that the piece has is set")
+  }
+}
+
+pub fn Piece.color(self) -> Color? {
+  if @kind is :fan(color, _) | :pocket(color) { color } else { none }
+}
+
+pub fn Piece.recolor(edit self, color: Color) {
+  match copy @kind {
+    :fan(_, spread) => @kind = :fan(color, spread)
+    :pocket(_) => @kind = :pocket(color)
+    :post | :pillar => panic("only a fan or a pocket has a color")
+  }
+}
+
+fn Spread.aim(self) -> Int {
+  match self {
+    :spreading(first, last) | :converging(_, first, last) => (Int(first) + last).floor_div(2)
+    :parallel(_, _, angle) => angle
+  }
+}
+
+pub data TurnedTooFar {}
+
+fn Spread.turned(self, degrees: Int) -> Spread {
+  match self {
+    :spreading(first, last) => :spreading(turn(first, degrees), turn(last, degrees))
+    :parallel(east, south, angle) => :parallel(east, south, turn(angle, degrees))
+    :converging(range, first, last) => :converging(range, turn(first, degrees), turn(last, degrees))
+  }
+}
+
+fn turn(angle: i32, degrees: Int) -> i32 { i32.of(degrees + angle) else fail TurnedTooFar {} }
+
 pub fn Piece.of_disc(take kind: Kind, disc: Disc) -> Piece {
   Piece { kind, x: whole(disc.center.x), y: whole(disc.center.y), size: whole(disc.radius) }
 }
