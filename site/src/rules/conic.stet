@@ -2,7 +2,10 @@
 import ./board { Board }
 import ./fan { Aim, Fan }
 import ./geometry { Point, distance, heading }
-import ./shot { trace_shot }
+import ./shot { Leg, trace_shot }
+
+// A hyperbola whose axis has no length is a straight line, which a Conic can only come close to.
+const flattest_axis = 1e-6
 
 // At a distance r from the focus, in direction u, the curve has r = size / (1 - eccentricity · u).
 pub data Conic { focus: Point, eccentricity: Point, size: F64 }
@@ -32,21 +35,25 @@ fn fit(board: Board, fan: Fan) -> Conic {
   pocket = board.level.pockets.first_where(it => it.color == fan.color)
     else panic("a fan that scores has a pocket of its color")
   focus = pocket.disc.center
-  bounces = fan.balls().map(ball => trace_shot(board.table, ball, 1).legs[0].end() - focus)
-  eccentricity = eccentricity_for(fan.aim, focus, bounces)
+  legs = fan.balls().map(ball => trace_shot(board.table, ball, 1).legs[0])
+  bounces = legs.map(leg => leg.end() - focus)
+  eccentricity = eccentricity_for(fan.aim, focus, legs)
   sizes = bounces.map(spot => spot.length() - eccentricity.dot(spot))
   Conic { focus, eccentricity, size: mean(sizes) }
 }
 
-// The bounces are measured from the focus. An ellipse keeps the sum of the distances to its foci,
+// Each leg runs from a cue to its bounce. An ellipse keeps the sum of the distances to its foci,
 // and a hyperbola their difference.
-fn eccentricity_for(aim: Aim, focus: Point, bounces: [Point]) -> Point {
+fn eccentricity_for(aim: Aim, focus: Point, legs: [Leg]) -> Point {
   match aim {
     :spreading(cue, _, _) =>
-      (cue - focus) / mean(bounces.map(spot => spot.length() + distance(spot, cue - focus)))
+      (cue - focus) / mean(legs.map(leg => distance(leg.end(), focus) + leg.length))
     :parallel(_, _, angle) => -heading(angle)
-    :converging(target, _, _, _) =>
-      (target - focus) / mean(bounces.map(spot => spot.length() - distance(spot, target - focus)))
+    :converging(target, range, _, _) => {
+      // Shots that pass through their target spread from it, and so have an ellipse.
+      axis = mean(legs.map(leg => distance(leg.end(), focus) + leg.length - range))
+      (target - focus) / (if axis.abs() < flattest_axis { flattest_axis } else { axis })
+    }
   }
 }
 

@@ -3,6 +3,7 @@ import ../levels/catalog { levels }
 import ../levels/finale { full_circle }
 import ../levels/one_bounce { first_bend, sunbeams, the_bulge, whispering_gallery }
 import ../levels/two_bounces { off_the_rail }
+import ../levels/kit
 import ./geometry { point }
 import ./level { Level }
 import ./samples { distance_to_curve, solved, with_pegs }
@@ -110,5 +111,26 @@ test "any win of one bounce has a curve for each fan, with its foci and its size
     found = conics_found(board)
     expect found.size == level.fans.size
     for i, fan in level.fans { expect_to_fit(found[i], board, fan) }
+  }
+}
+
+// The Bulge's table, whose bending cushion starts along x = 740.
+fn converging_win(aim: Aim, pocket_x: F64, pegs: [Int]) -> Board {
+  fans: List<Fan> = [Fan { count: 4, aim }]
+  with_pegs(Level { ..the_bulge, fans, pockets: [kit.pocket(pocket_x, 350, 40)] }, pegs)
+}
+
+test "a fan that converges before it gets to the cushion has an ellipse" {
+  board = converging_win(:converging(point(620, 250), 340, 10, 14), 400, [0, 0, 0])
+  found = conics_found(board)
+  expect board.is_solved() and found[0].eccentricity.length() < 1.0
+  expect_to_fit(found[0], board, board.level.fans[0])
+}
+
+test "a fan that converges on the pocket's mirror image has the straight line between them" {
+  board = converging_win(:converging(point(820, 350), 340, 33, 46), 660, [0, 0, 0])
+  expect board.is_solved()
+  for y in [100.0, 350.0, 600.0] {
+    expect distance_to_curve(point(740, y), conics_found(board)[0]) < 0.01
   }
 }
