@@ -3,12 +3,18 @@
 import ../rules/board { Board }
 import ../rules/curve { Curve }
 import ../rules/geometry { Point, Polygon, distance, distance_to_segment }
+import ../rules/level { Level }
+import ../rules/random_tables { rearranged }
 import ../rules/samples { solved }
 import ../rules/shot { Leg }
 import ./catalog { levels }
 
 fn bent_board(number: u8, shares: [u8; 12]) -> Board {
-  var board = Board(levels[Int(number) % levels.size])
+  bent(levels[Int(number) % levels.size], shares)
+}
+
+fn bent(level: Level, shares: [u8; 12]) -> Board {
+  var board = Board(level)
   knots = copy board.level.knots
   for i, knot in knots {
     var wanted = copy board.bends
@@ -127,6 +133,22 @@ test "no ball leaves the cloth, goes through a post or rolls over a pocket" (
 ) {
   set_time_limit(120s)
   board = bent_board(number, shares)
+  expect_clear_runs(board)
+  for leg in board.shots.flat_map(shot => shot.legs) {
+    expect nears_post(board, leg, 7.000001) == (leg.stop is :post)
+    expect not nears_post(board, leg, 6.999)
+    for pocket in board.table.pockets {
+      expect passes_within(leg, pocket.disc.center, pocket.disc.radius)
+        == (leg.stop == :pocket(pocket))
+    }
+  }
+}
+
+fn nears_post(board: Board, leg: Leg, gap: F64) -> Bool {
+  board.table.posts.any(post => passes_within(leg, post.center, post.radius + gap))
+}
+
+fn expect_clear_runs(board: Board) {
   edge = chain(board, 40)
   for leg in board.shots.flat_map(shot => shot.legs) {
     // The proof of the law of reflection takes these two lengths for granted.
@@ -139,14 +161,6 @@ test "no ball leaves the cloth, goes through a post or rolls over a pocket" (
     for step in 1..8 {
       expect edge.depth(leg.ray.at(leg.length * F64(step) / 8.0)) > -0.2
     }
-
-    touches = board.table.posts.any(post => passes_within(leg, post.center, post.radius + 7.000001))
-    expect touches == (leg.stop is :post)
-    expect not board.table.posts.any(post => passes_within(leg, post.center, post.radius + 6.999))
-    for pocket in board.table.pockets {
-      expect passes_within(leg, pocket.disc.center, pocket.disc.radius)
-        == (leg.stop == :pocket(pocket))
-    }
   }
 }
 
@@ -156,7 +170,10 @@ test "the curve itself keeps 6 from what's on the cloth, and the rail's 36 from 
   shares: [u8; 12],
 ) {
   set_time_limit(120s)
-  board = bent_board(number, shares)
+  expect_clearances(bent_board(number, shares))
+}
+
+fn expect_clearances(board: Board) {
   edge = chain(board, 200)
   for thing in board.level.posts + board.level.pockets.map(pocket => pocket.disc) {
     expect edge.depth(thing.center) - thing.radius > 5.5
@@ -164,4 +181,27 @@ test "the curve itself keeps 6 from what's on the cloth, and the rail's 36 from 
 
   for shot in board.shots { expect edge.depth(shot.legs[0].ray.from) - 7.0 > 5.5 }
   for pillar in board.level.pillars { expect -edge.depth(pillar.center) - pillar.radius > 35.5 }
+}
+
+test "all of that holds on a table of the player's own" (number: u8, seed: u32, shares: [u8; 12]) {
+  set_time_limit(5m)
+  board = bent(rearranged(levels[Int(number) % levels.size], seed), shares)
+  expect_true_bounces(board)
+  expect_clear_runs(board)
+  expect_clearances(board)
+
+  // Here a ball can graze a rim exactly, or pass under a post's edge after it has dropped.
+  for leg in board.shots.flat_map(shot => shot.legs) {
+    var on_cloth = copy leg
+    if leg.stop is :pocket(pocket) {
+      on_cloth.length = pocket.disc.entry(leg.ray) else panic("it crossed the rim")
+    }
+
+    expect leg.stop is not :post or nears_post(board, leg, 7.000001)
+    expect not nears_post(board, on_cloth, 6.999999)
+    for pocket in board.table.pockets {
+      gap = distance_to_segment(pocket.disc.center, leg.ray.from, leg.end()) - pocket.disc.radius
+      expect if leg.stop == :pocket(pocket) { gap < 1e-6 } else { gap > -1e-6 }
+    }
+  }
 }

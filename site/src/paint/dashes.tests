@@ -3,6 +3,7 @@ import ../levels/catalog { levels }
 import ../levels/two_bounces { telescope }
 import ../rules/board { Board }
 import ../rules/level { Level }
+import ../rules/random_tables { rearranged }
 import ../rules/samples { with_pegs }
 
 // Balls double back most on a cushion that's nearly straight, so many of these are.
@@ -44,7 +45,7 @@ fn expect_clear_gaps(inked: [Bool]) {
   expect inked.count(is_inked => not is_inked) >= (inked.size - quarters(24)) / 3
 }
 
-fn expect_dashed_misses(board: Board) {
+fn expect_dashed_misses(board: Board, reach: F64 = 6.01) {
   for shot in board.shots.filter(shot => not shot.scores()) {
     drawn = dashes_of(shot)
     for leg in shot.legs {
@@ -53,7 +54,7 @@ fn expect_dashed_misses(board: Board) {
       // No part of the path is left out.
       for step in 0..=10 {
         spot = leg.ray.at(leg.length * F64(step) / 10.0)
-        expect drawn.any(dash => distance_to_segment(spot, dash.from, dash.to) < 6.01)
+        expect drawn.any(dash => distance_to_segment(spot, dash.from, dash.to) < reach)
       }
     }
   }
@@ -62,6 +63,14 @@ fn expect_dashed_misses(board: Board) {
 test "on any table, a miss is plainly dashed along its whole path" (seed: u32) {
   set_time_limit(120s)
   for level in levels { expect_dashed_misses(random_board(level, seed)) }
+}
+
+test "so is a miss on a table of the player's own, with up to three bounces" (seed: u32) {
+  set_time_limit(5m)
+  board = random_board(rearranged(levels[Int(seed) % levels.size], seed), seed)
+
+  // Where such a path nearly retraces itself or rounds a corner, one gap may lead into another.
+  expect_dashed_misses(board, reach: 12)
 }
 
 test "a miss stays dashed where it glances off a rail and back across its first leg" {
