@@ -1,5 +1,6 @@
 // What a player chooses for a table of their own, and the rules that it has to keep.
 import json { Json }
+import ./board { Board }
 import ./geometry { Disc }
 import ./level { Level, room_height, room_width }
 import ./piece { Kind, Piece }
@@ -31,7 +32,7 @@ pub fn Arrangement.of(level: Level) -> Arrangement {
 // The level, with these pieces in place of its own.
 pub fn Arrangement.put_on(self, level: Level) -> Level {
   Level {
-    ..level,
+    ..copy level,
     bounces: u8(@bounces),
     fans: @pieces.filter_map(piece => piece.fan()),
     pockets: @pieces.filter_map(piece => piece.pocket()),
@@ -77,6 +78,11 @@ pub fn Arrangement.refusal(self, level: Level, bends: [Int]) -> Refusal? {
   if not arranged.allows(bends) { return :cushion }
   if not arranged.allows(level.unbent()) { return :unbent_cushion }
   none
+}
+
+// It's none if the pieces are refused.
+pub fn Arrangement.board(self, level: Level, bends: [Int]) -> Board? {
+  if @refusal(level, bends) is none { Board.shaped(@put_on(level), bends) } else { none }
 }
 
 pub fn Arrangement.broken_limit(self) -> Refusal? {

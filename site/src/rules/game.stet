@@ -1,25 +1,48 @@
 // One level in play: its board, what the player is doing to it, and what can be undone.
 import extra/undo { History }
+import ./arrangement { Arrangement, Refusal }
 import ./board { Board }
+import ./change { Change }
 import ./geometry { Disc, Point }
 import ./gesture { Gesture }
+import ./level { Level }
 import ./roll
 
 // The balls never roll while the cushion is being bent, so their paths can't change under them.
 pub type Phase = resting | bending(Gesture) | rolling(seconds: F64)
 
+// All that a move can change, and so what's saved and what undo brings back.
+pub data Setup { arrangement: Arrangement?, bends: List<Int> }
+
 pub type Game {
   pub readonly board: Board,
+  // Only a table of the player's own has one.
+  pub readonly arrangement: Arrangement? = none,
+  pub readonly selected_piece: Int? = none,
+  // Why the latest change to the pieces wasn't made.
+  pub readonly refusal: Refusal? = none,
   pub readonly phase: Phase = :resting,
   // The obstacle that stopped the latest bend.
   pub readonly obstacle: Disc? = none,
-  history: History<List<Int>> = History.new(),
+  history: History<Setup> = History.new(),
   // A run of nudges to one peg is one step to undo. A win ends the run, so undo can't skip it.
   last_nudged: Int? = none,
 }
   // A gesture can always be taken back.
   claim if @phase is :bending(held) { @board.level.allows(held.before) }
-  claim every method { identical(@board.level, old @board.level) }
+  // Only a table of the player's own ever changes, and even that keeps its rails, pegs and tracks.
+  claim every method {
+    if old @arrangement is none {
+      @arrangement is none and identical(@board.level, old @board.level)
+    } else {
+      @arrangement is not none and identical(@board.level.knots, old @board.level.knots)
+    }
+  }
+  // Its pieces keep the rules, and are the ones on the board.
+  claim if @arrangement is some(pieces) {
+    pieces.refusal(@board.level, @board.bends) is none
+      and identical(@board.level, pieces.put_on(@board.level))
+  }
   // No path changes under a rolling ball. A new shape ends the roll, or wins and starts afresh.
   claim every method {
     if @is_rolling() {
@@ -35,6 +58,11 @@ pub type Game {
 spec fn Game.rests_at(self, bends: [Int]) -> Bool { @phase is :resting and @board.bends == bends }
 
 pub fn Game.new(take board: Board) -> Game { Game { board } }
+
+// A table of the player's own, with this level's cushion.
+pub fn Game.own(level: Level, arrangement: Arrangement, bends: [Int]) -> Game? {
+  Game { board: try arrangement.board(level, bends), arrangement }
+}
 
 pub fn Game.is_bending(self) -> Bool { @phase is :bending(_) }
 
@@ -53,13 +81,17 @@ pub fn Game.settled_bends(self) -> List<Int> {
   if @phase is :bending(held) { held.before } else { @board.bends }
 }
 
+pub fn Game.settled(self) -> Setup { Setup { arrangement: @arrangement, bends: @settled_bends() } }
+
 pub fn Game.held_pegs(self) -> List<Int> {
   if @phase is :bending(held) and held.grip is some(grip) { grip.pegs } else { [] }
 }
 
 // While one pointer is down, any other is ignored.
 pub fn Game.press(edit self, pointer: Int, at: Point, reach: F64) {
-  if not @is_bending() { @phase = :bending(Gesture(@board, pointer, at, reach)) }
+  if @is_bending() { return }
+  @phase = :bending(Gesture(@board, pointer, at, reach))
+  @refusal = none
 }
 
 pub fn Game.drag(edit self, pointer: Int, to: Point, is_fine: Bool = false) {
@@ -89,7 +121,7 @@ pub fn Game.lift(edit self, pointer: Int) {
   @release_if_solved()
   @obstacle = none
   if held.before == @board.bends { return }
-  @history.record(held.before)
+  @history.record(@setup_with(held.before))
   @last_nudged = none
 }
 
@@ -97,7 +129,7 @@ pub fn Game.lift(edit self, pointer: Int) {
 pub fn Game.cancel(edit self) {
   claim if old @is_bending() { @rests_at(old @settled_bends()) } else { identical(self, old self) }
 
-  if @phase is :bending(held) { @restore(copy held.before) }
+  if @phase is :bending(held) { @restore_bends(copy held.before) }
 }
 
 pub fn Game.nudge(edit self, peg: Int, step: Int) {
@@ -110,47 +142,90 @@ pub fn Game.nudge(edit self, peg: Int, step: Int) {
   var wanted = copy before
   wanted[peg] += step
   @obstacle = @board.bend_toward(wanted)
+  @refusal = none
   if before == @board.bends { return }
-  if @last_nudged != peg { @history.record(before) }
+  if @last_nudged != peg { @history.record(@setup_with(before)) }
   @last_nudged = if @board.is_solved() { none } else { peg }
   @release_if_solved()
 }
 
+pub fn Game.select(edit self, piece: Int?) {
+  if @is_bending() or piece == @selected_piece { return }
+  @selected_piece = piece
+  @refusal = none
+}
+
+pub fn Game.rearrange(edit self, change: Change) {
+  claim @board.bends == old @board.bends
+  claim if @arrangement != old @arrangement { @phase is :resting and @refusal is none }
+
+  before = copy @arrangement else return
+  if @is_bending() { return }
+  wanted = change.applied_to(before, @board) catch refusal {
+    @refusal = refusal
+    return
+  }
+
+  @propose(wanted)
+  if @arrangement == before { return }
+  if change is :add(_) { @selected_piece = before.pieces.size }
+  if change is :remove(_) { @selected_piece = none }
+  @finish_change(before)
+}
+
+// Takes these pieces if they keep the rules, and otherwise notes why not.
+fn Game.propose(edit self, wanted: Arrangement) {
+  @refusal = wanted.refusal(@board.level, @board.bends)
+  if @refusal is none { @set_up(wanted, copy @board.bends) }
+}
+
+fn Game.finish_change(edit self, take before: Arrangement) {
+  @phase = :resting
+  @obstacle = none
+  @last_nudged = none
+  @history.record(Setup { arrangement: before, bends: @board.bends })
+}
+
 pub fn Game.reset(edit self) {
+  claim @arrangement == old @arrangement
   claim if old @can_reset() and @board.level.allows(@board.level.unbent()) {
     @rests_at(@board.level.unbent())
   }
 
   if not @can_reset() { return }
-  @history.record(@board.bends)
-  @restore(@board.level.unbent())
+  @history.record(@settled())
+  @restore_bends(@board.level.unbent())
 }
 
 pub fn Game.undo(edit self) {
-  spec earlier = shape_before(old @history, old @board.bends)
-  claim if old @can_undo() and @board.level.allows(earlier) { @rests_at(earlier) }
+  claim if old @can_undo() { @has_restored(setup_before(old @history, old @settled())) }
 
-  var bends = copy @board.bends
-  if @can_undo() and @history.undo(edit bends) { @restore(bends) }
+  var setup = @settled()
+  if @can_undo() and @history.undo(edit setup) { @restore(setup) }
 }
 
 pub fn Game.redo(edit self) {
-  spec later = shape_after(old @history, old @board.bends)
-  claim if old @can_redo() and @board.level.allows(later) { @rests_at(later) }
+  claim if old @can_redo() { @has_restored(setup_after(old @history, old @settled())) }
 
-  var bends = copy @board.bends
-  if @can_redo() and @history.redo(edit bends) { @restore(bends) }
+  var setup = @settled()
+  if @can_redo() and @history.redo(edit setup) { @restore(setup) }
 }
 
-// For those claims, the shapes that the history holds on either side of this one.
-fn shape_before(take history: History<List<Int>>, take bends: List<Int>) -> List<Int> {
-  history.undo(edit bends)
-  bends
+// It has the setup's pieces, and its shape too if that's allowed.
+spec fn Game.has_restored(self, setup: Setup) -> Bool {
+  (@arrangement is none or setup.arrangement is none or @arrangement == setup.arrangement)
+    and (not @board.level.allows(setup.bends) or @rests_at(setup.bends))
 }
 
-fn shape_after(take history: History<List<Int>>, take bends: List<Int>) -> List<Int> {
-  history.redo(edit bends)
-  bends
+// For those claims, what the history holds on either side of this setup.
+fn setup_before(take history: History<Setup>, take setup: Setup) -> Setup {
+  history.undo(edit setup)
+  setup
+}
+
+fn setup_after(take history: History<Setup>, take setup: Setup) -> Setup {
+  history.redo(edit setup)
+  setup
 }
 
 pub fn Game.shoot(edit self) {
@@ -175,8 +250,26 @@ fn Game.release_if_solved(edit self) {
   @phase = if @board.is_solved() { :rolling(0.0) } else { :resting }
 }
 
-fn Game.restore(edit self, bends: [Int]) {
+fn Game.setup_with(self, bends: [Int]) -> Setup { Setup { arrangement: @arrangement, bends } }
+
+fn Game.set_up(edit self, pieces: Arrangement, bends: [Int]) {
+  @board = pieces.board(@board.level, bends) else panic("these pieces have been checked")
+  @arrangement = pieces
+}
+
+fn Game.restore(edit self, setup: Setup) {
+  if @arrangement is some(now) and setup.arrangement is some(pieces) {
+    // Its position may now be another piece's.
+    if pieces.pieces.size != now.pieces.size { @selected_piece = none }
+    @set_up(pieces, setup.bends)
+  }
+
+  @restore_bends(setup.bends)
+}
+
+fn Game.restore_bends(edit self, bends: [Int]) {
   @phase = :resting
+  @refusal = none
   @last_nudged = none
   @obstacle = @board.bend_toward(bends)
 }
