@@ -5,6 +5,7 @@ import ../levels/one_bounce { first_bend }
 import ./arrangement { Refusal }
 import ./change { Change }
 import ./game { Game, Setup }
+import ./geometry { point }
 import ./random_tables { random_change }
 import ./samples { low_road, peg_at, placed, solved }
 import ./shot { Outcome }
@@ -83,9 +84,61 @@ test "a change ends a roll, though the table is still won, and Reset only unbend
   expect game.board.bends == peg_at(0) and game.board.level.pockets[0].disc.radius == 30.0
 }
 
+fn carrying_pocket() -> Game {
+  var game = won_low_road()
+  game.pick_up(1, point(640, 550), 5)
+  game.drag(1, point(600.4, 500))
+  game
+}
+
+fn pocket_spot(game: Game) -> geometry.Point { game.board.level.pockets[0].disc.center }
+
+test "a dragged piece stays at its last allowed spot, and its whole drag is one step" {
+  var game = carrying_pocket()
+  expect pocket_spot(game) == point(590, 510) and game.board.score() < 7
+  game.drag(1, point(380, 550))
+  expect pocket_spot(game) == point(590, 510) and game.refusal is some(:overlap(_, _))
+  game.drag(1, point(60, 550), is_fine: true)
+  expect pocket_spot(game) == point(290, 560) and game.refusal is none
+  game.drag(1, point(60, 650))
+  game.lift(1)
+  expect pocket_spot(game) == point(290, 560) and game.refusal == :cushion
+  game.undo()
+  expect game.arrangement == low_road() and not game.can_undo()
+}
+
+test "nothing disturbs a piece's drag, and dropping it puts the piece back" {
+  var game = carrying_pocket()
+  game.pick_up(2, point(370, 560), 20)
+  game.press(2, game.board.handle(1), 20)
+  game.drag(2, point(300, 400))
+  game.lift(2)
+  game.select(fan)
+  game.rearrange(:remove(pocket))
+  game.nudge(1, 5)
+  game.reset()
+  game.shoot()
+  expect pocket_spot(game) == point(590, 510) and game.selected_piece == pocket
+  expect game.is_dragging() and game.settled() == won_low_road().settled()
+  game.cancel()
+  expect game.board == won_low_road().board and not game.can_undo() and not game.is_rolling()
+}
+
+test "a press selects the nearest piece in reach, or none, and is no step" {
+  var game = after([:set(pocket, :x, 410)])
+  (x, selected) = each((345.0, some(fan)), (378.0, fan), (385.0, pocket), (445.0, none))
+  game.pick_up(1, point(x, 560), 30)
+  game.lift(1)
+  expect game.selected_piece == selected
+  game.undo()
+  expect game.arrangement == low_road()
+}
+
 test "a level can't be arranged" {
   var game = Game(solved(first_bend))
   game.rearrange(:add(:post))
+  game.pick_up(1, point(630, 480), 20)
+  game.drag(1, point(600, 450))
   expect game.board.level == first_bend and not game.can_undo()
 }
 

@@ -2,14 +2,16 @@
 import extra/undo { History }
 import ./arrangement { Arrangement, Refusal }
 import ./board { Board }
+import ./carry { Carry }
 import ./change { Change }
 import ./geometry { Disc, Point }
 import ./gesture { Gesture }
 import ./level { Level }
 import ./roll
 
-// The balls never roll while the cushion is being bent, so their paths can't change under them.
-pub type Phase = resting | bending(Gesture) | rolling(seconds: F64)
+// The balls never roll while the cushion or a piece is held, so their paths can't change under
+// them.
+pub type Phase = resting | bending(Gesture) | carrying(Carry) | rolling(seconds: F64)
 
 // All that a move can change, and so what's saved and what undo brings back.
 pub data Setup { arrangement: Arrangement?, bends: List<Int> }
@@ -30,6 +32,7 @@ pub type Game {
 }
   // A gesture can always be taken back.
   claim if @phase is :bending(held) { @board.level.allows(held.before) }
+  claim if @phase is :carrying(_) { @arrangement is not none }
   // Only a table of the player's own ever changes, and even that keeps its rails, pegs and tracks.
   claim every method {
     if old @arrangement is none {
@@ -49,9 +52,9 @@ pub type Game {
       identical(@board, old @board) or (@board.is_solved() and @phase == :rolling(0.0))
     }
   }
-  // A shape is never settled, and so saved, in the middle of a gesture.
+  // Nothing is ever settled, and so saved, in the middle of a gesture.
   claim every method {
-    if @is_bending() { @settled_bends() == old @settled_bends() }
+    if @is_dragging() { @settled() == old @settled() }
   }
 
 // The cushion is at rest in this shape.
@@ -65,23 +68,34 @@ pub fn Game.own(level: Level, arrangement: Arrangement, bends: [Int]) -> Game? {
 }
 
 pub fn Game.is_bending(self) -> Bool { @phase is :bending(_) }
+pub fn Game.is_dragging(self) -> Bool { @is_bending() or @phase is :carrying(_) }
 
 pub fn Game.is_held_by(self, pointer: Int) -> Bool {
-  @phase is :bending(held) and held.pointer == pointer
+  match @phase {
+    :bending(held) => held.pointer == pointer
+    :carrying(held) => held.pointer == pointer
+    :resting | :rolling(_) => false
+  }
 }
 
 pub fn Game.is_rolling(self) -> Bool { @phase is :rolling(_) }
-pub fn Game.is_won(self) -> Bool { @board.is_solved() and not @is_bending() }
-pub fn Game.can_undo(self) -> Bool { @history.can_undo() and not @is_bending() }
-pub fn Game.can_redo(self) -> Bool { @history.can_redo() and not @is_bending() }
-pub fn Game.can_reset(self) -> Bool { @board.bends != @board.level.unbent() and not @is_bending() }
+pub fn Game.is_won(self) -> Bool { @board.is_solved() and not @is_dragging() }
+pub fn Game.can_undo(self) -> Bool { @history.can_undo() and not @is_dragging() }
+pub fn Game.can_redo(self) -> Bool { @history.can_redo() and not @is_dragging() }
+pub fn Game.can_reset(self) -> Bool { @board.bends != @board.level.unbent() and not @is_dragging() }
 
 // The cushion's shape, leaving out a gesture that may yet be canceled.
 pub fn Game.settled_bends(self) -> List<Int> {
   if @phase is :bending(held) { held.before } else { @board.bends }
 }
 
-pub fn Game.settled(self) -> Setup { Setup { arrangement: @arrangement, bends: @settled_bends() } }
+pub fn Game.settled(self) -> Setup {
+  if @phase is :carrying(held) {
+    return Setup { arrangement: held.before, bends: @board.bends }
+  }
+
+  @setup_with(@settled_bends())
+}
 
 pub fn Game.held_pegs(self) -> List<Int> {
   if @phase is :bending(held) and held.grip is some(grip) { grip.pegs } else { [] }
@@ -89,12 +103,27 @@ pub fn Game.held_pegs(self) -> List<Int> {
 
 // While one pointer is down, any other is ignored.
 pub fn Game.press(edit self, pointer: Int, at: Point, reach: F64) {
-  if @is_bending() { return }
+  if @is_dragging() { return }
   @phase = :bending(Gesture(@board, pointer, at, reach))
   @refusal = none
 }
 
+// Selects the piece that's there and takes hold of it, or else selects nothing.
+pub fn Game.pick_up(edit self, pointer: Int, at: Point, reach: F64) {
+  pieces = copy @arrangement else return
+  if @is_dragging() { return }
+  picked = Carry.start(pieces, pointer, at, reach)
+  @select(picked?.piece)
+  if picked is some(held) { @phase = :carrying(held) }
+}
+
 pub fn Game.drag(edit self, pointer: Int, to: Point, is_fine: Bool = false) {
+  if edit @phase is :carrying(held) and held.pointer == pointer {
+    held.move_to(to, is_fine)
+    wanted = held.wanted()
+    return @propose(wanted)
+  }
+
   if edit @phase is :bending(held) and held.pointer == pointer {
     held.move_to(to, is_fine)
     wanted = held.wanted(@board.level)
@@ -111,13 +140,18 @@ pub fn Game.drag(edit self, pointer: Int, to: Point, is_fine: Bool = false) {
 pub fn Game.lift(edit self, pointer: Int) {
   claim identical(@board, old @board)
 
-  // Letting go releases the balls just when the table is solved.
+  // Letting go of the cushion releases the balls just when the table is solved.
   claim if old @is_held_by(pointer) {
-    @phase == if @board.is_solved() { :rolling(0.0) } else { :resting }
+    @phase == if old @is_bending() and @board.is_solved() { :rolling(0.0) } else { :resting }
+  }
+
+  if not @is_held_by(pointer) { return }
+  if copy @phase is :carrying(carried) {
+    @phase = :resting
+    if @arrangement != carried.before { @finish_change(carried.before) }
   }
 
   :bending(held) = copy @phase else return
-  if held.pointer != pointer { return }
   @release_if_solved()
   @obstacle = none
   if held.before == @board.bends { return }
@@ -125,11 +159,13 @@ pub fn Game.lift(edit self, pointer: Int) {
   @last_nudged = none
 }
 
-// Puts the cushion back as it was before the gesture.
+// Puts the cushion or the piece back as it was before the gesture.
 pub fn Game.cancel(edit self) {
-  claim if old @is_bending() { @rests_at(old @settled_bends()) } else { identical(self, old self) }
+  claim if old @is_dragging() { @rests_at(old @settled_bends()) } else { identical(self, old self) }
+  claim @settled() == old @settled()
 
   if @phase is :bending(held) { @restore_bends(copy held.before) }
+  if @phase is :carrying(_) { @restore(@settled()) }
 }
 
 pub fn Game.nudge(edit self, peg: Int, step: Int) {
@@ -137,7 +173,7 @@ pub fn Game.nudge(edit self, peg: Int, step: Int) {
     @phase == if @board.is_solved() { :rolling(0.0) } else { :resting }
   }
 
-  if @is_bending() { return }
+  if @is_dragging() { return }
   before = copy @board.bends
   var wanted = copy before
   wanted[peg] += step
@@ -150,7 +186,7 @@ pub fn Game.nudge(edit self, peg: Int, step: Int) {
 }
 
 pub fn Game.select(edit self, piece: Int?) {
-  if @is_bending() or piece == @selected_piece { return }
+  if @is_dragging() or piece == @selected_piece { return }
   @selected_piece = piece
   @refusal = none
 }
@@ -160,7 +196,7 @@ pub fn Game.rearrange(edit self, change: Change) {
   claim if @arrangement != old @arrangement { @phase is :resting and @refusal is none }
 
   before = copy @arrangement else return
-  if @is_bending() { return }
+  if @is_dragging() { return }
   wanted = change.applied_to(before, @board) catch refusal {
     @refusal = refusal
     return
@@ -230,9 +266,9 @@ fn setup_after(take history: History<Setup>, take setup: Setup) -> Setup {
 
 pub fn Game.shoot(edit self) {
   claim identical(@board, old @board)
-  claim old @is_bending() or @phase == :rolling(0.0)
+  claim old @is_dragging() or @phase == :rolling(0.0)
 
-  if not @is_bending() { @phase = :rolling(0.0) }
+  if not @is_dragging() { @phase = :rolling(0.0) }
 }
 
 pub fn Game.pass_time(edit self, seconds: F64) {

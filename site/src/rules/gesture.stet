@@ -8,6 +8,10 @@ import ./sketch { sketched_bends }
 // A fine drag moves its pegs this share of the pointer's distance.
 const fine_gain = 0.25
 
+pub fn pull_between(from: Point, to: Point, is_fine: Bool) -> Point {
+  (to - from) * (if is_fine { fine_gain } else { 1.0 })
+}
+
 // A press that grips nothing draws freehand.
 pub type Gesture {
   pub readonly pointer: Int,
@@ -22,7 +26,7 @@ pub fn Gesture.new(board: Board, pointer: Int, at: Point, reach: F64) -> Gesture
 }
 
 pub fn Gesture.move_to(edit self, at: Point, is_fine: Bool) {
-  @pull += (at - @line[@line.size - 1]) * (if is_fine { fine_gain } else { 1.0 })
+  @pull += pull_between(@line[@line.size - 1], at, is_fine)
   @line.push(at)
 }
 
