@@ -97,6 +97,17 @@ pub fn Piece.recolor(edit self, color: Color) {
   }
 }
 
+// What no change alters about a parallel or a converging fan.
+pub type FixedShape = row(east: i32, south: i32) | arc(range: i32, degrees: Int)
+
+pub fn Piece.fixed_shape(self) -> FixedShape? {
+  match @kind {
+    :fan(_, :parallel(east, south, _)) => :row(east, south)
+    :fan(_, :converging(range, first, last)) => :arc(range, Int(last) - first)
+    else => none
+  }
+}
+
 fn Spread.aim(self) -> Int {
   match self {
     :spreading(first, last) | :converging(_, first, last) => (Int(first) + last).floor_div(2)
