@@ -33,7 +33,7 @@ pub fn Record.update(edit self, board: Board) {
 }
 
 // For the claims, which can't call a function that edits.
-fn updated(take record: Record, board: Board) -> Record {
+pub fn updated(take record: Record, board: Board) -> Record {
   record.update(board)
   record
 }

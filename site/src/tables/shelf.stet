@@ -1,0 +1,105 @@
+// My tables, as they're kept between visits. They go by id and never by name, and are saved apart
+// from the levels' progress.
+import json { Json }
+import ../rules/board { Board }
+import ../rules/game { Game }
+import ../rules/progress { Medal, Record, updated }
+import ./design { Design, name_from }
+
+// A shared table's design has its maker's cushion, and its record has this player's.
+pub type Kept = own(Design) | shared(Design, Record)
+pub Kept is Json
+
+pub fn Kept.design(self) -> Design {
+  match self {
+    :own(made) | :shared(made, _) => made
+  }
+}
+
+pub fn Kept.medal(self) -> Medal {
+  if self is :shared(_, record) { record.medal } else { :unsolved }
+}
+
+// The table as it was left. It's none if its save is damaged.
+pub fn Kept.resume(self) -> Game? {
+  match self {
+    :own(made) => made.game()
+    :shared(made, record) => {
+      level = made.puzzle() catch _ { return none }
+      Game(Board.shaped(level, record.bends) else Board(level))
+    }
+  }
+}
+
+// `last_opened` is none if a level has been opened since.
+pub data Shelf { last_opened: Text? = none, tables: Map<Text, Kept> = Map() }
+pub Shelf is Json
+
+spec fn agree_except_on(id: Str, before: Shelf, after: Shelf) -> Bool {
+  every other: Text {
+    other == id or before.tables.get(other) == after.tables.get(other)
+  }
+}
+
+pub fn Shelf.unused_name(self) -> Text {
+  var number = 1
+  while @tables.any((_, kept) => kept.design().name == "My table {number}") { number += 1 }
+  "My table {number}"
+}
+
+// A table that's already there is left as it is.
+pub fn Shelf.add(edit self, id: Str, kept: Kept) {
+  claim @tables.get(id) == ((old @tables).get(id) else kept)
+  claim agree_except_on(id, old self, self)
+
+  if not @tables.has(id) { @tables[id] = kept }
+}
+
+pub fn Shelf.remember(edit self, id: Str, play: Game) {
+  claim agree_except_on(id, old self, self)
+
+  // A deleted table doesn't come back, a shared one earns its medal as a level does and is never
+  // rearranged, and one's own keeps all that's settled.
+  claim match (old @tables).get(id) {
+    none => not @tables.has(id)
+    some(:shared(made, record)) => @tables.get(id) == Kept.shared(made, updated(record, play.board))
+    some(:own(made)) => @tables.get(id) is some(:own(now))
+      and now.name == made.name
+      and now.original == made.original
+      and play.settled().arrangement == now.arrangement
+      and play.settled().bends == now.bends
+  }
+
+  edit kept = @tables.get(id) else return
+  match edit kept {
+    :own(made) => {
+      settled = play.settled()
+      made.arrangement = settled.arrangement else panic("a table of one's own has an arrangement")
+      made.bends = settled.bends
+    }
+    :shared(_, record) => record.update(play.board)
+  }
+}
+
+pub fn Shelf.remember_hint(edit self, id: Str) {
+  claim agree_except_on(id, old self, self)
+  claim if (old @tables).get(id) is some(:shared(made, record)) {
+    @tables.get(id) == Kept.shared(made, Record { ..record, has_seen_hint: true })
+  }
+
+  if edit @tables.get(id) is some(:shared(_, record)) { record.has_seen_hint = true }
+}
+
+// Only a table of one's own can be renamed.
+pub fn Shelf.rename(edit self, id: Str, name: Str) {
+  require name_from(name) == name
+  claim agree_except_on(id, old self, self)
+
+  if edit @tables.get(id) is some(:own(made)) { made.name = name }
+}
+
+pub fn Shelf.delete(edit self, id: Str) {
+  claim not @tables.has(id) and agree_except_on(id, old self, self)
+
+  @tables.retain((other, _) => other != id)
+}

@@ -1,0 +1,48 @@
+import ../rules/samples { peg_at }
+import ./design { low_road_at }
+
+fn resumed(shelf: Shelf, id: Str) -> Game {
+  shelf.tables.get(id)?.resume() else panic("the table is there, and is sound")
+}
+
+test "a table of one's own comes back as it was left, and earns no medal" {
+  var shelf = Shelf {}
+  shelf.add("a", :own(low_road_at(0)))
+  var play = resumed(shelf, "a")
+  play.rearrange(:add(:pillar))
+  play.rearrange(:set(2, :x, 60))
+  play.nudge(1, 135)
+  shelf.remember("a", play)
+  expect play.is_won() and shelf.tables.get("a")?.medal() == :unsolved
+  expect resumed(json.decode<Shelf>(json.encode(shelf)), "a").settled() == play.settled()
+}
+
+test "a shared table starts unbent, keeps its own medal, and isn't reset by being added again" {
+  var shelf = Shelf {}
+  shared = Kept.shared(low_road_at(135), Record {})
+  for id in ["a", "b", "c"] { shelf.add(id, shared) }
+  shelf.remember_hint("b")
+  for id in ["a", "b"] {
+    var play = resumed(shelf, id)
+    play.nudge(1, 140)
+    shelf.remember(id, play)
+    shelf.add(id, shared)
+    shelf.rename(id, "Mine now")
+  }
+
+  expect shelf.tables.values().map(kept => kept.medal()) == [:unaided, :hinted, :unsolved]
+  expect shelf.tables.all((_, kept) => kept.design() == low_road_at(135))
+  expect resumed(shelf, "a").board.bends == peg_at(140) and resumed(shelf, "a").arrangement is none
+  expect resumed(shelf, "c").board.bends == peg_at(0)
+}
+
+test "deleting a table keeps the others in order, and frees its name" {
+  var shelf = Shelf {}
+  for id in ["a", "b", "c"] {
+    shelf.add(id, :own(Design { ..low_road_at(0), name: shelf.unused_name() }))
+  }
+
+  shelf.delete("a")
+  expect shelf.tables.values().map(kept => kept.design().name) == ["My table 2", "My table 3"]
+  expect shelf.unused_name() == "My table 1"
+}
