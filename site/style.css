@@ -90,6 +90,9 @@ h1 {
   box-shadow: 0 0 0 1.5px #0d1011, 0 0 0 3.5px #f3ead6;
 }
 
+.table-buttons { display: flex; gap: 0.4rem }
+.table-buttons button { flex: auto; white-space: nowrap }
+
 /* The table */
 
 .stage {
@@ -118,7 +121,7 @@ canvas.holding { cursor: grabbing }
 .briefing {
   grid-area: briefing;
   display: grid;
-  grid-template-rows: auto auto minmax(0, 1fr);
+  grid-template: auto auto minmax(0, 1fr) / minmax(0, 1fr);
   gap: 0.5rem;
 }
 
@@ -131,6 +134,9 @@ canvas.holding { cursor: grabbing }
 
 .briefing h2 {
   margin: 0;
+  overflow-x: clip;
+  text-overflow: ellipsis;
+  white-space: nowrap;
   font-family: var(--font-heading);
   font-size: 2rem;
   font-weight: 500;
@@ -271,7 +277,17 @@ canvas.holding { cursor: grabbing }
 
 .more { width: min(24rem, 100% - 1rem); max-width: none; padding: 1rem }
 .more .levels button { min-width: 0 }
-.more h2 { font: 500 1.2rem var(--font-heading) }
+.more h2 { font: 500 1.2rem var(--font-heading); overflow-wrap: anywhere }
+
+/* My tables */
+
+.my-tables { width: min(30rem, 100% - 1rem); max-width: none }
+.my-tables h2 { font: 500 1.7rem var(--font-heading) }
+.my-tables li { flex-wrap: nowrap; gap: 0.1rem }
+.my-tables .open { flex: 1; display: grid; gap: 0; justify-content: start; min-width: 0; overflow-wrap: anywhere }
+.my-tables small svg { display: inline; margin-right: 0.25rem; color: var(--amber); fill: currentColor; vertical-align: -0.15em }
+.rename { flex: 1; display: grid; grid-template-columns: minmax(0, 1fr) auto auto; gap: 0.3rem }
+.rename small { grid-column: span 3 }
 
 /* An upright screen has one column, and the table is turned to fill it. */
 
@@ -293,7 +309,7 @@ canvas.holding { cursor: grabbing }
   header .levels button { min-width: 0; font-size: 0.72rem }
   header .levels svg { width: 0.8rem; right: -0.15rem }
 
-  .briefing { grid-template: auto auto / 1fr auto; align-items: baseline; gap: 0.2rem; margin-top: 0.3rem }
+  .briefing { grid-template: auto auto / minmax(0, 1fr) auto; align-items: baseline; gap: 0.2rem; margin-top: 0.3rem }
   .briefing h2 { order: -1; font-size: 1.2rem }
   .rule { font-size: 0.72rem; letter-spacing: 0 }
 
@@ -338,7 +354,7 @@ canvas.holding { cursor: grabbing }
   .stage { margin: 0 -0.3rem }
 
   .briefing { grid-template: auto minmax(0, 1fr) / minmax(0, 1fr) auto; gap: 0 0.2rem; margin-top: 0.15rem }
-  .briefing h2 { overflow-x: clip; font-size: 0.95rem; text-overflow: ellipsis; white-space: nowrap }
+  .briefing h2 { font-size: 0.95rem }
   .briefing p { margin: 0 }
   .rule { font-size: 0.7rem; line-height: 1.1 }
 
@@ -376,6 +392,7 @@ canvas.holding { cursor: grabbing }
   h1 { font-size: 1rem }
   header .levels { grid-template-columns: repeat(7, minmax(0, 2rem)); justify-content: space-between; gap: 0.2rem }
   header .levels button { min-width: 0 }
+  header .table-buttons button { height: 1.75rem; min-height: 0; margin-top: 0.25rem; padding: 0 }
   .stage { margin-block: -0.3rem }
 
   .briefing { gap: 0.1rem }

@@ -5,6 +5,8 @@ import ./commands
 import ./controls { Actions, Tools }
 import ./help { Help }
 import ./level_list { LevelList, Standing }
+import ./levels/catalog { levels }
+import ./my_tables { MyTables, TableButtons }
 import ./rules/level { Level }
 import ./session
 import ./sound
@@ -29,6 +31,7 @@ view Page() {
     <header>
       <Masthead/>
       <LevelList/>
+      <TableButtons/>
     </header>
     <Briefing level={session.play.board.level} is_won={session.play.is_won()}/>
     <button
@@ -44,10 +47,28 @@ view Page() {
       <Actions/>
       <Tools/>
     </section>
-    if commands.overlay == :help { <Help on.close={commands.close_overlay()}/> }
-    if commands.overlay == :more { <More on.close={commands.close_overlay()}/> }
+    if commands.overlay is some(shown) {
+      <Overlay shown={shown} on.close={commands.close_overlay()}/>
+    }
+    <dialog.ConfirmDialog/>
     <tooltips.Tooltips/>
   </main>
+}
+
+view Overlay(shown: commands.Overlay, on.close) {
+  match shown {
+    :help => <Help on.close={on.close()}/>
+    :more => <More on.close={on.close()}/>
+    :tables => <MyTables on.close={on.close()}/>
+    :notice(words) => <Notice words={words} on.close={on.close()}/>
+  }
+}
+
+view Notice(words: Str, on.close) {
+  <dialog.Dialog class="notice" aria-labelledby="notice" on.close={on.close()}>
+    <p id="notice">{words}</p>
+    <footer><button class="primary" on.click={on.close()}>"Back to the table"</button></footer>
+  </dialog.Dialog>
 }
 
 view Masthead() {
@@ -75,11 +96,14 @@ view Masthead() {
 }
 
 view Briefing(level: Level, is_won: Bool) {
+  source = match session.level_index {
+    some(index) => "Level {index + 1}"
+    none => if session.is_own { "Mine" } else { "Shared" }
+  }
+
   <section class="briefing">
-    <p class="rule">
-      "Level {session.level_index + 1} · exactly {Int(level.bounces).with_noun("bounce", "bounces")}"
-    </p>
-    <h2>{level.name}</h2>
+    <p class="rule">"{source} · exactly {Int(level.bounces).with_noun("bounce", "bounces")}"</p>
+    <h2>{session.name}</h2>
     <div class="story" aria-live="polite"><Story level={level} is_won={is_won}/></div>
   </section>
 }
@@ -87,7 +111,7 @@ view Briefing(level: Level, is_won: Bool) {
 view Story(level: Level, is_won: Bool) {
   if is_won {
     <p class="discovery"><strong>"All in! "</strong><span>{level.discovery}</span></p>
-    if not session.can_advance { <Standing/> }
+    if session.level_index == levels.size - 1 { <Standing/> }
   } else {
     <p><span>{level.brief}</span></p>
   }
@@ -100,7 +124,8 @@ view More(on.close) {
   <dialog.Dialog class="more" aria-label="Levels and words" on.close={on.close()}>
     <Masthead/>
     <LevelList on.choose={on.close()}/>
-    <h2>{level.name}</h2>
+    <TableButtons/>
+    <h2>{session.name}</h2>
     <Story level={level} is_won={session.play.is_won()}/>
     <footer><button class="primary" on.click={on.close()}>"Back to the table"</button></footer>
   </dialog.Dialog>

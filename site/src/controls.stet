@@ -36,13 +36,15 @@ pub view Tools() {
     >
       <Icon name={icons.crosshair}/>"Fine"
     </button>
-    <button
-      class="ghost"
-      aria-pressed={session.shows_hint}
-      disabled={session.play.is_won()}
-      on.click={session.toggle_hint()}
-    >
-      <Icon name={icons.lightbulb}/>"Hint"
-    </button>
+    if not session.is_own {
+      <button
+        class="ghost"
+        aria-pressed={session.shows_hint}
+        disabled={session.play.is_won()}
+        on.click={session.toggle_hint()}
+      >
+        <Icon name={icons.lightbulb}/>"Hint"
+      </button>
+    }
   </div>
 }

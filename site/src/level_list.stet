@@ -4,7 +4,7 @@ import ./levels/catalog { levels }
 import ./rules/progress { Medal }
 import ./session
 
-table standing(medal: Medal) -> Str {
+pub table standing(medal: Medal) -> Str {
   :unsolved => ""
   :hinted   => ", solved with a hint"
   :unaided  => ", solved with no hint"

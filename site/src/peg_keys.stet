@@ -54,7 +54,7 @@ pub view PegKeys(screen: Viewport) {
 
 // A slider that's removed with its level gets no blur.
 task forget_focus {
-  restart on session.level_index
+  restart on session.level_index, session.table_id
 
   @focused_peg = none
 }

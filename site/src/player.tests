@@ -125,3 +125,21 @@ pub fn drag_pegs(tab: BrowserTab, level: Level, bends: [Int]) {
     }
   }
 }
+
+pub fn rename(tab: BrowserTab, from: Str, to: Str) {
+  tab.click("My tables")
+  tab.click("Rename {from}")
+  tab.type("Name", to)
+  tab.press("enter")
+  tab.click("Back to the table")
+}
+
+// Each name in My tables, and then what's said under it.
+pub fn my_tables(tab: BrowserTab) -> List<Text> {
+  tab.click("My tables")
+  rows = tab.texts(css(".my-tables .open > *"))
+  tab.click("Back to the table")
+  rows
+}
+
+pub fn title(tab: BrowserTab) -> Text { tab.texts(css(".briefing h2")).join("") }

@@ -1,58 +1,136 @@
 // What the page knows, and the only ways to change it.
+import page
 import storage
 import ./levels/catalog { levels }
+import ./rules/board { Board }
 import ./rules/game { Game }
 import ./rules/geometry { Point }
 import ./rules/level { Level }
 import ./rules/progress { Medal, Progress }
 import ./sound
+import ./tables/design { Design }
+import ./tables/shelf { Kept, Shelf }
 
 live saved = storage.slot("progress", Progress {}, on.outside_change: follow_other_tab())
+live shelf = storage.slot("tables", Shelf {}, on.outside_change: follow_other_tabs_tables())
 
-pub var level_index = levels.find_where(level => level.name == @saved.value.last_opened) else 0
-pub var play = Game(@saved.value.resume(levels[@level_index]))
+// One of My tables is open, or else the latest level.
+var latest_level = levels.find_where(level => level.name == @saved.value.last_opened) else 0
+pub var table_id = last_table()
+pub var play = saved_game()
 pub var shows_hint = false
 pub var drags_finely = false
 
-pub live can_advance = @play.is_won() and @level_index + 1 < levels.size
+pub live tables = @shelf.value.tables
+pub live kept_table: Kept? = if @table_id is some(id) { @tables.get(id) } else { none }
+pub live level_index: Int? = if @table_id is none { @latest_level } else { none }
+pub live name = @kept_table?.design().name else @play.board.level.name
+pub live is_own = @play.arrangement is not none
+pub live can_advance = @play.is_won() and @level_index is some(index) and index + 1 < levels.size
 
 pub fn medal(level: Level) -> Medal { @saved.value.medal(level) }
 
+fn last_table() -> Text? {
+  id = try @shelf.value.last_opened
+  if @shelf.value.resume(id) is none { none } else { id }
+}
+
+fn saved_game() -> Game {
+  id = @table_id else return Game(@saved.value.resume(levels[@latest_level]))
+  @shelf.value.resume(id) else panic("a table is checked before it's opened")
+}
+
+fn show(id: Text?) {
+  @table_id = id
+  @play = saved_game()
+  @shows_hint = false
+}
+
+fn switch_to(id: Text?) {
+  show(id)
+  if @shelf.value.last_opened != id { @shelf.change(it => it.last_opened = copy id) }
+}
+
 pub fn open_level(index: Int) {
   if index == @level_index { return }
-  @level_index = index
-  @play = Game(@saved.value.resume(levels[index]))
-  @shows_hint = false
+  @latest_level = index
+  switch_to(none)
   @saved.change(it => it.last_opened = levels[index].name)
+}
+
+// Returns false if its save is damaged.
+pub fn open_table(id: Str) -> Bool {
+  if @shelf.value.resume(id) is none { return false }
+  if @table_id != id { switch_to(id) }
+  true
+}
+
+fn add_and_open(id: Str, kept: Kept) {
+  @shelf.change(it => it.add(id, kept))
+  switch_to(id)
+}
+
+// Copies what's open.
+pub fn make_table() {
+  cancel()
+  make_from(@kept_table?.design().original else levels[@latest_level].name, copy @play.board)
+}
+
+// Returns false if its save is damaged.
+pub fn copy_table(id: Str) -> Bool {
+  kept = copy @tables.get(id) else return false
+  game = kept.resume() else return false
+  make_from(kept.design().original, game.board)
+  true
+}
+
+fn make_from(original: Str, board: Board) {
+  add_and_open(page.uuid(), :own(Design.of(@shelf.value.unused_name(), original, board)))
+}
+
+pub fn rename_table(id: Str, new_name: Str) { @shelf.change(it => it.rename(id, new_name)) }
+
+pub fn delete_table(id: Str) {
+  if @table_id == id { switch_to(none) }
+  @shelf.change(it => it.delete(id))
 }
 
 // Otherwise the next move or undo here would save an old shape over the other tab's.
 fn follow_other_tab() {
+  if @table_id is not none { return }
   board = @saved.value.saved_board(@play.board.level) else return
   if board.bends != @play.settled_bends() { @play = Game(board) }
 }
 
+fn follow_other_tabs_tables() {
+  id = copy @table_id else return
+  theirs = @shelf.value.resume(id) else return show(none)
+  if theirs.settled() != @play.settled() { @play = theirs }
+}
+
 pub fn advance() {
-  if @can_advance { open_level(@level_index + 1) }
+  if @can_advance { open_level(@latest_level + 1) }
 }
 
 pub fn toggle_fine() { @drags_finely = not @drags_finely }
 
 pub fn toggle_hint() {
-  if @play.is_won() { return }
+  if @play.is_won() or @is_own { return }
   @shows_hint = not @shows_hint
-  name = levels[@level_index].name
-  @saved.change(it => it.remember_hint(name))
+  if copy @table_id is some(id) { return @shelf.change(it => it.remember_hint(id)) }
+  level_name = levels[@latest_level].name
+  @saved.change(it => it.remember_hint(level_name))
 }
 
 // Every move goes through here, so that a shape is saved as soon as it's settled.
 fn make_move(move: fn(edit Game)) {
-  before = @play.settled_bends()
+  before = @play.settled()
   score = @play.board.score()
   move(edit @play)
   if @play.board.score() > score { sound.chime(@play.board.score(), @play.board.shots.size) }
-  if @play.settled_bends() == before { return }
-  board = copy @play.board
+  if @play.settled() == before { return }
+  (board, pieces) = (copy @play.board, copy @play.arrangement)
+  if copy @table_id is some(id) { return @shelf.change(it => it.remember(id, board, pieces)) }
   @saved.change(it => it.remember(board))
 }
 

@@ -61,6 +61,6 @@ pub view Stage() {
       on.pointerup={lift(event)}
       on.pointercancel={if session.play.is_held_by(event.id) { session.cancel() }}
     ></canvas>
-    <PegKeys key={session.level_index} screen={@viewport}/>
+    <PegKeys key={(session.level_index, session.table_id)} screen={@viewport}/>
   </div>
 }

@@ -1,6 +1,7 @@
 // My tables, as they're kept between visits. They go by id and never by name, and are saved apart
 // from the levels' progress.
 import json { Json }
+import ../rules/arrangement { Arrangement }
 import ../rules/board { Board }
 import ../rules/game { Game }
 import ../rules/progress { Medal, Record, updated }
@@ -41,6 +42,8 @@ spec fn agree_except_on(id: Str, before: Shelf, after: Shelf) -> Bool {
   }
 }
 
+pub fn Shelf.resume(self, id: Str) -> Game? { (try @tables.get(id)).resume() }
+
 pub fn Shelf.unused_name(self) -> Text {
   var number = 1
   while @tables.any((_, kept) => kept.design().name == "My table {number}") { number += 1 }
@@ -55,29 +58,28 @@ pub fn Shelf.add(edit self, id: Str, kept: Kept) {
   if not @tables.has(id) { @tables[id] = kept }
 }
 
-pub fn Shelf.remember(edit self, id: Str, play: Game) {
+pub fn Shelf.remember(edit self, id: Str, board: Board, pieces: Arrangement?) {
   claim agree_except_on(id, old self, self)
 
   // A deleted table doesn't come back, a shared one earns its medal as a level does and is never
-  // rearranged, and one's own keeps all that's settled.
+  // rearranged, and one's own takes these pieces and this cushion.
   claim match (old @tables).get(id) {
     none => not @tables.has(id)
-    some(:shared(made, record)) => @tables.get(id) == Kept.shared(made, updated(record, play.board))
+    some(:shared(made, record)) => @tables.get(id) == Kept.shared(made, updated(record, board))
     some(:own(made)) => @tables.get(id) is some(:own(now))
       and now.name == made.name
       and now.original == made.original
-      and play.settled().arrangement == now.arrangement
-      and play.settled().bends == now.bends
+      and pieces == now.arrangement
+      and board.bends == now.bends
   }
 
   edit kept = @tables.get(id) else return
   match edit kept {
     :own(made) => {
-      settled = play.settled()
-      made.arrangement = settled.arrangement else panic("a table of one's own has an arrangement")
-      made.bends = settled.bends
+      made.arrangement = pieces else panic("a table of one's own has an arrangement")
+      made.bends = board.bends
     }
-    :shared(_, record) => record.update(play.board)
+    :shared(_, record) => record.update(board)
   }
 }
 

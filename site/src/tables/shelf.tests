@@ -2,7 +2,7 @@ import ../rules/samples { peg_at }
 import ./design { low_road_at }
 
 fn resumed(shelf: Shelf, id: Str) -> Game {
-  shelf.tables.get(id)?.resume() else panic("the table is there, and is sound")
+  shelf.resume(id) else panic("the table is there, and is sound")
 }
 
 test "a table of one's own comes back as it was left, and earns no medal" {
@@ -12,7 +12,7 @@ test "a table of one's own comes back as it was left, and earns no medal" {
   play.rearrange(:add(:pillar))
   play.rearrange(:set(2, :x, 60))
   play.nudge(1, 135)
-  shelf.remember("a", play)
+  shelf.remember("a", play.board, play.arrangement)
   expect play.is_won() and shelf.tables.get("a")?.medal() == :unsolved
   expect resumed(json.decode<Shelf>(json.encode(shelf)), "a").settled() == play.settled()
 }
@@ -25,7 +25,7 @@ test "a shared table starts unbent, keeps its own medal, and isn't reset by bein
   for id in ["a", "b"] {
     var play = resumed(shelf, id)
     play.nudge(1, 140)
-    shelf.remember(id, play)
+    shelf.remember(id, play.board, play.arrangement)
     shelf.add(id, shared)
     shelf.rename(id, "Mine now")
   }

@@ -1,0 +1,148 @@
+// The tables that the player has made or been sent, in a dialog.
+import browser
+import icons { Icon }
+import widgets/dialog
+import ./commands
+import ./level_list { standing }
+import ./session
+import ./tables/design { name_from }
+import ./tables/shelf { Kept }
+
+pub view TableButtons() {
+  <div class="table-buttons">
+    <button
+      class="small"
+      on.click={
+        commands.close_overlay()
+        session.make_table()
+      }
+    >
+      <Icon name={icons.plus}/>"Make a table"
+    </button>
+    <button class="small" aria-haspopup="dialog" on.click={commands.open_overlay(:tables)}>
+      <Icon name={icons.library}/>"My tables"
+    </button>
+  </div>
+}
+
+pub view MyTables(on.close) {
+  <dialog.Dialog class="my-tables" aria-label="My tables" on.close={on.close()}>
+    <h2>"My tables"</h2>
+    <ul class="list" tabindex="-1">
+      for id, kept in session.tables key id {
+        <Row id={id} kept={kept}/>
+      }
+    </ul>
+    if session.tables.is_empty() {
+      <p class="muted">"There are none yet. Open any level, and choose Make a table."</p>
+    }
+    <footer><button class="primary" on.click={on.close()}>"Back to the table"</button></footer>
+  </dialog.Dialog>
+}
+
+fn leave_list(has_opened: Bool) {
+  if has_opened { return commands.close_overlay() }
+  commands.open_overlay(:notice("That table's save is damaged, so it can only be deleted."))
+}
+
+action delete(id: Text, name: Text) {
+  skip if running
+
+  if await dialog.confirm(
+    "Delete {name}?",
+    detail: "This can't be undone.",
+    accept: "Delete",
+    is_destructive: true,
+  ) {
+    session.delete_table(id)
+  }
+}
+
+view Row(id: Str, kept: Kept) {
+  var is_renaming = false
+  name = kept.design().name
+
+  <li tabindex="-1">
+    if @is_renaming {
+      <Rename id={id} name={name} on.close={@is_renaming = false}/>
+    } else {
+      <button
+        class="plain open"
+        aria-label="Open {name}"
+        aria-description={summary(kept)}
+        aria-current={if session.table_id == id { "true" } else { none }}
+        on.click={leave_list(session.open_table(id))}
+      >
+        <strong>{name}</strong>
+        <small>
+          if kept.medal() == :unaided { <Icon name={icons.star}/> }
+          {summary(kept)}
+        </small>
+      </button>
+      if kept is :own(_) {
+        <button
+          class="ghost icon"
+          aria-label="Rename {name}"
+          data-tip="Rename"
+          on.click={@is_renaming = true}
+        >
+          <Icon name={icons.pencil}/>
+        </button>
+      }
+      <button
+        class="ghost icon"
+        aria-label="Copy {name}"
+        data-tip="Copy"
+        on.click={leave_list(session.copy_table(id))}
+      >
+        <Icon name={icons.copy_plus}/>
+      </button>
+      <button
+        class="ghost icon"
+        aria-label="Delete {name}"
+        data-tip="Delete"
+        on.click={delete(id, name)}
+      >
+        <Icon name={icons.trash_2}/>
+      </button>
+    }
+  </li>
+}
+
+fn summary(kept: Kept) -> Text {
+  match kept {
+    :own(made) => "Made from {made.original}"
+    :shared(_, record) => "Shared{standing(record.medal)}"
+  }
+}
+
+fn select_all(field: HTMLInputElement) { field.select() }
+
+view Rename(id: Str, name: Str, on.close) {
+  var typed: Text = name
+  var is_refused = false
+
+  fn save() {
+    if name_from(@typed) is some(new_name) {
+      session.rename_table(id, new_name)
+      on.close()
+    } else {
+      @is_refused = true
+    }
+  }
+
+  <form class="rename" on.submit={save()} on.keydown.escape.prevent={on.close()}>
+    <input
+      aria-label="Name"
+      aria-invalid={@is_refused}
+      autofocus
+      value={edit @typed}
+      on.mount={select_all(element)}
+    />
+    <button>"Save"</button>
+    <button type="button" class="ghost" on.click={on.close()}>"Cancel"</button>
+    if @is_refused {
+      <small class="danger" role="alert">"A name has 1 to 40 characters."</small>
+    }
+  </form>
+}

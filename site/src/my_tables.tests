@@ -1,0 +1,96 @@
+import test_tabs { css, open_tab, role }
+import ./player { bend_of, lined_up, my_tables, raise_first_peg, rename, title }
+
+with test_tabs
+
+test "a made table has the cushion as it stood, is saved, and leaves its original alone" {
+  set_time_limit(2m)
+  tab = open_tab("/")
+  raise_first_peg(tab, 152)
+  progress = tab.stored(:local, "progress")
+  tab.click("Make a table")
+  expect title(tab) == "My table 1" and lined_up(tab) == "7 of 7" and tab.is_disabled("Undo")
+  expect not tab.is_visible("Next level") and not tab.is_visible("Hint")
+
+  rename(tab, "My table 1", " First Bend ")
+  tab.press("r")
+  tab.press("h")
+  tab.press_in("Peg 1", "shift+up")
+  tab.reload()
+  expect tab.texts(css(".rule")) == ["Mine · exactly 1 bounce"] and bend_of(tab, 1) == 10
+  expect my_tables(tab) == ["First Bend", "Made from First Bend"]
+  expect tab.stored(:local, "progress") == progress
+
+  tab.click("Level 1: First Bend, solved with no hint")
+  tab.reload()
+  expect tab.texts(css(".rule")) == ["Level 1 · exactly 1 bounce"] and bend_of(tab, 1) == 152
+}
+
+test "a name that's blank or too long is refused" {
+  tab = open_tab("/")
+  for target in ["Make a table", "My tables", "Rename My table 1"] { tab.click(target) }
+  tab.type("Name", each("  ", "x".repeat(41)))
+  tab.press("enter")
+  expect tab.is_visible("A name has 1 to 40 characters.")
+  tab.press("escape")
+  expect tab.is_visible("Open My table 1")
+}
+
+test "a table can be copied and opened, and is deleted only after confirming" {
+  set_time_limit(2m)
+  tab = open_tab("/")
+  for target in ["Level 2: Off Center", "Make a table"] { tab.click(target) }
+  tab.press_in("Peg 2", "up")
+  for target in ["My tables", "Copy My table 1"] { tab.click(target) }
+  tab.press_in("Peg 2", "up")
+  expect title(tab) == "My table 2" and bend_of(tab, 2) == 2
+  for target in ["My tables", "Open My table 1"] { tab.click(target) }
+  expect title(tab) == "My table 1" and bend_of(tab, 2) == 1 and not tab.is_visible(role(:dialog))
+
+  for target in ["My tables", "Delete My table 2", "Cancel", "Delete My table 1", "Delete"] {
+    tab.click(target)
+  }
+
+  expect title(tab) == "Off Center"
+  tab.reload()
+  expect bend_of(tab, 2) == 0 and my_tables(tab) == ["My table 2", "Made from Off Center"]
+}
+
+test "a tab follows another's moves on its table, its new name and its deletion" {
+  set_time_limit(2m)
+  first = open_tab("/")
+  first.click("Make a table")
+  second = open_tab("/")
+  raise_first_peg(first, 50)
+  second.press_in("Peg 1", "up")
+  expect bend_of(first, 1) == 51 and first.is_disabled("Undo")
+
+  // Neither a new name nor work on the level of that name costs the other tab its history.
+  rename(first, "My table 1", "First Bend")
+  first.click("Level 1: First Bend")
+  raise_first_peg(first, 20)
+  expect title(second) == "First Bend" and bend_of(second, 1) == 51 and second.is_enabled("Undo")
+
+  for target in ["My tables", "Delete First Bend", "Delete"] { first.click(target) }
+  expect bend_of(second, 1) == 20 and my_tables(second).is_empty()
+}
+
+test "a damaged table doesn't open, and doesn't take the others with it" {
+  tab = open_tab("/")
+  for target in ["Make a table", "Level 2: Off Center", "Make a table"] { tab.click(target) }
+  tab.store(:local, "tables", tab.stored(:local, "tables")?.replace(`"size":9`, `"size":99`))
+  tab.reload()
+  expect title(tab) == "Off Center"
+  for target in ["My tables", "Open My table 2"] { tab.click(target) }
+  expect tab.is_visible("That table's save is damaged, so it can only be deleted.")
+  for target in ["Back to the table", "My tables", "Open My table 1"] { tab.click(target) }
+  expect title(tab) == "My table 1"
+}
+
+test "a table can be made and played when nothing can be saved" {
+  tab = open_tab("/")
+  tab.set_storage_full(true)
+  tab.click("Make a table")
+  raise_first_peg(tab, 152)
+  expect title(tab) == "My table 1" and lined_up(tab) == "7 of 7"
+}
