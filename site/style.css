@@ -333,6 +333,14 @@ canvas.holding { cursor: grabbing }
   canvas { width: min(100cqw, 100cqh * 7 / 10); aspect-ratio: 7 / 10 }
 }
 
+/* A tall phone has room for the levels, but keeps My tables under More. */
+
+@media (width < 30rem) and (height >= 50rem) {
+  header .table-buttons { display: none }
+  header .masthead { margin-right: 2.75rem }
+  .more-button { grid-area: header; justify-self: end; display: flex }
+}
+
 /* On an upright phone, the table takes the whole width if it can, and the words get what's left. */
 
 @media (max-aspect-ratio: 1) and (height < 50rem) {
@@ -392,11 +400,12 @@ canvas.holding { cursor: grabbing }
   h1 { font-size: 1rem }
   header .levels { grid-template-columns: repeat(7, minmax(0, 2rem)); justify-content: space-between; gap: 0.2rem }
   header .levels button { min-width: 0 }
-  header .table-buttons button { height: 1.75rem; min-height: 0; margin-top: 0.25rem; padding: 0 }
+  header .table-buttons { display: none }
+  .more-button { grid-area: briefing; justify-self: end; display: flex }
   .stage { margin-block: -0.3rem }
 
   .briefing { gap: 0.1rem }
-  .briefing h2 { font-size: 1.2rem }
+  .briefing h2 { margin-right: 2.75rem; font-size: 1.2rem }
   .briefing p { margin: 0 }
   .rule { justify-self: start; font-size: 0.72rem; letter-spacing: 0 }
   .story { font-size: 0.85rem; line-height: 1.3 }
@@ -410,5 +419,71 @@ canvas.holding { cursor: grabbing }
 
 @media (aspect-ratio > 1) and (height < 23rem) {
   .game > header { display: none }
-  .more-button { grid-area: briefing; justify-self: end; display: flex }
+}
+
+/* Arranging. The panel takes the place of the words, and its size never depends on what's in it, so
+   that the table doesn't move when a piece is selected. */
+
+.arranging .story { display: none }
+.arranging .briefing { grid-template-rows: auto }
+
+.arranger {
+  grid-area: arranger;
+  display: grid;
+  grid-template: auto auto 1fr / minmax(0, 1fr);
+  gap: 0.3rem;
+}
+
+.choices { display: flex; flex-wrap: wrap; align-items: end; gap: 0.3rem }
+.choices label { width: 3rem }
+.choices label:first-child { flex: 1 7rem }
+.choices > button { width: 2.5rem; padding: 0; font-size: 0.85rem }
+.numbers { display: grid; grid-template-columns: repeat(4, minmax(0, 1fr)); gap: 0.3rem }
+.numbers .color { grid-column: span 2 }
+.arranger label { gap: 0; min-width: 0; color: #cfcac0; font-size: 0.72rem; line-height: 1rem }
+.arranger :is(input, select), .choices > button { height: 2.1rem; min-height: 0; min-width: 0 }
+
+/* A phone zooms in on a field whose text is any smaller. */
+.arranger :is(input, select) { width: 100%; padding-block: 0; padding-left: 0.4rem; font-size: 1rem }
+.arranger input { padding-right: 0.1rem }
+.arranger select { padding-right: 1.2rem; background-position: right 0.2rem center }
+.refusal { margin: 0; color: #ff9d90; font-size: 0.8rem; line-height: 1rem }
+
+@media (aspect-ratio > 1) {
+  .game.arranging {
+    grid-template-areas: "header stage" "briefing stage" "arranger stage" "console stage";
+    grid-template-rows: auto auto minmax(0, 1fr) auto;
+    row-gap: 0.75rem;
+  }
+
+  .arranger { margin: -3px; padding: 3px; overflow-y: auto }
+  .refusal { position: sticky; bottom: -3px; align-self: start; background: #0d1011 }
+}
+
+@media (aspect-ratio > 1) and (height < 50rem) {
+  .game.arranging { row-gap: 0.25rem }
+  .game.arranging > header { display: none }
+  .arranging .more-button { grid-area: briefing; justify-self: end; display: flex }
+  .arranging .briefing h2 { margin-right: 2.75rem }
+}
+
+@media (max-aspect-ratio: 1) {
+  .game.arranging {
+    grid-template-areas: "header" "briefing" "stage" "arranger" "console";
+    grid-template-rows: auto auto minmax(0, 1fr) auto auto;
+  }
+
+  .arranger { grid-template-rows: 3.1rem 3.1rem 1rem }
+  .numbers { grid-template-columns: repeat(6, minmax(0, 1fr)) 1.5rem 3.5rem; gap: 0.15rem }
+  .numbers .color { grid-column: 7 / span 2 }
+  .numbers input { padding: 0; text-align: center; appearance: textfield }
+  .numbers input::-webkit-inner-spin-button { display: none }
+  .refusal { font-size: 0.72rem }
+}
+
+@media (max-aspect-ratio: 1) and (height < 50rem) {
+  .game.arranging {
+    grid-template-areas: "briefing more" "stage stage" "arranger arranger" "console console";
+    grid-template-rows: 2.375rem minmax(0, 1fr) auto auto;
+  }
 }

@@ -1,6 +1,7 @@
 import icons { Icon }
 import widgets/dialog
 import widgets/tooltips
+import ./arranger { Arranger }
 import ./commands
 import ./controls { Actions, Tools }
 import ./help { Help }
@@ -25,6 +26,7 @@ task drop_interrupted_drag {
 view Page() {
   <main
     class="game dark"
+    class.arranging={session.is_arranging}
     class.first-level={session.level_index == 0}
     on.keydown={if event.key == "Escape" { session.cancel() } else { commands.press(event) }}
   >
@@ -41,6 +43,9 @@ view Page() {
     >
       <Icon name={icons.menu}/>"More"
     </button>
+    if session.is_arranging and session.play.arrangement is some(arrangement) {
+      <Arranger arrangement={arrangement} selected={session.play.selected_piece}/>
+    }
     <Stage/>
     <section class="console" aria-label="Controls">
       <Tally board={session.play.board}/>

@@ -4,10 +4,15 @@ import ./session
 
 pub view Actions() {
   <div class="actions">
-    <button disabled={session.play.is_bending()} on.click={session.shoot()}>
+    <button disabled={session.play.is_dragging()} on.click={session.shoot()}>
       <Icon name={icons.play}/>
       if session.play.is_won() { "Replay" } else { "Shoot" }
     </button>
+    if session.is_own {
+      <button class="primary" on.click={session.toggle_arranging()}>
+        if session.is_arranging { "Play" } else { "Arrange" }
+      </button>
+    }
     if session.can_advance {
       <button class="primary" on.click={session.advance()}>
         "Next level"<Icon name={icons.arrow_right}/>

@@ -6,6 +6,8 @@ import ./rules/geometry { Point }
 import ./rules/level { Level }
 import ./rules/progress { Progress }
 import ./rules/shot { Color }
+import ./tables/design { Design }
+import ./tables/shelf { Shelf }
 
 // Opens the page as if it had been left on this board.
 pub fn open_board(board: Board) -> BrowserTab {
@@ -143,3 +145,24 @@ pub fn my_tables(tab: BrowserTab) -> List<Text> {
 }
 
 pub fn title(tab: BrowserTab) -> Text { tab.texts(css(".briefing h2")).join("") }
+
+// Types numbers into the selected piece's fields.
+pub fn enter(tab: BrowserTab, numbers: [(Str, Int)]) {
+  for (field, number) in numbers {
+    tab.type(field, "{number}")
+    tab.press("enter")
+  }
+}
+
+pub fn place_shown(tab: BrowserTab) -> Text { "{tab.value("X")}, {tab.value("Y")}" }
+pub fn refusal_shown(tab: BrowserTab) -> Text { tab.texts(css(".refusal")).join("") }
+
+// Opens the page on a table of the player's own, and starts to arrange it.
+pub fn open_design(tab: BrowserTab, design: Design) -> BrowserTab {
+  var saved = Shelf { last_opened: "mine" }
+  saved.add("mine", :own(design))
+  tab.store(:local, "tables", json.encode(saved))
+  tab.visit("/")
+  tab.click("Arrange")
+  tab
+}

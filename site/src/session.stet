@@ -3,9 +3,11 @@ import page
 import storage
 import ./levels/catalog { levels }
 import ./rules/board { Board }
+import ./rules/change { Change }
 import ./rules/game { Game }
 import ./rules/geometry { Point }
 import ./rules/level { Level }
+import ./rules/piece { Field }
 import ./rules/progress { Medal, Progress }
 import ./sound
 import ./tables/design { Design }
@@ -20,6 +22,7 @@ pub var table_id = last_table()
 pub var play = saved_game()
 pub var shows_hint = false
 pub var drags_finely = false
+pub var is_arranging = false
 
 pub live tables = @shelf.value.tables
 pub live kept_table: Kept? = if @table_id is some(id) { @tables.get(id) } else { none }
@@ -44,6 +47,7 @@ fn show(id: Text?) {
   @table_id = id
   @play = saved_game()
   @shows_hint = false
+  @is_arranging = false
 }
 
 fn switch_to(id: Text?) {
@@ -86,6 +90,7 @@ pub fn copy_table(id: Str) -> Bool {
 
 fn make_from(original: Str, board: Board) {
   add_and_open(page.uuid(), :own(Design.of(@shelf.value.unused_name(), original, board)))
+  @is_arranging = true
 }
 
 pub fn rename_table(id: Str, new_name: Str) { @shelf.change(it => it.rename(id, new_name)) }
@@ -113,6 +118,13 @@ pub fn advance() {
 }
 
 pub fn toggle_fine() { @drags_finely = not @drags_finely }
+
+pub fn toggle_arranging() {
+  if not @is_own { return }
+  cancel()
+  select(none)
+  @is_arranging = not @is_arranging
+}
 
 pub fn toggle_hint() {
   if @play.is_won() or @is_own { return }
@@ -147,6 +159,16 @@ pub fn undo() { make_move(it => it.undo()) }
 pub fn redo() { make_move(it => it.redo()) }
 pub fn reset() { make_move(it => it.reset()) }
 pub fn shoot() { make_move(it => it.shoot()) }
+pub fn select(piece: Int?) { make_move(it => it.select(piece)) }
+pub fn rearrange(change: Change) { make_move(it => it.rearrange(change)) }
+
+pub fn type_number(piece: Int, field: Field, typed: Str) {
+  make_move(it => it.type_number(piece, field, typed))
+}
+
+pub fn remove_selected() {
+  if @play.selected_piece is some(piece) { rearrange(:remove(piece)) }
+}
 
 task roll_balls {
   run while @play.is_rolling()

@@ -19,6 +19,7 @@ pub type Refusal =
   | cushion
   | unbent_cushion
   | no_space(Kind)
+  | not_whole
   | too_large
 
 pub fn Arrangement.of(level: Level) -> Arrangement {

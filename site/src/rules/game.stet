@@ -7,6 +7,7 @@ import ./change { Change }
 import ./geometry { Disc, Point }
 import ./gesture { Gesture }
 import ./level { Level }
+import ./piece { Field }
 import ./roll
 
 // The balls never roll while the cushion or a piece is held, so their paths can't change under
@@ -207,6 +208,14 @@ pub fn Game.rearrange(edit self, change: Change) {
   if change is :add(_) { @selected_piece = before.pieces.size }
   if change is :remove(_) { @selected_piece = none }
   @finish_change(before)
+}
+
+pub fn Game.type_number(edit self, piece: Int, field: Field, typed: Str) {
+  match typed.to_int() {
+    some(number) if i32.of(number) is some(small) => @rearrange(:set(piece, field, small))
+    some(_) => @refusal = :too_large
+    none => @refusal = :not_whole
+  }
 }
 
 // Takes these pieces if they keep the rules, and otherwise notes why not.
