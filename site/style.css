@@ -113,6 +113,7 @@ canvas {
   user-select: none;
 }
 
+canvas:focus-visible { outline-offset: -2px }
 canvas.can-grip { cursor: grab }
 canvas.holding { cursor: grabbing }
 
@@ -440,6 +441,7 @@ canvas.holding { cursor: grabbing }
 .choices > button { width: 2.5rem; padding: 0; font-size: 0.85rem }
 .numbers { display: grid; grid-template-columns: repeat(4, minmax(0, 1fr)); gap: 0.3rem }
 .numbers .color { grid-column: span 2 }
+.numbers p { grid-column: 1 / -1; align-self: center; margin: 0; font-size: 0.85rem }
 .arranger label { gap: 0; min-width: 0; color: #cfcac0; font-size: 0.72rem; line-height: 1rem }
 .arranger :is(input, select), .choices > button { height: 2.1rem; min-height: 0; min-width: 0 }
 

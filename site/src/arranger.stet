@@ -1,6 +1,7 @@
 // The panel for arranging a table: which piece is selected, its numbers, and what was refused.
 import icons { Icon }
 import widgets/menus
+import ./piece_keys { focus_table }
 import ./piece_words { color_name, field_name, kind_name, piece_name, reason }
 import ./rules/arrangement { Arrangement }
 import ./rules/change { new_fan }
@@ -11,6 +12,12 @@ import ./session
 const new_kinds: List<Kind> = [
   new_fan(:amber), new_fan(:blue), :pocket(:amber), :pocket(:blue), :post, :pillar,
 ]
+
+// The arrow keys can then move the new piece.
+fn add(kind: Kind) {
+  session.rearrange(:add(kind))
+  focus_table()
+}
 
 pub view Arranger(arrangement: Arrangement, selected: Int?) {
   <section class="arranger" aria-label="Pieces">
@@ -36,9 +43,7 @@ pub view Arranger(arrangement: Arrangement, selected: Int?) {
       <menus.Menu>
         view label() { "Add" }
         for i, kind in new_kinds key i {
-          <menus.MenuItem on.click={session.rearrange(:add(kind))}>
-            {kind_name(kind)}
-          </menus.MenuItem>
+          <menus.MenuItem on.click={add(kind)}>{kind_name(kind)}</menus.MenuItem>
         }
       </menus.Menu>
       <label>
@@ -51,6 +56,8 @@ pub view Arranger(arrangement: Arrangement, selected: Int?) {
     <div class="numbers">
       if selected is some(index) {
         <Numbers key={index} index={index} piece={arrangement.pieces[index]}/>
+      } else {
+        <p class="muted">"Drag a piece to move it, or select one to type its numbers."</p>
       }
     </div>
     <p class="refusal" role="alert">

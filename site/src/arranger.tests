@@ -1,5 +1,8 @@
 import test_tabs { BrowserTab, css, open_blank_tab, open_tab, role }
-import ./player { bend_of, enter, lined_up, look_at, open_design, place_shown, refusal_shown }
+import ./player {
+  bend_of, enter, grab, lined_up, look_at, move_to, open_design, place_shown, refusal_shown, slide,
+  touch,
+}
 import ./tables/design { low_road_at }
 
 with test_tabs
@@ -92,4 +95,90 @@ test "two tabs arrange one table, and neither undoes the other's work" {
 
   first.click("Undo")
   expect bend_of(second, 1) == 135 and first.is_disabled("Undo") and second.is_disabled("Undo")
+}
+
+test "the count follows a dragged piece, which is ringed, and stays at its last allowed spot" {
+  set_time_limit(2m)
+  tab = open_low_road()
+  grab(tab, 630, 560)
+  move_to(tab, 750, 400)
+  expect lined_up(tab) == "0 of 7" and look_at(tab, 750, 400) == :hole
+  expect look_at(tab, 788, 400) == :white
+  move_to(tab, 750, 660)
+  tab.pointer_up()
+  expect refusal_shown(tab) == "That's too near the cushion, or on its wrong side."
+  expect place_shown(tab) == "750, 400" and lined_up(open_tab("/")) == "0 of 7"
+  tab.click("Undo")
+  expect place_shown(tab) == "630, 560" and tab.is_disabled("Undo")
+}
+
+test "a piece's drag is dropped as a peg's is, and is never saved" {
+  set_time_limit(2m)
+  tab = open_low_road()
+  saved = tab.stored(:local, "tables")
+  for way in 0..5 {
+    touch(tab, 630, 560)
+    slide(tab, 750, 400)
+    expect lined_up(tab) == "0 of 7" and tab.stored(:local, "tables") == saved
+    match way {
+      0 => tab.press("escape")
+      1 => tab.resize(1200, 800)
+      2 => tab.cancel_touch()
+      3 => {
+        tab.hide()
+        tab.show()
+      }
+      else => tab.press_in("Play", "enter")
+    }
+
+    if way != 2 { tab.finger_up() }
+    expect lined_up(tab) == "7 of 7" and tab.is_disabled("Undo")
+  }
+}
+
+test "the pegs move in either mode, a piece only while arranging, and a line only in play" {
+  set_time_limit(2m)
+  tab = open_low_road()
+  for (from_x, from_y, to_x, to_y) in [(500, 128, 500, 123), (200, 200, 600, 200)] {
+    grab(tab, F64(from_x), F64(from_y))
+    move_to(tab, F64(to_x), F64(to_y))
+    tab.pointer_up()
+  }
+
+  tab.click("Play")
+  grab(tab, 630, 560)
+  move_to(tab, 750, 400)
+  tab.pointer_up()
+  expect bend_of(tab, 1) == 140 and lined_up(tab) == "7 of 7" and not tab.is_visible("Add")
+}
+
+test "a number that's still being typed goes to its own piece when another is pressed" {
+  set_time_limit(2m)
+  tab = open_low_road()
+  tab.type("Piece", "Amber fan")
+  tab.type("X", "300")
+  if each(true, false) {
+    grab(tab, 630, 560)
+    tab.pointer_up()
+  } else {
+    touch(tab, 630, 560)
+    tab.finger_up()
+  }
+
+  expect place_shown(tab) == "630, 560"
+  tab.type("Piece", "Amber fan")
+  expect place_shown(tab) == "300, 560"
+}
+
+test "the arrow keys move a new piece the way that they point, and Delete removes it" {
+  set_time_limit(2m)
+  tab = open_low_road()
+  add_piece(tab, "Post")
+  for key in ["shift+right", "down", "down"] { tab.press(key) }
+  expect place_shown(tab) == "510, 352"
+  tab.resize(390, 664)
+  tab.press("right")
+  expect place_shown(tab) == "510, 351"
+  tab.press("delete")
+  expect lined_up(tab) == "7 of 7" and not tab.texts(css("option")).has("Post")
 }

@@ -8,7 +8,7 @@ pub var focused_peg: Int? = none
 
 pub fn focus_peg(peg: Int) { Window.focus("peg-{peg}") }
 
-table arrow(key: Str) -> Point? {
+pub table arrow(key: Str) -> Point? {
   "ArrowLeft"  => point(-1, 0)
   "ArrowRight" => point(1, 0)
   "ArrowUp"    => point(0, -1)

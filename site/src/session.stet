@@ -6,6 +6,7 @@ import ./rules/board { Board }
 import ./rules/change { Change }
 import ./rules/game { Game }
 import ./rules/geometry { Point }
+import ./rules/grip { Grip }
 import ./rules/level { Level }
 import ./rules/piece { Field }
 import ./rules/progress { Medal, Progress }
@@ -146,10 +147,18 @@ fn make_move(move: fn(edit Game)) {
   @saved.change(it => it.remember(board))
 }
 
-pub fn press(pointer: Int, at: Point, reach: F64) { make_move(it => it.press(pointer, at, reach)) }
+// While arranging, a piece comes before a peg, and a press that misses both draws no line.
+pub fn press(pointer: Int, at: Point, reach: F64) {
+  if @is_arranging {
+    make_move(it => it.pick_up(pointer, at, reach))
+    if Grip.at(@play.board, at, reach) is none { return }
+  }
+
+  make_move(it => it.press(pointer, at, reach))
+}
 
 pub fn drag(pointer: Int, to: Point, is_fine: Bool) {
-  if @play.is_bending() { make_move(it => it.drag(pointer, to, is_fine: is_fine)) }
+  if @play.is_dragging() { make_move(it => it.drag(pointer, to, is_fine: is_fine)) }
 }
 
 pub fn lift(pointer: Int) { make_move(it => it.lift(pointer)) }

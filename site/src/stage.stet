@@ -2,6 +2,8 @@
 import browser
 import ./paint/scene { paint_scene }
 import ./peg_keys { PegKeys }
+import ./piece_keys
+import ./rules/carry { Carry }
 import ./rules/geometry { Point }
 import ./rules/grip { Grip }
 import ./session
@@ -23,9 +25,24 @@ fn reach(event: PointerEvent) -> F64 {
   (if event.touch { 32.0 } else { 26.0 }) / min(@viewport.scale(), 1.0)
 }
 
-// A peg that has been dragged takes the focus, so that the arrow keys can finish the job.
+fn can_take_hold(event: PointerEvent) -> Bool {
+  if Grip.at(session.play.board, spot(event), reach(event)) is not none { return true }
+  session.is_arranging
+    and session.play.arrangement is some(pieces)
+    and Carry.start(pieces, event.id, spot(event), reach(event)) is not none
+}
+
+// A finger, unlike a mouse, doesn't take the focus from a field before its press selects a piece.
+fn finish_typing() {
+  table: HTMLCanvasElement = document.element("canvas#table")
+  if session.is_arranging { table.focus() }
+}
+
+// A peg or a piece that has been dragged takes the focus, so that the arrow keys can finish the
+// job.
 fn lift(event: PointerEvent) {
   if session.play.held_pegs() is [peg] { peg_keys.focus_peg(peg) }
+  if session.play.phase is :carrying(_) { piece_keys.focus_table() }
   session.lift(event.id)
 }
 
@@ -33,7 +50,11 @@ pub view Stage() {
   var can_grip = false
 
   task paint {
-    restart on @viewport, session.play, session.shows_hint, peg_keys.focused_peg
+    restart on @viewport,
+      session.play,
+      session.shows_hint,
+      session.is_arranging,
+      peg_keys.focused_peg
 
     await next_draw()
     paint_scene(
@@ -41,6 +62,7 @@ pub view Stage() {
       @viewport,
       session.play,
       session.shows_hint,
+      session.is_arranging,
       peg_keys.focused_peg,
     )
   }
@@ -48,15 +70,18 @@ pub view Stage() {
   <div class="stage">
     <canvas
       id="table"
-      role="img"
+      role={if session.is_arranging { "application" } else { "img" }}
+      tabindex={if session.is_arranging { 0 } else { none }}
       aria-label="The billiard table"
       class.can-grip={@can_grip}
-      class.holding={not session.play.held_pegs().is_empty()}
+      class.holding={not session.play.held_pegs().is_empty() or session.play.phase is :carrying(_)}
       on.mount={watch_size(element)}
+      on.keydown={piece_keys.press(event, @viewport)}
+      on.pointerenter={if event.touch { finish_typing() }}
       on.pointerdown={if event.button == 0 { session.press(event.id, spot(event), reach(event)) }}
       on.pointermove={
         session.drag(event.id, spot(event), event.shift or session.drags_finely)
-        @can_grip = Grip.at(session.play.board, spot(event), reach(event)) is not none
+        @can_grip = can_take_hold(event)
       }
       on.pointerup={lift(event)}
       on.pointercancel={if session.play.is_held_by(event.id) { session.cancel() }}

@@ -7,6 +7,7 @@ import ./pegs { paint_pegs, paint_tracks }
 import ../viewport { Viewport }
 import ./chalk_marks { paint_conic, paint_hint, paint_sketch }
 import ./furniture { paint_table }
+import ./guides { paint_guides }
 import ./volley { paint_volley }
 import ./shapes { Pen }
 import ./preview { paint_cues, paint_paths }
@@ -16,6 +17,7 @@ pub fn paint_scene(
   viewport: Viewport,
   play: Game,
   shows_hint: Bool,
+  is_arranging: Bool,
   focused_peg: Int?,
 ) {
   pen = blank_pen(canvas, viewport) else return
@@ -23,6 +25,7 @@ pub fn paint_scene(
   if not play.is_won() { paint_tracks(pen, play) }
   paint_shots(pen, play)
   paint_chalk(pen, play, shows_hint)
+  if is_arranging { paint_guides(pen, play) }
   paint_pegs(pen, play, focused_peg)
 }
 
