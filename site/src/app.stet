@@ -10,6 +10,7 @@ import ./levels/catalog { levels }
 import ./my_tables { MyTables, TableButtons }
 import ./rules/level { Level }
 import ./session
+import ./sharing { LinkDialog }
 import ./sound
 import ./stage { Stage }
 import ./tally { Tally }
@@ -65,6 +66,7 @@ view Overlay(shown: commands.Overlay, on.close) {
     :help => <Help on.close={on.close()}/>
     :more => <More on.close={on.close()}/>
     :tables => <MyTables on.close={on.close()}/>
+    :link(address) => <LinkDialog address={address} on.close={on.close()}/>
     :notice(words) => <Notice words={words} on.close={on.close()}/>
   }
 }

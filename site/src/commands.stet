@@ -14,7 +14,7 @@ pub const all: List<Command<Shortcut>> = [
   Command { id: Shortcut.help, label: "This help", keys: "?" },
 ]
 
-pub type Overlay = help | more | tables | notice(Text)
+pub type Overlay = help | more | tables | notice(Text) | link(Text)
 
 pub var overlay: Overlay? = none
 var listener = shortcuts.Listener()

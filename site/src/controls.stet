@@ -1,6 +1,7 @@
 // The buttons under the tally.
 import icons { Icon }
 import ./session
+import ./sharing
 
 pub view Actions() {
   <div class="actions">
@@ -41,7 +42,11 @@ pub view Tools() {
     >
       <Icon name={icons.crosshair}/>"Fine"
     </button>
-    if not session.is_own {
+    if session.is_own {
+      <button class="ghost" aria-haspopup="dialog" on.click={sharing.share()}>
+        <Icon name={icons.share_2}/>"Share"
+      </button>
+    } else {
       <button
         class="ghost"
         aria-pressed={session.shows_hint}

@@ -40,7 +40,7 @@ pub view MyTables(on.close) {
   </dialog.Dialog>
 }
 
-fn leave_list(has_opened: Bool) {
+pub fn show_or_explain(has_opened: Bool) {
   if has_opened { return commands.close_overlay() }
   commands.open_overlay(:notice("That table's save is damaged, so it can only be deleted."))
 }
@@ -71,7 +71,7 @@ view Row(id: Str, kept: Kept) {
         aria-label="Open {name}"
         aria-description={summary(kept)}
         aria-current={if session.table_id == id { "true" } else { none }}
-        on.click={leave_list(session.open_table(id))}
+        on.click={show_or_explain(session.open_table(id))}
       >
         <strong>{name}</strong>
         <small>
@@ -93,7 +93,7 @@ view Row(id: Str, kept: Kept) {
         class="ghost icon"
         aria-label="Copy {name}"
         data-tip="Copy"
-        on.click={leave_list(session.copy_table(id))}
+        on.click={show_or_explain(session.copy_table(id))}
       >
         <Icon name={icons.copy_plus}/>
       </button>
@@ -116,7 +116,7 @@ fn summary(kept: Kept) -> Text {
   }
 }
 
-fn select_all(field: HTMLInputElement) { field.select() }
+pub fn select_all(field: HTMLInputElement) { field.select() }
 
 view Rename(id: Str, name: Str, on.close) {
   var typed: Text = name

@@ -166,3 +166,13 @@ pub fn open_design(tab: BrowserTab, design: Design) -> BrowserTab {
   tab.click("Arrange")
   tab
 }
+
+// The link that Share shows, or else why it won't give one.
+pub fn press_share(tab: BrowserTab) -> Text {
+  tab.click("Share")
+  answer = if tab.is_visible("Link") { tab.value("Link") } else { notice_shown(tab) }
+  tab.click("Back to the table")
+  answer
+}
+
+pub fn notice_shown(tab: BrowserTab) -> Text { tab.texts(css(".notice p")).join("") }

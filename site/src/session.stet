@@ -9,9 +9,10 @@ import ./rules/geometry { Point }
 import ./rules/grip { Grip }
 import ./rules/level { Level }
 import ./rules/piece { Field }
-import ./rules/progress { Medal, Progress }
+import ./rules/progress { Medal, Progress, Record }
 import ./sound
 import ./tables/design { Design }
+import ./tables/link { code_for }
 import ./tables/shelf { Kept, Shelf }
 
 live saved = storage.slot("progress", Progress {}, on.outside_change: follow_other_tab())
@@ -70,9 +71,12 @@ pub fn open_table(id: Str) -> Bool {
   true
 }
 
-fn add_and_open(id: Str, kept: Kept) {
-  @shelf.change(it => it.add(id, kept))
-  switch_to(id)
+// A shared table's id is its link's code, so only the same link resumes it. Returns false if it's
+// there already, and its save is damaged.
+pub fn open_shared(design: Design) -> Bool {
+  id = code_for(design) catch _ { panic("a link only gives a table that can be shared") }
+  @shelf.change(it => it.add(id, :shared(design, Record {})))
+  open_table(id)
 }
 
 // Copies what's open.
@@ -90,7 +94,9 @@ pub fn copy_table(id: Str) -> Bool {
 }
 
 fn make_from(original: Str, board: Board) {
-  add_and_open(page.uuid(), :own(Design.of(@shelf.value.unused_name(), original, board)))
+  (id, made) = (page.uuid(), Design.of(@shelf.value.unused_name(), original, board))
+  @shelf.change(it => it.add(id, :own(made)))
+  switch_to(id)
   @is_arranging = true
 }
 

@@ -1,0 +1,59 @@
+// Giving a link to the open table, and opening one that's been given.
+import browser
+import router
+import widgets/dialog
+import ./commands
+import ./my_tables { select_all, show_or_explain }
+import ./session
+import ./tables/design { Flaw }
+import ./tables/link { code_for, design_in }
+
+table why_not(flaw: Flaw) -> Str {
+  :not_won    => "This table isn't won as it stands. Line up every shot, and then share it."
+  :won_unbent => "This table is won unbent too, so there's nothing to solve. Make it harder first."
+  :damaged    => "This table's save is damaged, so it can't be shared."
+}
+
+const bad_link = "That link can't be opened. It's cut short, or doesn't hold a table that can be shared. Nothing of yours has changed."
+
+pub fn share() {
+  some(:own(made)) = session.kept_table else return
+  code = code_for(made) catch flaw { return commands.open_overlay(:notice(why_not(flaw))) }
+  commands.open_overlay(:link("{window.origin}{page_path()}#{code}"))
+}
+
+fn page_path() -> Text { router.url.cut('#').0.cut('?').0 }
+
+task open_link {
+  restart on router.fragment()
+
+  code = router.fragment()
+  if code.is_empty() { return }
+  if design_in(code) is some(design) {
+    show_or_explain(session.open_shared(design))
+  } else {
+    commands.open_overlay(:notice(bad_link))
+  }
+
+  // Otherwise a reload would open the link again, even after its table had been left or deleted.
+  router.replace(Href.on_this_site(page_path()) else "#")
+}
+
+pub view LinkDialog(address: Str, on.close) {
+  var outcome = ""
+
+  task copy_link {
+    is_copied = await Clipboard.write(address)
+    @outcome = if is_copied { "The link has been copied." } else { "Copy the link from here." }
+  }
+
+  <dialog.Dialog aria-label="Share this table" on.close={on.close()}>
+    <h2>"Share this table"</h2>
+    <label>
+      "Link"
+      <input readonly autofocus value={address} on.mount={select_all(element)}/>
+    </label>
+    <p role="status">"{@outcome} Later changes to your table won't alter it."</p>
+    <footer><button class="primary" on.click={on.close()}>"Back to the table"</button></footer>
+  </dialog.Dialog>
+}
