@@ -144,6 +144,11 @@ canvas.holding { cursor: grabbing }
   line-height: 1.1;
 }
 
+/* A long name can have a second line beside the table. */
+@media (aspect-ratio > 1) and (height >= 40rem) {
+  .game:not(.arranging) .briefing h2 { display: -webkit-box; -webkit-box-orient: vertical; -webkit-line-clamp: 2; overflow: clip; overflow-wrap: anywhere; white-space: normal }
+}
+
 .story {
   overflow-y: auto;
   color: #cfcac0;
@@ -207,6 +212,9 @@ canvas.holding { cursor: grabbing }
   opacity: 0.45;
   transition: 0.15s;
 }
+
+/* A table of the player's own can have 96. */
+.balls:where(:has(:nth-child(25))) { display: grid; grid-template-columns: repeat(48, 1fr); align-content: center; gap: 1px; height: 1rem }
 
 .ball.amber { color: var(--amber) }
 .ball.blue { color: var(--blue) }
@@ -381,7 +389,7 @@ canvas.holding { cursor: grabbing }
   .tally { grid-column: span 2; display: flex; align-items: center; gap: 0.6rem; height: 1.55rem }
   .tally [role="status"] { flex: none; font-size: 0.8rem; line-height: 1 }
   .tally strong { font-size: 1.1rem; line-height: 1 }
-  .misses { min-height: 0; font-size: 0.7rem; line-height: 1.05 }
+  .misses { min-height: 0; max-height: 100%; overflow-y: auto; font-size: 0.7rem; line-height: 1.05 }
   .actions { gap: 0.2rem }
   .actions button { height: 2.5rem; min-height: 0; padding: 0 0.3rem; font-size: 0.8rem; line-height: 1.1; white-space: normal }
   .tools { grid-column: auto }
@@ -437,7 +445,7 @@ canvas.holding { cursor: grabbing }
 
 .choices { display: flex; flex-wrap: wrap; align-items: end; gap: 0.3rem }
 .choices label { width: 3rem }
-.choices label:first-child { flex: 1 7rem }
+.choices label:first-child { flex: 1 8rem }
 .choices > button { width: 2.5rem; padding: 0; font-size: 0.85rem }
 .numbers { display: grid; grid-template-columns: repeat(4, minmax(0, 1fr)); gap: 0.3rem }
 .numbers .color { grid-column: span 2 }
@@ -448,7 +456,7 @@ canvas.holding { cursor: grabbing }
 /* A phone zooms in on a field whose text is any smaller. */
 .arranger :is(input, select) { width: 100%; padding-block: 0; padding-left: 0.4rem; font-size: 1rem }
 .arranger input { padding-right: 0.1rem }
-.arranger select { padding-right: 1.2rem; background-position: right 0.2rem center }
+.arranger select { padding-right: 1.2rem; background-position: right 0.6rem center, right 0.3rem center }
 .refusal { margin: 0; color: #ff9d90; font-size: 0.8rem; line-height: 1rem }
 
 @media (aspect-ratio > 1) {
@@ -467,6 +475,7 @@ canvas.holding { cursor: grabbing }
   .game.arranging > header { display: none }
   .arranging .more-button { grid-area: briefing; justify-self: end; display: flex }
   .arranging .briefing h2 { margin-right: 2.75rem }
+  .arranging .actions button { height: 2.1rem; min-height: 0; padding-block: 0 }
 }
 
 @media (max-aspect-ratio: 1) {

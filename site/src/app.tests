@@ -99,3 +99,13 @@ test "random clicks, keys and reloads never break the page" {
   tab.set_frame_rate(5)
   tab.run_random_steps(40)
 }
+
+test "nor do they while a table is being arranged" {
+  set_time_limit(5m)
+  tab = open_tab("/")
+  tab.set_frame_rate(5)
+  tab.click("Make a table")
+  tab.type("Piece", "Amber fan")
+  tab.resize(390, 664)
+  tab.run_random_steps(60)
+}

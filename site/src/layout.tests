@@ -2,15 +2,16 @@
 import random
 import test_tabs { BrowserTab, css, open_blank_tab, open_tab, role }
 import ./levels/catalog { levels }
-import ./player { bend_of, lined_up, slide, solve, touch }
+import ./player { bend_of, lined_up, open_design, refusal_shown, slide, solve, touch }
+import ./tables/design { fullest }
 
 with test_tabs
 
-type WindowSize = (Int, Int)
+pub type WindowSize = (Int, Int)
 
 const phones: List<WindowSize> = [(390, 664), (360, 640), (320, 568), (844, 390)]
 
-fn open_phone(size: WindowSize, level_name: Str) -> BrowserTab {
+pub fn open_phone(size: WindowSize, level_name: Str) -> BrowserTab {
   tab = open_blank_tab()
   tab.add_touch_screen()
   tab.resize(size.0, size.1)
@@ -21,9 +22,14 @@ fn open_phone(size: WindowSize, level_name: Str) -> BrowserTab {
 }
 
 // Each part is wholly in the window, holds all its words, and covers no other.
-fn expect_all_in_sight(tab: BrowserTab, size: WindowSize, actions: List<Text>) {
+fn expect_all_in_sight(
+  tab: BrowserTab,
+  size: WindowSize,
+  actions: List<Text>,
+  last_tool: Str = "Hint",
+) {
   var parts: List<Text> = [css("canvas"), css(".rule"), css(".tally [role=status]"), css(".misses")]
-  parts += actions + ["Undo", "Redo", "Reset", "Fine", "Hint"]
+  parts += actions + ["Undo", "Redo", "Reset", "Fine", last_tool]
   boxes = parts.map(part => tab.bounding_box(part))
   for i, box in boxes {
     expect 0.0 <= box.x and box.x + box.width <= F64(size.0)
@@ -181,5 +187,27 @@ test "a win fits a tall, narrow phone, and the tightest window of each layout" {
   for size in [(332, 837), (320, 800), (480, 800), (641, 640), (568, 368)] {
     tab.resize(size.0, size.1)
     expect_all_in_sight(tab, size, ["Replay", "Next level"])
+  }
+}
+
+test "the fullest table and its count stay in sight, and stay put, as it's arranged and played" {
+  set_time_limit(10m)
+  tab = open_design(open_phone((1280, 800), "First Bend"), fullest())
+  for size in each(phones + [(1280, 800), (390, 844)], random_sizes(1)) {
+    tab.resize(size.0, size.1)
+    before = tab.bounding_box(css("canvas"))
+    touch(tab, 220, 560)
+    slide(tab, 500, 250)
+    expect refusal_shown(tab).contains("unbent") and tab.bounding_box(css("canvas")) == before
+    tab.finger_up()
+
+    // The panel scrolls in a window that's lower than an ordinary phone.
+    var parts: List<Text> = [css(".refusal"), "Shoot", "Play"]
+    if size.1 >= 568 or size == (844, 390) { parts += ["Piece", "Add", "Bounces", "X", "Color"] }
+    expect_all_in_sight(tab, size, parts, last_tool: "Share")
+    tab.tap("Play")
+    expect_all_in_sight(tab, size, ["Shoot", "Arrange"], last_tool: "Share")
+    tab.tap("Arrange")
+    tab.press("ctrl+z")
   }
 }
