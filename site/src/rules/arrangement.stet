@@ -83,6 +83,11 @@ pub fn Arrangement.refusal(self, level: Level, bends: [Int]) -> Refusal? {
 
 // It's none if the pieces are refused.
 pub fn Arrangement.board(self, level: Level, bends: [Int]) -> Board? {
+  claim (result is not none) == (@refusal(level, bends) is none)
+  claim if result is some(made) {
+    identical(made.level, @put_on(level)) and made.bends == bends
+  }
+
   if @refusal(level, bends) is none { Board.shaped(@put_on(level), bends) } else { none }
 }
 

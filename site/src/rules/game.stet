@@ -44,7 +44,9 @@ pub type Game {
   }
   // Its pieces keep the rules, and are the ones on the board.
   claim if @arrangement is some(pieces) {
-    pieces.refusal(@board.level, @board.bends) is none
+    pieces.keeps_limits()
+      and pieces.is_spaced()
+      and @board.level.allows(@board.level.unbent())
       and identical(@board.level, pieces.put_on(@board.level))
   }
   // No path changes under a rolling ball. A new shape ends the roll, or wins and starts afresh.
@@ -196,6 +198,14 @@ pub fn Game.rearrange(edit self, change: Change) {
   claim @board.bends == old @board.bends
   claim if @arrangement != old @arrangement { @phase is :resting and @refusal is none }
 
+  // A change is made just when it keeps the rules, and otherwise the reason is given.
+  claim if old @arrangement is some(pieces)
+      and not old @is_dragging()
+      and change.applied_to(pieces, old @board) returns changed {
+    @refusal == changed.refusal(old @board.level, @board.bends)
+      and @arrangement == if @refusal is none { changed } else { pieces }
+  }
+
   before = copy @arrangement else return
   if @is_dragging() { return }
   wanted = change.applied_to(before, @board) catch refusal {
@@ -220,8 +230,14 @@ pub fn Game.type_number(edit self, piece: Int, field: Field, typed: Str) {
 
 // Takes these pieces if they keep the rules, and otherwise notes why not.
 fn Game.propose(edit self, wanted: Arrangement) {
+  proved require @arrangement is not none and not @is_bending()
+  claim @refusal == wanted.refusal(old @board.level, old @board.bends)
+  claim @arrangement == if @refusal is none { some(wanted) } else { old @arrangement }
+
   @refusal = wanted.refusal(@board.level, @board.bends)
-  if @refusal is none { @set_up(wanted, copy @board.bends) }
+  if @refusal is not none or @arrangement == wanted { return }
+  if @is_rolling() { @phase = :resting }
+  @set_up(wanted, copy @board.bends)
 }
 
 fn Game.finish_change(edit self, take before: Arrangement) {
@@ -298,6 +314,9 @@ fn Game.release_if_solved(edit self) {
 fn Game.setup_with(self, bends: [Int]) -> Setup { Setup { arrangement: @arrangement, bends } }
 
 fn Game.set_up(edit self, pieces: Arrangement, bends: [Int]) {
+  proved require @arrangement is not none and @phase is :resting | :carrying(_)
+  proved require @phase is :resting or bends == @board.bends
+
   @board = pieces.board(@board.level, bends) else panic("these pieces have been checked")
   @arrangement = pieces
 }
@@ -306,6 +325,7 @@ fn Game.restore(edit self, setup: Setup) {
   if @arrangement is some(now) and setup.arrangement is some(pieces) {
     // Its position may now be another piece's.
     if pieces.pieces.size != now.pieces.size { @selected_piece = none }
+    @phase = :resting
     @set_up(pieces, setup.bends)
   }
 

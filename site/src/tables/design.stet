@@ -50,6 +50,15 @@ pub spec fn is_fair(level: Level) -> Bool {
 pub fn Design.puzzle(self) -> Level fails Flaw {
   claim if succeeds { is_fair(result) and result.answer() == @bends }
 
+  // Only its words differ from the maker's own table, so the same cushion makes the same paths.
+  claim if succeeds {
+    @game() is some(own) and identical(own.board.level, Level {
+      ..result,
+      brief: own.board.level.brief,
+      discovery: own.board.level.discovery,
+    })
+  }
+
   frame = @frame() else fail Flaw.damaged
   if @arrangement.refusal(frame, @bends) is not none { fail Flaw.damaged }
   level = Level {

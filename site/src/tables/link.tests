@@ -14,7 +14,7 @@ pub const low_road_code = [
 ].join("")
 
 // A code that's well formed, whatever is wrong with its table.
-pub fn forged(design: Design) -> Text { codec.base64_url(json.encode(design)) }
+pub fn forged(design: Design) -> Text { encoded(design) }
 
 expect design_in(low_road_code) == low_road_at(135)
 

@@ -23,6 +23,14 @@ pub fn Kept.medal(self) -> Medal {
 
 // The table as it was left. It's none if its save is damaged.
 pub fn Kept.resume(self) -> Game? {
+  // A shared table can't be arranged, and is unbent until the player has bent it.
+  claim if self is :shared(made, record) and made.puzzle() returns level {
+    result is some(play)
+      and play.arrangement is none
+      and identical(play.board.level, level)
+      and play.board.bends == if level.allows(record.bends) { record.bends } else { level.unbent() }
+  }
+
   match self {
     :own(made) => made.game()
     :shared(made, record) => {
@@ -96,6 +104,10 @@ pub fn Shelf.remember_hint(edit self, id: Str) {
 pub fn Shelf.rename(edit self, id: Str, name: Str) {
   require name_from(name) == name
   claim agree_except_on(id, old self, self)
+  claim @tables.get(id) == match (old @tables).get(id) {
+    some(:own(made)) => some(Kept.own(Design { ..made, name }))
+    other => other
+  }
 
   if edit @tables.get(id) is some(:own(made)) { made.name = name }
 }
