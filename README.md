@@ -13,9 +13,9 @@ parabola and the hyperbola to two bounces, two colors, and a whole elliptical ta
   true curve, which is chalked all the same.
 - For small moves, turn on **Fine**, hold Shift, or Tab to a peg and use the arrow keys.
 - **Hint** chalks one answer. A win without it earns a star. Progress is kept in the browser.
-- On a phone, the table takes all the room that it can. If the levels, the level's words, the sound
-  and the help don't fit beside it, they're under **More**. In a low window the words scroll.
-  First Bend, where a newcomer starts, gives up a little of the table to show its words whole.
+- On a phone, the table takes all the room that it can. If the levels, My tables, the level's words,
+  the sound and the help don't fit beside it, they're under **More**. In a low window the words
+  scroll. First Bend, where a newcomer starts, gives up a little of the table to show its words whole.
 
 It's written in Stet, whose pages are experimental. It has been tried only in Chromium, and its
 sound hasn't been checked by ear.
@@ -31,7 +31,8 @@ can be opened, copied, renamed (1 to 40 characters) and, after confirming, delet
 original's rails, pegs and tracks, has no Hint and earns no medal. Every other rule of play holds.
 
 **Arrange** lets you add, select, move and remove pieces, and type their numbers, in whole units of
-a room of 1000 by 700 and in degrees clockwise from east. A table has:
+a room of 1000 by 700 and in degrees clockwise from east. Drag a piece, or choose it under
+**Piece**, Tab to the table and use the arrow keys or Delete. **Aim** turns a fan. A table has:
 
 - one to four fans, amber or blue, of 2 to 24 balls. Any fan can be turned. A new one spreads from
   one cue, between a first and a last direction.
@@ -54,9 +55,10 @@ saved changes.
 
 ## The rules, and how they're kept
 
-The proofs are about the code in rules/, and about calls that return. They stop at the page: that it
-passes on the player's moves and the time, saves each result and paints what the rules work out is
-only tested. So are small helpers that the claims share with the code, such as a path's length.
+The proofs are about the code in rules/ and tables/, and about calls that return. They stop at the
+page: that it passes on the player's moves and the time, saves each result and paints what the rules
+work out is only tested. So are small helpers that the claims share with the code, such as a path's
+length.
 
 | Rule | Proved | Only tested |
 |-|-|-|
@@ -68,19 +70,24 @@ only tested. So are small helpers that the claims share with the code, such as a
 | Success releases all the balls, in a glowing pattern. | Letting go of a solved table starts a roll, and so does an arrow key that makes a new, solved shape. That has several waves, each with a ball for every shot, and there are as many shots as the fans call for. | That the roll lasts until its last ball has faded. On three levels, each ball's glow and tail, in its color. On one, the ring that spreads from the pocket. |
 | The cushion goes round obstacles. | Every board has its pegs on their tracks, and has passed the check for obstacles, which runs on every bend and every saved shape. That check leaves out no post, pocket, cue or pillar. | Its measuring, which uses a close polygon. On random tables, the curve itself comes at most half a unit nearer. |
 | The pegs jump to a freehand line. | Given the shape that a line asks for, each peg gets to its place, unless its own next step isn't allowed. | Which shape a line or any other drag asks for, and that the game bends toward it. |
-| A move can be taken back. | No move changes the level. A bend gets to any shape that's allowed, and otherwise takes no peg the wrong way or too far. Canceling a drag puts the cushion back exactly. Undo, redo and reset get to their shape, if it's allowed. | That the history holds the right shapes, with every win on the way among them, and that each level's first shape is allowed. |
-| Tabs on the same level share one cushion. | | With two tabs taking random turns, each shows the other's moves, and neither undoes them. |
+| A move can be taken back. | No move changes a level or a shared table, or any table's rails, pegs and tracks. A bend gets to any shape that's allowed, and otherwise takes no peg the wrong way or too far. Canceling a drag puts the cushion or the piece back exactly. Undo, redo and reset get to their shape, if it's allowed. Undo and redo bring back its pieces, and reset moves none. | That the history holds the right shapes and pieces, a step for each change, with every win on the way among them, and that each level's first shape is allowed. |
+| A table of one's own keeps the rules for pieces. | In play it always has the allowed numbers and sizes of pieces and bounces. It has passed the checks for the room's edge, for overlaps, and for the cushion both bent and unbent. A change from the panel or the keys is made just when the result passes them, and then ends any roll. Otherwise it leaves a reason. | Those checks' measuring, what each change or drag asks for, finding a spot for a new piece, and that the reason is the right one. |
+| A link that opens isn't won unbent, and can be won. Its Hint shows a win. | Its unbent cushion is allowed and doesn't win, and its answer is allowed and wins. That's checked each time a link is opened. | That Hint chalks the answer. That a cut or forged link is refused, and nothing saved changes. That each of the fourteen levels can be shared. |
+| A link gives exactly the table that was shared. | Every code that Share gives opens, with the same name, pieces and winning cushion. The level that's made of them is the maker's in all but its words, and starts unbent. | That the page puts the code in the link. That the longest leaves 300 of the 2,000 characters for the page's address. |
+| Nothing done with one table changes another. | Adding, saving, hinting, renaming or deleting a table leaves every other in My tables as it was. Adding one again changes nothing, and a save never brings back a deleted table or rearranges a shared one. | That the page gives each table its own id, and saves the levels apart from them. |
+| Tabs on the same table share one cushion, and its pieces. | | With two tabs taking random turns on a level, each shows the other's moves, and neither undoes them. On a table of one's own, a tab follows the other's bends, pieces, renaming and deletion. |
 | A win without the hint earns a star. | Saving a board earns a medal only if it's solved. The first win earns a star just when no hint is on record, and no later win or hint changes the medal. Saving a board never forgets a hint, and neither kind of save touches another level. | That the page records each hint and each win, with reloads, two tabs and full storage. That no two levels share a name. |
-| Every win on a level of one bounce chalks one curve for each fan. | A solved table of one bounce has as many curves as fans, and any other table has none. | Each curve's foci and size, on random wins, and that each is painted. |
+| Every win on a level of one bounce chalks one curve for each fan. | A solved table of one bounce has as many curves as fans, and any other table has none. | Each curve's foci and size, on random wins of the levels and on a few rearranged tables, and that each is painted. |
 | A ball's own path is drawn solid only if that ball scores. Different balls' paths may cover one another. | | On random tables, a miss has clear gaps all along it, even where it doubles back. Where it crosses itself, a gap or two may be narrower. Every kind of miss is painted that way. |
-| On a phone, held either way, the table, the bounces, the count and the buttons for play are in sight together. The page doesn't scroll, and the table doesn't move under a finger. | | Every level, before and after a win, in windows from 320 by 568 up. |
+| On a phone, held either way, the table, the bounces, the count and the buttons for play are in sight together. The page doesn't scroll, and the table doesn't move under a finger. | | Every level, before and after a win, in windows from 320 by 568 up. The fullest table too, as it's arranged and played. |
 
 Some things are checked at run time, by a panic. The main ones are that a ball has a cushion ahead
-of it, that the cushion has a direction there, and that a blocked bend ends on an allowed shape.
+of it, that the cushion has a direction there, that a blocked bend ends on an allowed shape, and that
+the pieces that undo brings back keep the rules.
 
-The tests compare the shots on randomly bent tables with a slow, plain model of the cushion. Page
-tests win every level with the mouse, read pixels back from the canvas, and try touch, keys,
-interrupted drags, two tabs and bad saves.
+The tests compare the shots on randomly bent and arranged tables with a slow, plain model of the
+cushion. Page tests win every level with the mouse, read pixels back from the canvas, and try touch,
+keys, interrupted drags, two tabs, bad saves and bad links.
 
 ## Where the brief is silent
 
@@ -97,12 +104,25 @@ interrupted drags, two tabs and bad saves.
   tab saves meanwhile, this one neither follows it nor saves again until it's reloaded.
 - No level is locked. A level's first win settles its medal, and opening its hint before then costs
   the star for good.
+- A change to the pieces releases no balls, even if it leaves the table won. Each arrow key on a
+  piece is one change, and so is each typed number.
+- While arranging, pegs and rails can still be dragged, but there's no freehand line.
+- Pieces may touch, except for a cue and a post. A fan's own cue balls may overlap each other.
+- A new piece goes on the free spot nearest the middle of the room, at its smallest size if need be.
+- A parallel fan's place is its first cue, and turning it leaves its cues where they are. A converging
+  fan's place is the point that it aims at, and turning it swings its cues round that point.
+- A new table is called "My table 1", or the next free number. Names may repeat. They're trimmed, and
+  counted in Unicode code points.
+- A link leaves the address bar once it's been opened. Deleting the open table, in any tab, goes back
+  to the latest level.
 
 ## The code
 
 In site/src, rules/ has the geometry and the game, with no vars or views. levels/ has the levels,
-paint/ draws the canvas, session.stet has the page's state, and the other files are its controls.
+and tables/ has My tables and their links. paint/ draws the canvas, session.stet has the page's
+state, and the other files are its controls.
 
-It uses Stet's look, icons, dialog, tooltips, shortcuts and undo. The list of levels isn't
-widgets/tabs, since it's a grid and the arrow keys are for pegs. A win isn't a toast, since its words
-should stay until they've been read.
+It uses Stet's look, icons, dialog, menus, tooltips, shortcuts and undo. The list of levels isn't
+widgets/tabs, since it's a grid and the arrow keys are for pegs. A win or a refusal isn't a toast,
+since its words should stay until they've been read. My tables isn't extra/data_table, since it's a
+list of names with no columns.

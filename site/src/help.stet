@@ -24,6 +24,13 @@ pub view Help(on.close) {
           <li>"Or Tab to a peg and use the arrow keys, with Shift for long steps."</li>
           <li>"Hint chalks one answer. Win without it to earn a star."</li>
         </ul>
+        <h3>"Tables of your own"</h3>
+        <ul>
+          <li>"Make a table copies this one. Arrange lets you add pieces and drag them."</li>
+          <li>"Or choose a piece, Tab to the table, and use the arrow keys or Delete."</li>
+          <li>"The room is 1000 by 700. Degrees run clockwise from east, and Aim turns a fan."</li>
+          <li>"Share gives a link, once your table is won and isn't won unbent."</li>
+        </ul>
       </div>
       <div class="wide-only">
         <h3>"Keys"</h3>
