@@ -67,7 +67,7 @@ length.
 | Balls ignore one another. | Each path is what its ball would do alone on the table, as the table is now. | |
 | A ball scores only in its own pocket, after exactly the required bounces. | A shot scores just when its path ends that way, within the rim of a pocket that's on the table. No path stops at a cushion with a bounce to spare. The score counts those shots, and a level is solved just when they all do. | |
 | The played shot follows the previewed path. | A rolling ball has a steady speed, and is just as far along its own path as it has traveled, through every bounce. No move changes a path under a rolling ball: a new shape ends the roll, or wins and starts a new one. | That no leg has a negative length. On every level, that each path is painted, and each ball on it, in its color and on time. |
-| Success releases all the balls, in a glowing pattern. | Letting go of a solved table starts a roll, and so does an arrow key that makes a new, solved shape. That has several waves, each with a ball for every shot, and there are as many shots as the fans call for. | That the roll lasts until its last ball has faded. On three levels, each ball's glow and tail, in its color. On one, the ring that spreads from the pocket. |
+| Success releases all the balls, in a glowing pattern. | Letting go of a solved table's cushion starts a roll, and so does an arrow key that makes a new, solved shape. That has several waves, each with a ball for every shot, and there are as many shots as the fans call for. | That the roll lasts until its last ball has faded. On three levels, each ball's glow and tail, in its color. On one, the ring that spreads from the pocket. |
 | The cushion goes round obstacles. | Every board has its pegs on their tracks, and has passed the check for obstacles, which runs on every bend and every saved shape. That check leaves out no post, pocket, cue or pillar. | Its measuring, which uses a close polygon. On random tables, the curve itself comes at most half a unit nearer. |
 | The pegs jump to a freehand line. | Given the shape that a line asks for, each peg gets to its place, unless its own next step isn't allowed. | Which shape a line or any other drag asks for, and that the game bends toward it. |
 | A move can be taken back. | No move changes a level or a shared table, or any table's rails, pegs and tracks. A bend gets to any shape that's allowed, and otherwise takes no peg the wrong way or too far. Canceling a drag puts the cushion or the piece back exactly. Undo, redo and reset get to their shape, if it's allowed. Undo and redo bring back its pieces, and reset moves none. | That the history holds the right shapes and pieces, a step for each change, with every win on the way among them, and that each level's first shape is allowed. |

@@ -72,6 +72,7 @@ pub fn Board.bend_toward(edit self, wanted: [Int]) -> Disc? {
 
   goal =
     List.filled_by(wanted.size, i => wanted[i].clamp(@level.knots[i].low, @level.knots[i].high))
+  prove if @level.allows(wanted) { goal == wanted }
   (reached, obstacle) = approach(@level, @bends, goal)
   self = Board.shaped(@level, reached) else panic("the approach ends on a shape that's allowed")
   obstacle
