@@ -13,8 +13,9 @@ parabola and the hyperbola to two bounces, two colors, and a whole elliptical ta
   true curve, which is chalked all the same.
 - For small moves, turn on **Fine**, hold Shift, or Tab to a peg and use the arrow keys.
 - **Hint** chalks one answer. A win without it earns a star. Progress is kept in the browser.
-- On a phone, the table takes all the room that it can. If the levels, My tables, the level's words,
-  the sound and the help don't fit beside it, they're under **More**. In a low window the words
+- **My win,** or the W key, puts the pegs back where they last won this table.
+- On a phone, the table takes all the room that it can. If My win, the levels, My tables, the level's
+  words, the sound and the help don't fit beside it, they're under **More**. In a low window the words
   scroll. First Bend, where a newcomer starts, gives up a little of the table to show its words whole.
 
 It's written in Stet, whose pages are experimental. It has been tried only in Chromium, and its
@@ -23,6 +24,29 @@ sound hasn't been checked by ear.
     stet run --watch    # serves the page, and needs Node 22.15 or later
     stet prove          # proves the claims
     stet test           # runs the tests, some of them in Chromium
+
+## A question for the owner
+
+What should My win do if a piece has since been put where the winning cushion would touch it, or
+leave it on the wrong side? It can't both put every peg back and move no piece, since the cushion
+always goes round obstacles. For now it moves nothing, rings the piece and says why. The win is kept,
+and My win works again once the piece is out of the way.
+
+## My win
+
+Every level, shared table and table of your own remembers the last cushion with which it stood won,
+whether by a drag, a key, Undo, Redo or a change to its pieces. Passing through a win in the middle of
+a drag doesn't count. The memory is saved, and tabs on the same table share it. A new table, a copy
+or a save from before My win starts with none, unless it's won as it stands. No link holds it.
+
+**My win** puts every peg back exactly, while playing or arranging. It's one step to undo, is saved,
+ends any roll and releases no balls. It's disabled when there's no win, when the cushion is already
+there, and during a drag. Under More, pressing it closes More. These always hold:
+
+- My win never moves a piece or changes a medal. So on a table that has been changed since, the count
+  may fall short.
+- A table's remembered win is only ever a cushion with which you won that table, and only a later win
+  there replaces it.
 
 ## Tables of your own
 
@@ -95,8 +119,10 @@ keys, interrupted drags, two tabs, bad saves and bad links.
 - A ball that has used up its bounces stops at the next cushion. A post stops any ball.
 - A ball drops once its center crosses the rim of any pocket, even too early or in the wrong color.
 - Each level saves one shape, and its history ends with a reload or a change of level.
-- Coming back to a win by undo, redo, a dropped drag or a reload releases no balls. Replay does, and
-  so does a click on the table.
+- Coming back to a win by undo, redo, My win, a dropped drag or a reload releases no balls. Replay
+  does, and so does a click on the table.
+- Each arrow key that leaves the table won is a win. So after stepping a peg out of a win, My win goes
+  back to the last step that still won.
 - A run of arrow keys on one peg is one step to undo. A win ends the run, as does a dropped drag.
 - A drag is dropped by Escape, or if the window loses the focus, is resized or is turned.
 - A tab that takes another tab's cushion forgets its own undo history.
