@@ -7,11 +7,26 @@ import ./level { Level }
 pub type Medal = unsolved | hinted | unaided
 pub Medal is Json
 
-pub data Record { bends: List<Int> = [], medal: Medal = :unsolved, has_seen_hint: Bool = false }
+pub data Record {
+  bends: List<Int> = [],
+  medal: Medal = :unsolved,
+  has_seen_hint: Bool = false,
+  // Read it by `last_win`, since a save from before My win has none.
+  win: List<Int>? = none,
+}
+
 pub Record is Json
 
 pub data Progress { last_opened: Text = "", records: Map<Text, Record> = Map() }
 pub Progress is Json
+
+// The last cushion with which the level stood won. Every win leaves a medal, so without one there's
+// no win to go back to, and going back can never earn one.
+pub fn Record.last_win(self, level: Level) -> List<Int>? {
+  if @medal == :unsolved { return none }
+  if @win is some(win) { return win }
+  if (try Board.shaped(level, @bends)).is_solved() { @bends } else { none }
+}
 
 pub fn Record.update(edit self, board: Board) {
   // A medal is only earned by solving the level, and is never lost or lowered.
@@ -26,6 +41,7 @@ pub fn Record.update(edit self, board: Board) {
 
   claim @has_seen_hint == old @has_seen_hint and @bends == board.bends
 
+  @win = if board.is_solved() { copy board.bends } else { @last_win(board.level) }
   @bends = copy board.bends
   if board.is_solved() and @medal == :unsolved {
     @medal = if @has_seen_hint { :hinted } else { :unaided }
@@ -64,6 +80,10 @@ pub fn Progress.medal(self, level: Level) -> Medal {
   claim result == @record(level.name).medal
 
   @records.get(level.name)?.medal else :unsolved
+}
+
+pub fn Progress.last_win(self, level: Level) -> List<Int>? {
+  (try @records.get(level.name)).last_win(level)
 }
 
 // The level as it was left. A saved shape that the level doesn't allow is ignored.

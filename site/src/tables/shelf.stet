@@ -40,8 +40,14 @@ pub fn Kept.resume(self) -> Game? {
   }
 }
 
-// `last_opened` is none if a level has been opened since.
-pub data Shelf { last_opened: Text? = none, tables: Map<Text, Kept> = Map() }
+pub data Shelf {
+  // It's none if a level has been opened since.
+  last_opened: Text? = none,
+  tables: Map<Text, Kept> = Map(),
+  // The wins on tables of one's own. They're kept out of the designs, since those go in links.
+  own_wins: Map<Text, List<Int>> = Map(),
+}
+
 pub Shelf is Json
 
 spec fn agree_except_on(id: Str, before: Shelf, after: Shelf) -> Bool {
@@ -51,6 +57,18 @@ spec fn agree_except_on(id: Str, before: Shelf, after: Shelf) -> Bool {
 }
 
 pub fn Shelf.resume(self, id: Str) -> Game? { (try @tables.get(id)).resume() }
+
+// The last cushion with which the table stood won. A new table, like one that was saved before My
+// win, has only the cushion that it stands with, if that wins.
+pub fn Shelf.last_win(self, id: Str) -> List<Int>? {
+  match try @tables.get(id) {
+    :own(made) => {
+      if @own_wins.get(id) is some(win) { return win }
+      if (try made.game()).is_won() { made.bends } else { none }
+    }
+    :shared(made, record) => record.last_win(made.puzzle() catch _ { return none })
+  }
+}
 
 pub fn Shelf.unused_name(self) -> Text {
   var number = 1
@@ -79,6 +97,11 @@ pub fn Shelf.remember(edit self, id: Str, board: Board, pieces: Arrangement?) {
       and now.original == made.original
       and pieces == now.arrangement
       and board.bends == now.bends
+  }
+
+  if @tables.get(id) is some(:own(_)) {
+    latest = if board.is_solved() { some(copy board.bends) } else { @last_win(id) }
+    if latest is some(win) { @own_wins[id] = win }
   }
 
   edit kept = @tables.get(id) else return
@@ -116,4 +139,5 @@ pub fn Shelf.delete(edit self, id: Str) {
   claim not @tables.has(id) and agree_except_on(id, old self, self)
 
   @tables.retain((other, _) => other != id)
+  @own_wins.retain((other, _) => other != id)
 }

@@ -46,3 +46,50 @@ test "deleting a table keeps the others in order, and frees its name" {
   expect shelf.tables.values().map(kept => kept.design().name) == ["My table 2", "My table 3"]
   expect shelf.unused_name() == "My table 1"
 }
+
+fn play_on(edit shelf: Shelf, id: Str, move: fn(edit Game)) {
+  var play = resumed(shelf, id)
+  move(edit play)
+  shelf.remember(id, play.board, play.arrangement)
+}
+
+test "a new table has a win only if it's won as it stands, and a shared one never has its maker's" {
+  var shelf = Shelf {}
+  (kept, win) = each<(Kept, List<Int>?)>(
+    (Kept.own(low_road_at(135)), some(peg_at(135))),
+    (Kept.own(low_road_at(100)), none),
+    (Kept.shared(low_road_at(135), Record {}), none),
+  )
+  shelf.add("a", kept)
+  expect shelf.last_win("a") == win
+  play_on(edit shelf, "a", it => it.nudge(1, -50))
+  expect shelf.last_win("a") == win
+}
+
+test "moving a piece out of a win keeps that win, and moving it into one replaces it" {
+  var shelf = Shelf {}
+  shelf.add("a", :own(low_road_at(135)))
+  play_on(edit shelf, "a", it => it.rearrange(:set(1, :x, 700)))
+  play_on(edit shelf, "a", it => it.nudge(1, 5))
+  expect shelf.last_win("a") == peg_at(135)
+  play_on(edit shelf, "a", it => it.rearrange(:set(1, :x, 630)))
+  play_on(edit shelf, "a", it => it.reset())
+  expect shelf.last_win("a") == peg_at(140)
+}
+
+test "each table's win is its own, is saved, and goes when the table does" {
+  var shelf = Shelf {}
+  kept = each(Kept.own(low_road_at(0)), Kept.shared(low_road_at(135), Record {}))
+  for (id, peg) in [("a", 136), ("b", 140)] {
+    shelf.add(id, kept)
+    play_on(edit shelf, id, it => it.nudge(1, peg))
+    play_on(edit shelf, id, it => it.reset())
+  }
+
+  shelf.rename("b", "Renamed")
+  shelf = json.decode<Shelf>(json.encode(shelf))
+  expect shelf.last_win("a") == peg_at(136) and shelf.last_win("b") == peg_at(140)
+  shelf.delete("a")
+  shelf.add("a", kept)
+  expect shelf.last_win("a") is none and shelf.last_win("b") == peg_at(140)
+}
