@@ -84,6 +84,34 @@ test "a change ends a roll, though the table is still won, and Reset only unbend
   expect game.board.bends == peg_at(0) and game.board.level.pockets[0].disc.radius == 30.0
 }
 
+test "going back to a win moves no piece, so the count may fall short" {
+  var game = won_low_road()
+  game.reset()
+  game.rearrange(:set(pocket, :x, 660))
+  pieces = copy game.arrangement
+  game.return_to(peg_at(135))
+  expect game.board.bends == peg_at(135) and game.board.score() == 4
+  expect game.arrangement == pieces
+}
+
+test "a pillar in a win's way is named, and nothing moves until it's gone" {
+  var game = won_low_road()
+  game.reset()
+  game.rearrange(:add(:pillar))
+  game.rearrange(:set(added, :y, 120))
+  game.rearrange(:set(added, :x, 500))
+  before = game.settled()
+  game.return_to(peg_at(135))
+  expect game.settled() == before and game.obstacle?.center == point(500, 120)
+
+  // The refusal was no step, so this takes back the pillar's last move.
+  game.undo()
+  expect game.arrangement != before.arrangement
+  game.rearrange(:remove(added))
+  game.return_to(peg_at(135))
+  expect game.is_won() and game.obstacle is none
+}
+
 fn carrying_pocket() -> Game {
   var game = won_low_road()
   game.pick_up(1, point(640, 550), 5)
@@ -117,6 +145,7 @@ test "nothing disturbs a piece's drag, and dropping it puts the piece back" {
   game.rearrange(:remove(pocket))
   game.nudge(1, 5)
   game.reset()
+  game.return_to(peg_at(140))
   game.shoot()
   expect pocket_spot(game) == point(590, 510) and game.selected_piece == pocket
   expect game.is_dragging() and game.settled() == won_low_road().settled()

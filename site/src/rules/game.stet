@@ -87,6 +87,11 @@ pub fn Game.can_undo(self) -> Bool { @history.can_undo() and not @is_dragging() 
 pub fn Game.can_redo(self) -> Bool { @history.can_redo() and not @is_dragging() }
 pub fn Game.can_reset(self) -> Bool { @board.bends != @board.level.unbent() and not @is_dragging() }
 
+// A win that's off the tracks can only have come from a damaged save.
+pub fn Game.can_return_to(self, win: [Int]) -> Bool {
+  @board.bends != win and not @is_dragging() and @board.level.is_on_tracks(win)
+}
+
 // The cushion's shape, leaving out a gesture that may yet be canceled.
 pub fn Game.settled_bends(self) -> List<Int> {
   if @phase is :bending(held) { held.before } else { @board.bends }
@@ -256,6 +261,16 @@ pub fn Game.reset(edit self) {
   if not @can_reset() { return }
   @history.record(@settled())
   @restore_bends(@board.level.unbent())
+}
+
+// Puts the pegs back as they were in an earlier win. If a piece has since been put in that
+// cushion's way, it moves none of them, and names the piece as the obstacle.
+pub fn Game.return_to(edit self, win: [Int]) {
+  if not @can_return_to(win) { return }
+  @obstacle = @board.level.obstruction(win)
+  if @obstacle is not none { return }
+  @history.record(@settled())
+  @restore_bends(win)
 }
 
 pub fn Game.undo(edit self) {

@@ -115,6 +115,27 @@ test "nudges are one step until something else changes the cushion" {
   expect game.board.bends[0] == 0 and not game.can_undo()
 }
 
+test "going back to a win ends the roll and a run of nudges, and releases no balls" {
+  var game = Game(Board(square()))
+  game.nudge(0, 5)
+  game.shoot()
+  game.return_to([30, 0, 0, 0, 0])
+  expect game.is_won() and not game.is_rolling()
+  game.nudge(0, -20)
+  for bend in [30, 5, 0] {
+    game.undo()
+    expect game.board.bends[0] == bend
+  }
+}
+
+test "there's no going back to the shape that it has, or to one that's off the tracks" {
+  var game = Game(Board(square()))
+  win = each<List<Int>>([0, 0, 0, 0, 0], [], [30], [201, 0, 0, 0, 0], [30, 1, 0, 0, 0])
+  game.shoot()
+  game.return_to(win)
+  expect not game.can_return_to(win) and not game.can_undo() and game.is_rolling()
+}
+
 type Move =
   | press(Bool, u8, i8)
   | drag(Bool, u8, i8)
@@ -122,6 +143,7 @@ type Move =
   | nudge(i8)
   | cancel
   | reset
+  | return_to(i8)
   | undo
   | redo
   | shoot
@@ -135,12 +157,15 @@ fn make(edit game: Game, move: Move) {
     :nudge(step) => game.nudge(0, Int(step))
     :cancel => game.cancel()
     :reset => game.reset()
+    :return_to(bend) => game.return_to(first_peg_at(game.board.level, bend))
     :undo => game.undo()
     :redo => game.redo()
     :shoot => game.shoot()
     :tick => game.pass_time(0.1)
   }
 }
+
+fn first_peg_at(level: Level, bend: Int) -> List<Int> { [bend] + level.unbent()[1..] }
 
 fn pointer_of(is_mouse: Bool) -> Int {
   if is_mouse { mouse } else { finger }
@@ -182,13 +207,19 @@ test "undo, redo, reset and cancel agree with a plain list of the shapes" (moves
   for move in moves {
     was_bending = game.is_bending()
     make(edit game, move)
-    shape = if move == :reset { level.unbent() } else { copy game.board.bends }
+    shape = match move {
+      :reset => level.unbent()
+      :return_to(bend) if level.allows(first_peg_at(level, bend)) => first_peg_at(level, bend)
+      :return_to(_) => copy shapes[current]
+      else => copy game.board.bends
+    }
+
     is_new = shape != shapes[current] and not game.is_bending()
     match move {
       :undo if not was_bending and current > 0 => (current, is_nudging) = (current - 1, false)
       :redo if not was_bending and current + 1 < shapes.size => current += 1
       :nudge(_) if is_new and is_nudging => shapes[current] = shape
-      :nudge(_) | :lift(_) | :reset if is_new => {
+      :nudge(_) | :lift(_) | :reset | :return_to(_) if is_new => {
         current += 1
         shapes.truncate(current)
         shapes.push(shape)

@@ -76,12 +76,16 @@ pub fn Level.table(self, bends: [Int]) -> Table {
 }
 
 pub fn Level.allows(self, bends: [Int]) -> Bool {
+  @is_on_tracks(bends) and @obstruction(bends) is none
+}
+
+pub fn Level.is_on_tracks(self, bends: [Int]) -> Bool {
   if bends.size != @knots.size { return false }
   for i, knot in @knots {
     if not (knot.low <= bends[i] <= knot.high) { return false }
   }
 
-  @obstruction(bends) is none
+  true
 }
 
 // Something that a cushion of this shape would touch, or would leave on its wrong side.
