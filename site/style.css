@@ -249,6 +249,8 @@ canvas.holding { cursor: grabbing }
   font-size: 0.78rem;
 }
 
+.tools .my-win { flex-grow: 1.25; white-space: nowrap }
+
 /* The help */
 
 .help {
@@ -382,7 +384,7 @@ canvas.holding { cursor: grabbing }
   @container (height < 2rem) { .story p { -webkit-line-clamp: 1 } }
 }
 
-/* The count takes one row and the buttons another, even on a tall phone. */
+/* The count takes one row and the buttons another, even on a tall phone. My win is under More. */
 
 @media (max-aspect-ratio: 1) and ((height < 50rem) or (width < 30rem)) {
   .console { grid-template-columns: 36% minmax(0, 1fr); gap: 0; padding: 0; border: 0; background: none }
@@ -393,6 +395,7 @@ canvas.holding { cursor: grabbing }
   .actions { gap: 0.2rem }
   .actions button { height: 2.5rem; min-height: 0; padding: 0 0.3rem; font-size: 0.8rem; line-height: 1.1; white-space: normal }
   .tools { grid-column: auto }
+  .tools .my-win { display: none }
   .tools button { gap: 0; min-width: 0; height: 2.75rem; padding: 0; font-size: 0.72rem }
 }
 
@@ -424,6 +427,10 @@ canvas.holding { cursor: grabbing }
   .misses { font-size: 0.75rem }
   .balls, .actions svg { display: none }
   .tools button { gap: 0; min-width: 0; height: 2.75rem; padding: 0 }
+
+  /* A narrow column leaves My win under More. */
+  .tools { container-type: inline-size }
+  @container (width < 16rem) { .tools .my-win { display: none } }
 }
 
 @media (aspect-ratio > 1) and (height < 23rem) {

@@ -3,7 +3,7 @@ import widgets/dialog
 import widgets/tooltips
 import ./arranger { Arranger }
 import ./commands
-import ./controls { Actions, Tools }
+import ./controls { Actions, MyWin, Tools }
 import ./help { Help }
 import ./level_list { LevelList, Standing }
 import ./levels/catalog { levels }
@@ -134,6 +134,9 @@ view More(on.close) {
     <TableButtons/>
     <h2>{session.name}</h2>
     <Story level={level} is_won={session.play.is_won()}/>
-    <footer><button class="primary" on.click={on.close()}>"Back to the table"</button></footer>
+    <footer>
+      <MyWin/>
+      <button class="primary" on.click={on.close()}>"Back to the table"</button>
+    </footer>
   </dialog.Dialog>
 }

@@ -2,13 +2,14 @@
 import widgets/shortcuts { Command }
 import ./session
 
-pub type Shortcut = shoot | next_level | hint | reset | undo | redo | help
+pub type Shortcut = shoot | next_level | hint | reset | my_win | undo | redo | help
 
 pub const all: List<Command<Shortcut>> = [
   Command { id: Shortcut.shoot, label: "Shoot", keys: "s" },
   Command { id: Shortcut.next_level, label: "Next level, after a win", keys: "n" },
   Command { id: Shortcut.hint, label: "Hint", keys: "h" },
   Command { id: Shortcut.reset, label: "Reset", keys: "r" },
+  Command { id: Shortcut.my_win, label: "My win", keys: "w" },
   Command { id: Shortcut.undo, label: "Undo", keys: "mod+z" },
   Command { id: Shortcut.redo, label: "Redo", keys: "mod+shift+z" },
   Command { id: Shortcut.help, label: "This help", keys: "?" },
@@ -26,6 +27,16 @@ pub fn open_overlay(wanted: Overlay) {
 
 pub fn close_overlay() { @overlay = none }
 
+const win_is_blocked = "A piece is now in the way of your winning cushion, so no peg has moved. Move or remove the ringed piece, and try My win again."
+
+pub fn return_to_win() {
+  close_overlay()
+  session.return_to_win()
+
+  // Only a piece can have kept the pegs from getting there.
+  if session.can_return_to_win { open_overlay(:notice(win_is_blocked)) }
+}
+
 pub fn press(event: KeyEvent) {
   shortcut = @listener.press(event, all) else return
   match shortcut {
@@ -33,6 +44,7 @@ pub fn press(event: KeyEvent) {
     :next_level => session.advance()
     :hint => session.toggle_hint()
     :reset => session.reset()
+    :my_win => return_to_win()
     :undo => session.undo()
     :redo => session.redo()
     :help => open_overlay(:help)

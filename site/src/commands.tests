@@ -19,6 +19,9 @@ test "each shortcut does what the help says" {
     expect bend_of(tab, 1) == bend
   }
 
+  for key in ["r", "w"] { tab.press(key) }
+  expect bend_of(tab, 1) == 152
+
   tab.press("n")
   expect tab.texts(css("h2")) == ["Off Center"]
 }

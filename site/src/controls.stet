@@ -1,5 +1,6 @@
 // The buttons under the tally.
 import icons { Icon }
+import ./commands
 import ./session
 import ./sharing
 
@@ -22,6 +23,17 @@ pub view Actions() {
   </div>
 }
 
+pub view MyWin(...button) {
+  <button
+    class="my-win"
+    disabled={not session.can_return_to_win}
+    on.click={commands.return_to_win()}
+    ...
+  >
+    <Icon name={icons.trophy}/>"My win"
+  </button>
+}
+
 pub view Tools() {
   <div class="tools">
     <button class="ghost" disabled={not session.play.can_undo()} on.click={session.undo()}>
@@ -33,6 +45,7 @@ pub view Tools() {
     <button class="ghost" disabled={not session.play.can_reset()} on.click={session.reset()}>
       <Icon name={icons.rotate_ccw}/>"Reset"
     </button>
+    <MyWin class="ghost"/>
     <button
       class="ghost"
       aria-pressed={session.drags_finely}

@@ -23,6 +23,7 @@ pub view Help(on.close) {
           <li>"For small moves, turn on Fine or hold Shift. Escape drops a drag."</li>
           <li>"Or Tab to a peg and use the arrow keys, with Shift for long steps."</li>
           <li>"Hint chalks one answer. Win without it to earn a star."</li>
+          <li>"My win puts the pegs back where they last won. A phone may have it under More."</li>
         </ul>
         <h3>"Tables of your own"</h3>
         <ul>

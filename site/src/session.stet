@@ -33,6 +33,14 @@ pub live name = @kept_table?.design().name else @play.board.level.name
 pub live is_own = @play.arrangement is not none
 pub live can_advance = @play.is_won() and @level_index is some(index) and index + 1 < levels.size
 
+// It comes straight from the saves, so that tabs share it.
+live last_win = match @table_id {
+  some(id) => @shelf.value.last_win(id)
+  none => @saved.value.last_win(levels[@latest_level])
+}
+
+pub live can_return_to_win = @last_win is some(win) and @play.can_return_to(win)
+
 pub fn medal(level: Level) -> Medal { @saved.value.medal(level) }
 
 fn last_table() -> Text? {
@@ -176,6 +184,10 @@ pub fn reset() { make_move(it => it.reset()) }
 pub fn shoot() { make_move(it => it.shoot()) }
 pub fn select(piece: Int?) { make_move(it => it.select(piece)) }
 pub fn rearrange(change: Change) { make_move(it => it.rearrange(change)) }
+
+pub fn return_to_win() {
+  if copy @last_win is some(win) { make_move(it => it.return_to(win)) }
+}
 
 pub fn type_number(piece: Int, field: Field, typed: Str) {
   make_move(it => it.type_number(piece, field, typed))
