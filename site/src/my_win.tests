@@ -1,6 +1,13 @@
-// Goes back to a win on a level, as a player would.
+// Goes back to a win on a level or a table, as a player would.
+import json
 import test_tabs { BrowserTab, css, open_blank_tab, open_tab }
-import ./player { bend_of, grab, lined_up, look_at, move_to, sees_ball_pass }
+import ./arranger { add_piece }
+import ./player {
+  bend_of, enter, grab, lined_up, look_at, move_to, my_tables, notice_shown, open_design,
+  place_shown, press_share, rename, sees_ball_pass,
+}
+import ./tables/design { low_road_at }
+import ./tables/link { low_road_code }
 
 with test_tabs
 
@@ -114,4 +121,110 @@ test "My win works when nothing can be saved" {
   tab.set_storage_full(true)
   take_peg_to(tab, 152)
   expect after_reset_and_my_win(tab) == 152
+}
+
+fn move_piece(tab: BrowserTab, piece: Str, field: Str, number: Int) {
+  tab.type("Piece", piece)
+  enter(tab, [(field, number)])
+}
+
+test "on a table that's been changed since, My win moves only the pegs" {
+  set_time_limit(2m)
+  tab = open_tab("/")
+  take_peg_to(tab, 152)
+  tab.click("Make a table")
+  rename(tab, "My table 1", "Low Road")
+  for piece in ["Amber fan", "Amber pocket"] { move_piece(tab, piece, "Y", 560) }
+  for bend in [135, 100] { take_peg_to(tab, bend) }
+  move_piece(tab, "Amber pocket", "X", 660)
+  tab.reload()
+  expect lined_up(tab) == "2 of 7"
+
+  tab.click("My win")
+  expect bend_of(tab, 1) == 135 and lined_up(tab) == "4 of 7"
+  expect press_share(tab).starts_with("This table isn't won")
+  tab.click("Arrange")
+  tab.type("Piece", "Amber pocket")
+  expect place_shown(tab) == "660, 560"
+
+  // The link is letter for letter the one that was given before there was a My win.
+  enter(tab, [("X", 630)])
+  expect lined_up(tab) == "7 of 7" and press_share(tab).ends_with("#{low_road_code}")
+  tab.click("Level 1: First Bend, solved with no hint")
+  expect after_reset_and_my_win(tab) == 152
+}
+
+test "a shared table's win is the player's and not its maker's, and a copy doesn't take it" {
+  set_time_limit(2m)
+  tab = open_tab("/#{low_road_code}")
+  expect tab.is_disabled("My win")
+  tab.click("Hint")
+  expect tab.is_disabled("My win")
+  take_peg_to(tab, 140)
+  for target in ["Reset", "Make a table"] { tab.click(target) }
+  expect tab.is_disabled("My win")
+
+  tab.visit("/#{low_road_code}")
+  tab.click("My win")
+  expect bend_of(tab, 1) == 140
+  expect my_tables(tab)[..2] == ["Low Road", "Shared, solved with a hint"]
+}
+
+test "a copy has a win only if it's won as it stands, and My win works while arranging" {
+  set_time_limit(2m)
+  tab = open_design(open_blank_tab(), low_road_at(135))
+  for target in ["Reset", "My tables", "Copy Low Road"] { tab.click(target) }
+  expect tab.is_disabled("My win")
+  for target in ["My tables", "Open Low Road", "My win", "Make a table"] { tab.click(target) }
+  expect after_reset_and_my_win(tab) == 135 and tab.is_visible("Piece")
+}
+
+test "a piece that's dragged through a win makes none, and one that's let go there does" {
+  set_time_limit(2m)
+  tab = open_design(open_blank_tab(), low_road_at(135))
+  move_piece(tab, "Amber pocket", "X", 700)
+  take_peg_to(tab, 140)
+  for (end, win) in [(700.0, 135), (630.0, 140)] {
+    grab(tab, 700, 560)
+    move_to(tab, 630, 560)
+    expect lined_up(tab) == "7 of 7" and tab.is_disabled("My win")
+    move_to(tab, end, 560)
+    tab.pointer_up()
+    expect after_reset_and_my_win(tab) == win
+    take_peg_to(tab, 140)
+  }
+}
+
+test "if a piece is in the win's way, My win says so, moves nothing and keeps the win" {
+  set_time_limit(2m)
+  tab = open_design(open_blank_tab(), low_road_at(135))
+  take_peg_to(tab, 20)
+  add_piece(tab, "Pillar")
+  enter(tab, [("Y", 120), ("X", 500)])
+  saved = tab.stored(:local, "tables")
+  tab.click("My win")
+  expect notice_shown(tab).starts_with("A piece is now in the way")
+  tab.click("Back to the table")
+  expect bend_of(tab, 1) == 20 and place_shown(tab) == "500, 120"
+  expect tab.stored(:local, "tables") == saved
+
+  for target in ["Remove", "My win"] { tab.click(target) }
+  expect bend_of(tab, 1) == 135 and lined_up(tab) == "7 of 7"
+}
+
+test "tables that were saved before My win open, and tabs on one share its win" {
+  set_time_limit(2m)
+  design = json.encode(low_road_at(135))
+  record = `{"bends":[0,135,0,0,0],"medal":"unaided","has_seen_hint":false}`
+  kept = each(`{"own":` + design + "}", `{"shared":[` + design + "," + record + "]}")
+  first = open_blank_tab()
+  first.store(:local, "tables", `{"last_opened":"old","tables":{"old":` + kept + "}}")
+  first.visit("/")
+  second = open_tab("/")
+  first.click("Reset")
+  second.click("My win")
+  expect bend_of(first, 1) == 135
+
+  take_peg_to(second, 140)
+  expect after_reset_and_my_win(first) == 140 and bend_of(second, 1) == 140
 }
