@@ -2,7 +2,7 @@
 import random
 import test_tabs { BrowserTab, css, open_blank_tab, open_tab, role }
 import ./levels/catalog { levels }
-import ./player { bend_of, lined_up, open_design, refusal_shown, slide, solve, touch }
+import ./player { bend_of, every_bend, lined_up, open_design, refusal_shown, slide, solve, touch }
 import ./tables/design { fullest }
 
 with test_tabs
@@ -30,6 +30,7 @@ fn expect_all_in_sight(
 ) {
   var parts: List<Text> = [css("canvas"), css(".rule"), css(".tally [role=status]"), css(".misses")]
   parts += actions + ["Undo", "Redo", "Reset", "Fine", last_tool]
+  parts.push(if tab.is_visible("My win") { "My win" } else { "More" })
   boxes = parts.map(part => tab.bounding_box(part))
   for i, box in boxes {
     expect 0.0 <= box.x and box.x + box.width <= F64(size.0)
@@ -138,6 +139,25 @@ test "every level can be chosen on a phone, from More if the page has no room fo
     tab.tap("Level {i + 1}: {level.name}")
     expect tab.texts(css("h2")) == [level.name] and not tab.is_visible(role(:dialog))
   }
+}
+
+test "by touch, My win brings back all of Full Circle's pegs, and doesn't move the table" {
+  set_time_limit(5m)
+  size = each((320, 568), (390, 664), (844, 390), (568, 320), (390, 844))
+  tab = open_phone(size, "Full Circle")
+  before = tab.bounding_box(css("canvas"))
+  solve(tab, levels[13])
+  tab.tap("Reset")
+  expect lined_up(tab) == "4 of 24" and tab.bounding_box(css("canvas")) == before
+  expect_all_in_sight(tab, size, ["Shoot"])
+
+  if size != (844, 390) { tab.tap("More") }
+  tab.tap("My win")
+  expect not tab.is_visible(role(:dialog)) and lined_up(tab) == "24 of 24"
+  expect every_bend(tab, 8) == levels[13].answer() and tab.bounding_box(css("canvas")) == before
+  expect_all_in_sight(tab, size, ["Replay"])
+  tab.tap("Undo")
+  expect lined_up(tab) == "4 of 24"
 }
 
 test "More has all of the level's words, the sound and the help" {

@@ -9,7 +9,7 @@ import ./tables/link { design_in }
 
 with test_tabs
 
-fn tab_to(tab: BrowserTab, target: Str, key: Str = "tab") {
+pub fn tab_to(tab: BrowserTab, target: Str, key: Str = "tab") {
   for _ in 0..45 {
     if tab.is_focused(target) { return }
     tab.press(key)
@@ -18,7 +18,7 @@ fn tab_to(tab: BrowserTab, target: Str, key: Str = "tab") {
   panic("Tab never gets there")
 }
 
-fn choose(tab: BrowserTab, target: Str, key: Str = "tab") {
+pub fn choose(tab: BrowserTab, target: Str, key: Str = "tab") {
   tab_to(tab, target, key: key)
   tab.press("enter")
 }

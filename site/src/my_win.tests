@@ -2,9 +2,11 @@
 import json
 import test_tabs { BrowserTab, css, open_blank_tab, open_tab }
 import ./arranger { add_piece }
+import ./levels/finale { full_circle }
+import ./making { choose, tab_to }
 import ./player {
-  bend_of, enter, grab, lined_up, look_at, move_to, my_tables, notice_shown, open_design,
-  place_shown, press_share, rename, sees_ball_pass,
+  bend_of, enter, every_bend, grab, lined_up, look_at, move_to, my_tables, notice_shown,
+  open_design, place_shown, press_share, rename, sees_ball_pass,
 }
 import ./tables/design { low_road_at }
 import ./tables/link { low_road_code }
@@ -121,6 +123,28 @@ test "My win works when nothing can be saved" {
   tab.set_storage_full(true)
   take_peg_to(tab, 152)
   expect after_reset_and_my_win(tab) == 152
+}
+
+test "by the keyboard alone, My win brings back all of Full Circle's pegs in one step" {
+  set_time_limit(5m)
+  tab = open_tab("/")
+  tab.set_frame_rate(5)
+  choose(tab, "Level 14: Full Circle")
+  for i, bend in full_circle.answer() {
+    tab_to(tab, "Peg {i + 1}")
+    outward = ["left", "left", "up", "right", "right", "right", "down", "left"][i]
+    for _ in 0..bend / 10 { tab.press("shift+{outward}") }
+    for _ in 0..bend % 10 { tab.press(outward) }
+  }
+
+  choose(tab, "Reset")
+  expect lined_up(tab) == "4 of 24"
+  choose(tab, "My win")
+  expect lined_up(tab) == "24 of 24" and every_bend(tab, 8) == full_circle.answer()
+
+  // The button that had the focus is now disabled, and the keys still work.
+  if each(true, false) { tab.press("ctrl+z") } else { choose(tab, "Undo", key: "shift+tab") }
+  expect lined_up(tab) == "4 of 24"
 }
 
 fn move_piece(tab: BrowserTab, piece: Str, field: Str, number: Int) {

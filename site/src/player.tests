@@ -62,6 +62,10 @@ pub fn bend_of(tab: BrowserTab, peg: Int) -> Int? {
   (try tab.attribute("Peg {peg}", "aria-valuenow")).to_int()
 }
 
+pub fn every_bend(tab: BrowserTab, pegs: Int) -> List<Int> {
+  List.filled_by(pegs, i => bend_of(tab, i + 1) else panic("the table has that many pegs"))
+}
+
 pub fn lined_up(tab: BrowserTab) -> Text { tab.texts(css(".tally strong")).join("") }
 
 // The table mustn't be turned.
