@@ -95,6 +95,8 @@ length.
 | The cushion goes round obstacles. | Every board has its pegs on their tracks, and has passed the check for obstacles, which runs on every bend and every saved shape. That check leaves out no post, pocket, cue or pillar. | Its measuring, which uses a close polygon. On random tables, the curve itself comes at most half a unit nearer. |
 | The pegs jump to a freehand line. | Given the shape that a line asks for, each peg gets to its place, unless its own next step isn't allowed. | Which shape a line or any other drag asks for, and that the game bends toward it. |
 | A move can be taken back. | No move changes a level or a shared table, or any table's rails, pegs and tracks. A bend gets to any shape that's allowed, and otherwise takes no peg the wrong way or too far. Canceling a drag puts the cushion or the piece back exactly. Undo, redo and reset get to their shape, if it's allowed. Undo and redo bring back its pieces, and reset moves none. | That the history holds the right shapes and pieces, a step for each change, with every win on the way among them, and that each level's first shape is allowed. |
+| My win puts every peg back, and never moves a piece or changes a medal. | Outside a drag, it gets to the shape that it's given, if that's new and allowed, and ends any roll. Otherwise no peg moves and there's no step to undo. It never moves a piece or starts a roll. Where there's a win to go back to, saving a board leaves the medal as it was. | That the page gives it the open table's win, that it's one step to undo, when the button is disabled, and the notice about a piece in the way. |
+| A table remembers its last win, and only a later win there replaces it. | Saving a solved board makes its cushion that table's win, and saving any other keeps the win that it had. With none on record, only the saved cushion can count, and only if it wins. A hint, a new name or a save of another table leaves the win on record alone, and deleting a table forgets it. A drag changes nothing that's saved until it ends. | That the page saves each settled move under the right table, that tabs share the win, that a new table or a copy has none on record, and that older saves open. |
 | A table of one's own keeps the rules for pieces. | In play it always has the allowed numbers and sizes of pieces and bounces. It has passed the checks for the room's edge, for overlaps, and for the cushion both bent and unbent. A change from the panel or the keys is made just when the result passes them, and then ends any roll. Otherwise it leaves a reason. | Those checks' measuring, what each change or drag asks for, finding a spot for a new piece, and that the reason is the right one. |
 | A link that opens isn't won unbent, and can be won. Its Hint shows a win. | Its unbent cushion is allowed and doesn't win, and its answer is allowed and wins. That's checked each time a link is opened. | That Hint chalks the answer. That a cut or forged link is refused, and nothing saved changes. That each of the fourteen levels can be shared. |
 | A link gives exactly the table that was shared. | Every code that Share gives opens, with the same name, pieces and winning cushion. The level that's made of them is the maker's in all but its words, and starts unbent. | That the page puts the code in the link. That the longest leaves 300 of the 2,000 characters for the page's address. |

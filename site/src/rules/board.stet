@@ -50,6 +50,10 @@ pub fn Board.is_solved(self) -> Bool {
   @shots.all(shot => shot.scores())
 }
 
+pub spec fn is_won_by(level: Level, bends: [Int]) -> Bool {
+  Board.shaped(level, bends) is some(board) and board.is_solved()
+}
+
 // Bends the cushion as far toward `wanted` as its tracks and obstacles let it go. Returns the
 // obstacle that stopped it, if one did.
 pub fn Board.bend_toward(edit self, wanted: [Int]) -> Disc? {

@@ -266,6 +266,17 @@ pub fn Game.reset(edit self) {
 // Puts the pegs back as they were in an earlier win. If a piece has since been put in that
 // cushion's way, it moves none of them, and names the piece as the obstacle.
 pub fn Game.return_to(edit self, win: [Int]) {
+  // It never moves a piece, and never releases the balls.
+  claim @arrangement == old @arrangement and identical(@board.level, old @board.level)
+  claim if @is_rolling() { identical(@phase, old @phase) }
+
+  // Every peg gets there and any roll ends, or else the cushion and its history stay as they were.
+  claim if not old @is_dragging() and old @board.bends != win and @board.level.allows(win) {
+    @rests_at(win)
+  } else {
+    identical(@board, old @board) and identical(@history, old @history)
+  }
+
   if not @can_return_to(win) { return }
   @obstacle = @board.level.obstruction(win)
   if @obstacle is not none { return }

@@ -1,6 +1,6 @@
 // What's kept between visits. Levels go by name, so that they can be reordered.
 import json { Json }
-import ./board { Board }
+import ./board { Board, is_won_by }
 import ./level { Level }
 
 // From the worst to the best.
@@ -23,6 +23,11 @@ pub Progress is Json
 // The last cushion with which the level stood won. Every win leaves a medal, so without one there's
 // no win to go back to, and going back can never earn one.
 pub fn Record.last_win(self, level: Level) -> List<Int>? {
+  // With no win on record, it's the saved cushion just when that wins.
+  claim if @win is none and @medal != :unsolved {
+    result == if is_won_by(level, @bends) { some(@bends) } else { none }
+  }
+
   if @medal == :unsolved { return none }
   if @win is some(win) { return win }
   if (try Board.shaped(level, @bends)).is_solved() { @bends } else { none }
@@ -40,6 +45,13 @@ pub fn Record.update(edit self, board: Board) {
   }
 
   claim @has_seen_hint == old @has_seen_hint and @bends == board.bends
+
+  // A win is remembered, and nothing else replaces it.
+  claim @last_win(board.level)
+    == if board.is_solved() { some(board.bends) } else { old @last_win(board.level) }
+
+  // Wherever there's a win to go back to, going back can't change the medal.
+  claim if old @last_win(board.level) is not none { @medal == old @medal }
 
   @win = if board.is_solved() { copy board.bends } else { @last_win(board.level) }
   @bends = copy board.bends
@@ -83,6 +95,8 @@ pub fn Progress.medal(self, level: Level) -> Medal {
 }
 
 pub fn Progress.last_win(self, level: Level) -> List<Int>? {
+  claim result == @record(level.name).last_win(level)
+
   (try @records.get(level.name)).last_win(level)
 }
 

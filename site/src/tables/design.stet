@@ -4,7 +4,7 @@ import json { Json }
 import unicode
 import ../levels/catalog { levels }
 import ../rules/arrangement { Arrangement }
-import ../rules/board { Board }
+import ../rules/board { Board, is_won_by }
 import ../rules/game { Game }
 import ../rules/level { Knot, Level }
 
@@ -33,10 +33,6 @@ pub fn Design.game(self) -> Game? {
   }
 
   Game.own(level, @arrangement, @bends)
-}
-
-pub spec fn is_won_by(level: Level, bends: [Int]) -> Bool {
-  Board.shaped(level, bends) is some(board) and board.is_solved()
 }
 
 // It starts with an allowed cushion that doesn't win, and its hint is one that does.

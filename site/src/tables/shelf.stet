@@ -52,7 +52,9 @@ pub Shelf is Json
 
 spec fn agree_except_on(id: Str, before: Shelf, after: Shelf) -> Bool {
   every other: Text {
-    other == id or before.tables.get(other) == after.tables.get(other)
+    other == id
+      or (before.tables.get(other) == after.tables.get(other)
+        and before.own_wins.get(other) == after.own_wins.get(other))
   }
 }
 
@@ -61,6 +63,22 @@ pub fn Shelf.resume(self, id: Str) -> Game? { (try @tables.get(id)).resume() }
 // The last cushion with which the table stood won. A new table, like one that was saved before My
 // win, has only the cushion that it stands with, if that wins.
 pub fn Shelf.last_win(self, id: Str) -> List<Int>? {
+  claim if @tables.get(id) is some(:own(made)) {
+    result
+      == if @own_wins.has(id) {
+        @own_wins.get(id)
+      } else if made.game() is some(play) and play.board.is_solved() {
+        some(made.bends)
+      } else {
+        none
+      }
+  }
+
+  // A shared table's is the player's own, and never comes from its maker's cushion.
+  claim if @tables.get(id) is some(:shared(made, record)) and made.puzzle() returns level {
+    result == record.last_win(level)
+  }
+
   match try @tables.get(id) {
     :own(made) => {
       if @own_wins.get(id) is some(win) { return win }
@@ -79,7 +97,7 @@ pub fn Shelf.unused_name(self) -> Text {
 // A table that's already there is left as it is.
 pub fn Shelf.add(edit self, id: Str, kept: Kept) {
   claim @tables.get(id) == ((old @tables).get(id) else kept)
-  claim agree_except_on(id, old self, self)
+  claim agree_except_on(id, old self, self) and identical(@own_wins, old @own_wins)
 
   if not @tables.has(id) { @tables[id] = kept }
 }
@@ -99,6 +117,11 @@ pub fn Shelf.remember(edit self, id: Str, board: Board, pieces: Arrangement?) {
       and board.bends == now.bends
   }
 
+  // One's own remembers a win, and nothing else replaces that.
+  claim if (old @tables).get(id) is some(:own(_)) {
+    @own_wins.get(id) == if board.is_solved() { some(board.bends) } else { old @last_win(id) }
+  }
+
   if @tables.get(id) is some(:own(_)) {
     latest = if board.is_solved() { some(copy board.bends) } else { @last_win(id) }
     if latest is some(win) { @own_wins[id] = win }
@@ -115,7 +138,7 @@ pub fn Shelf.remember(edit self, id: Str, board: Board, pieces: Arrangement?) {
 }
 
 pub fn Shelf.remember_hint(edit self, id: Str) {
-  claim agree_except_on(id, old self, self)
+  claim agree_except_on(id, old self, self) and identical(@own_wins, old @own_wins)
   claim if (old @tables).get(id) is some(:shared(made, record)) {
     @tables.get(id) == Kept.shared(made, Record { ..record, has_seen_hint: true })
   }
@@ -126,7 +149,7 @@ pub fn Shelf.remember_hint(edit self, id: Str) {
 // Only a table of one's own can be renamed.
 pub fn Shelf.rename(edit self, id: Str, name: Str) {
   require name_from(name) == name
-  claim agree_except_on(id, old self, self)
+  claim agree_except_on(id, old self, self) and identical(@own_wins, old @own_wins)
   claim @tables.get(id) == match (old @tables).get(id) {
     some(:own(made)) => some(Kept.own(Design { ..made, name }))
     other => other
@@ -137,6 +160,7 @@ pub fn Shelf.rename(edit self, id: Str, name: Str) {
 
 pub fn Shelf.delete(edit self, id: Str) {
   claim not @tables.has(id) and agree_except_on(id, old self, self)
+  claim not @own_wins.has(id)
 
   @tables.retain((other, _) => other != id)
   @own_wins.retain((other, _) => other != id)
