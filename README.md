@@ -29,7 +29,7 @@ sound hasn't been checked by ear.
 
 What should My win do if a piece has since been put where the winning cushion would touch it, or
 leave it on the wrong side? It can't both put every peg back and move no piece, since the cushion
-always goes round obstacles. For now it moves nothing, rings the piece and says why. The win is kept,
+always goes round obstacles. For now it moves nothing, rings the piece in red and says why. The win is kept,
 and My win works again once the piece is out of the way.
 
 ## My win

@@ -27,7 +27,7 @@ pub fn open_overlay(wanted: Overlay) {
 
 pub fn close_overlay() { @overlay = none }
 
-const win_is_blocked = "A piece is now in the way of your winning cushion, so no peg has moved. Move or remove the ringed piece, and try My win again."
+const win_is_blocked = "A piece is now in the way of your winning cushion, so no peg has moved. It's ringed in red. Move or remove it, and try My win again."
 
 pub fn return_to_win() {
   close_overlay()
