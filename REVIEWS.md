@@ -1,0 +1,56 @@
+# Reviews
+
+## 2027-01-08, at 5ea557a
+
+Two bugs, both seen in the built page in Chromium. Each needs a table of one's own and an exact aim,
+which typing round numbers can give. Neither was seen on the fourteen levels as they come.
+
+I tried shots straight into the corners and pegs of every level's cushion, bent in thousands of ways,
+and 1,400 random sessions of bends, arranging, undo, My win and saves, against a plain model of the
+last win. In the page I tried two tabs, deleting a table that's open in another, Back, a tab of the
+build before My win, full storage, a save cut short, odd names in links, half-typed numbers, typing
+in the lists, six window sizes, and freehand lines on the fullest table (under 0.1 s a move).
+
+### Bugs
+
+**1. A ball goes through the rails, off the table and back on, and scores.**
+
+- Input: on Telescope, Make a table, and set Bounces to 1. Add an amber fan, and type X 630, Y 200 and
+  Aim 135. Give the pocket Y 560 and then X 270. Take Peg 4 to -80, by Shift+Right eight times.
+- Right answer: "0 of 17". The new fan's middle ball can't get to that pocket in a straight line, since
+  the small cushion is in its way, and a ball runs to the first thing in its way (README.md).
+- What it did: "1 of 17". That ball's path is one solid, straight line. It's counted as bouncing at
+  (600, 230), where it doesn't turn, and then crosses the cushion, the floor and another rail.
+- It can make a false win. Remove the two other fans, and set First and Last to 135: "7 of 7", and
+  Share gives a link. In a fresh browser that link is won at -80, with the balls rolling through the
+  wood. At -79 and -81 it shows "0 of 7".
+- In the rules alone, balls also left copies of The Bulge and The Gate. An upright shot does it too:
+  on Telescope with the pegs at 0, 70, 60, 30, a ball from (450, 510) at -90 runs on to (450, 60).
+
+**2. An allowed move panics.**
+
+- Input: on The Bulge, Make a table. Add a blue fan, and type X 430, Y 260 and Aim 45. Take Peg 2
+  toward -110, by Shift+Left eleven times.
+- Right answer: the peg gets to -110, which is on its track and clear of every piece, and the paths
+  are drawn.
+- What it did: the eleventh press shows "Something went wrong.", from the panic "the cushion goes all
+  the way round the table" (rules/shot.stet:157). The peg stays at -100, and each further Shift+Left
+  does the same. If the peg is bent first, typing the Aim panics instead. Nothing saved is lost.
+- A hand-made link to that fan and cushion shows the same error, and not the message for a bad link.
+- In the rules alone, with three bounces, copies of The Pillar and The Gate panicked too. One is The
+  Pillar with the pegs at -20, -20, 90, 180, 20, and a ball from (360, 380) at -45.
+
+### For the owner to decide
+
+- **README.md's open question is easy to run into.** Win First Bend at 152, Make a table, Reset, and
+  add a pillar. The page itself puts it at (500, 220), in the win's way, so My win moves nothing
+  until the pillar is moved.
+- **After a failed save, a tab's work can be lost even once there's room again,** as README.md allows.
+  I made a table with storage full, freed the storage, and made another in a second tab. The first
+  tab saved nothing more, and a reload lost its table. Its notice says only that changes couldn't be
+  saved.
+- **A damaged save empties My tables with no message.** With the last 20 characters cut from a save
+  of two tables, it said "There are none yet". The text is kept under "tables.unread" at the next
+  save, where a player can't get at it. I found no way for the page itself to damage a save.
+- **Undo keeps only the last 1,000 steps.** Each arrow key on a piece is a step, so holding the keys
+  down can push earlier changes, and wins, out of the history.
