@@ -79,30 +79,40 @@ saved changes.
 
 ## The rules, and how they're kept
 
-The proofs are about the code in rules/ and tables/, and about calls that return. They stop at the
-page: that it passes on the player's moves and the time, saves each result and paints what the rules
-work out is only tested. So are small helpers that the claims share with the code, such as a path's
-length.
+The proofs are about the code in rules/ and tables/. Three gaps apply to the whole table below:
+
+- **The page is only tested.** That covers passing on the player's moves and the time, saving each
+  move once it's finished and never in the middle of a drag, and painting what the rules work out.
+- **The measuring is only tested.** That covers where a line crosses the cushion, the cushion's
+  direction there, the room round each piece, and a path's length. So where a proof says that a ball
+  scores or a table is won, it means by the paths that the game has worked out.
+- **No proof rules out a panic,** which drops the move and shows "Something went wrong."
+
+The last two matter on a table of one's own, or one that's shared. There a shot that's aimed exactly
+at a corner can go through the rails and score, or cause a panic. REVIEWS.md has both bugs.
+
+A *shape* is a place for every peg. It's *allowed* if each peg is on its track and the cushion is
+clear of every piece.
 
 | Rule | Proved | Only tested |
 |-|-|-|
-| A bounce leaves the cushion at the angle it arrived. | A path starts at its cue, and turns only by reflecting about the tangent that was found for its spot on the cushion. Given directions of length 1, that keeps the speed along the tangent and reverses the speed across it, to within 1e-10. | The tangent's formula, and those lengths. On random tables, the two angles agree to 0.0001 degrees, except in a corner. |
-| A ball runs to the first thing in its way. | Each straight run ends at the nearest crossing of the cushion that was found, unless one of the level's posts or pockets comes sooner, and then at the first of those. Given a direction of length 1 and a start outside them, each is met at its rim, and none is passed through. | Finding where a line crosses one curve of the cushion, and that no ball starts inside a post or a pocket. |
+| A bounce leaves the cushion at the angle it arrived. | A path starts at its cue, and turns only by reflecting off the cushion. That keeps the ball's speed along the cushion and reverses its speed into it, to within 1e-10. | That each direction is a vector of length 1, as the proof supposes. On random tables, the two angles agree to 0.0001 degrees, except in a corner. |
+| A ball runs to the first thing in its way. | Each straight run ends at the nearest crossing of the cushion that was found, or at the first post or pocket if that comes sooner. A ball that starts outside a post or a pocket meets it at its rim, and never passes through it. | That every crossing is found, so that a ball stays on the cloth, which has the bug above. That no ball starts inside a post or a pocket. |
 | Balls ignore one another. | Each path is what its ball would do alone on the table, as the table is now. | |
 | A ball scores only in its own pocket, after exactly the required bounces. | A shot scores just when its path ends that way, within the rim of a pocket that's on the table. No path stops at a cushion with a bounce to spare. The score counts those shots, and a level is solved just when they all do. | |
-| The played shot follows the previewed path. | A rolling ball has a steady speed, and is just as far along its own path as it has traveled, through every bounce. No move changes a path under a rolling ball: a new shape ends the roll, or wins and starts a new one. | That no leg has a negative length. On every level, that each path is painted, and each ball on it, in its color and on time. |
-| Success releases all the balls, in a glowing pattern. | Letting go of a solved table's cushion starts a roll, and so does an arrow key that makes a new, solved shape. That has several waves, each with a ball for every shot, and there are as many shots as the fans call for. | That the roll lasts until its last ball has faded. On three levels, each ball's glow and tail, in its color. On one, the ring that spreads from the pocket. |
-| The cushion goes round obstacles. | Every board has its pegs on their tracks, and has passed the check for obstacles, which runs on every bend and every saved shape. That check leaves out no post, pocket, cue or pillar. | Its measuring, which uses a close polygon. On random tables, the curve itself comes at most half a unit nearer. |
+| The played shot follows the previewed path. | A rolling ball has a steady speed, and is just as far along its own path as it has traveled, through every bounce. No move changes a path under a rolling ball: a new shape ends the roll, or wins and starts a new one. | That no straight run has a negative length. On every level, that each path is painted, and each ball on it, in its color and on time. |
+| Success releases all the balls, in a glowing pattern. | Letting go of a solved table's cushion starts a roll, and so does an arrow key that moves a peg and leaves the table solved. The roll has several waves, each with a ball for every shot, and there are as many shots as the fans call for. | That the roll lasts until its last ball has faded. On three levels, each ball's glow and tail, in its color. On one, the ring that spreads from the pocket. |
+| The cushion goes round obstacles. | The pegs are always on their tracks. The cushion is checked for obstacles on every bend and whenever a save is opened, and that check leaves out no post, pocket, cue or pillar. | The check measures a polygon that's close to the curve. On random tables, the curve itself comes at most half a unit nearer. |
 | The pegs jump to a freehand line. | Given the shape that a line asks for, each peg gets to its place, unless its own next step isn't allowed. | Which shape a line or any other drag asks for, and that the game bends toward it. |
-| A move can be taken back. | No move changes a level or a shared table, or any table's rails, pegs and tracks. A bend gets to any shape that's allowed, and otherwise takes no peg the wrong way or too far. Canceling a drag puts the cushion or the piece back exactly. Undo, redo and reset get to their shape, if it's allowed. Undo and redo bring back its pieces, and reset moves none. | That the history holds the right shapes and pieces, a step for each change, with every win on the way among them, and that each level's first shape is allowed. |
-| My win puts every peg back, and never moves a piece or changes a medal. | Outside a drag, it gets to the shape that it's given, if that's new and allowed, and ends any roll. Otherwise no peg moves and there's no step to undo. It never moves a piece or starts a roll. Where there's a win to go back to, saving a board leaves the medal as it was. | That the page gives it the open table's win, that it's one step to undo, when the button is disabled, and the notice about a piece in the way. |
-| A table remembers its last win, and only a later win there replaces it. | Saving a solved board makes its cushion that table's win, and saving any other keeps the win that it had. With none on record, only the saved cushion can count, and only if it wins. A hint, a new name or a save of another table leaves the win on record alone, and deleting a table forgets it. A drag changes nothing that's saved until it ends. | That the page saves each settled move under the right table, that tabs share the win, that a new table or a copy has none on record, and that older saves open. |
-| A table of one's own keeps the rules for pieces. | In play it always has the allowed numbers and sizes of pieces and bounces. It has passed the checks for the room's edge, for overlaps, and for the cushion both bent and unbent. A change from the panel or the keys is made just when the result passes them, and then ends any roll. Otherwise it leaves a reason. | Those checks' measuring, what each change or drag asks for, finding a spot for a new piece, and that the reason is the right one. |
-| A link that opens isn't won unbent, and can be won. Its Hint shows a win. | Its unbent cushion is allowed and doesn't win, and its answer is allowed and wins. That's checked each time a link is opened. | That Hint chalks the answer. That a cut or forged link is refused, and nothing saved changes. That each of the fourteen levels can be shared. |
-| A link gives exactly the table that was shared. | Every code that Share gives opens, with the same name, pieces and winning cushion. The level that's made of them is the maker's in all but its words, and starts unbent. | That the page puts the code in the link. That the longest leaves 300 of the 2,000 characters for the page's address. |
+| A move can be taken back. | No move changes a level or a shared table, or any table's rails, pegs and tracks. A bend gets to any shape that's allowed, and otherwise takes no peg the wrong way or too far. Canceling a drag puts the cushion or the piece back exactly. Undo and Redo bring back the pieces that the history holds, and its shape if that's allowed. Reset unbends the cushion if that's allowed, and moves no piece. | That the history holds the right shapes and pieces: a step for each change, with every win on the way among them. That those three buttons are enabled when they should be, and that each level's unbent shape is allowed. |
+| My win puts every peg back, and never moves a piece or changes a medal. | It puts every peg back and ends any roll, unless a drag is under way, the pegs are there already, or that shape is no longer allowed. Then no peg moves, and there's no step to undo. It never moves a piece or starts a roll. Once there's a win to go back to, no save changes the medal. | That the page gives it the open table's win, that it's one step to undo, when the button is disabled, and the notice about a piece in the way. |
+| A table remembers its last win, and only a later win there replaces it. | Saving a table that's solved makes its cushion the remembered win, and saving one that isn't keeps the win that it had. With no win on record, only the saved cushion can count, and only if it wins. A hint, a new name or a save of another table leaves the win on record alone, and deleting a table forgets it. | That passing through a win in the middle of a drag doesn't count, that each move is saved under the right table, that tabs share the win, that a new table or a copy has none on record, and that older saves open. |
+| A table of one's own keeps the rules for pieces. | In play it always has the allowed numbers and sizes of pieces and bounces. It has passed the checks for the room's edge, for overlaps, and for the cushion both bent and unbent. Outside a drag, the pieces that the panel or a key asks for are taken just when they pass those checks, which ends any roll. If they don't pass, there's a reason to show. | What each change or drag asks for, and that the reason is the right one. Finding a spot for a new piece, and giving a reason when there's no spot, there are too many, or a typed number is too large or isn't whole. |
+| A link that opens isn't won unbent, and can be won. Its Hint shows a win. | Its unbent cushion is allowed and doesn't win, and its maker's cushion is allowed and wins. That's checked each time a link is opened. | That Hint chalks the maker's cushion. That a cut or forged link is refused, and nothing saved changes. That each of the fourteen levels can be shared. |
+| A link gives exactly the table that was shared. | A table that's written into a link is read back with the same name, pieces and winning cushion. It plays as the maker's does, and starts unbent. | That Share uses the open table as it stands, and builds the address. That the longest link leaves 300 of the 2,000 characters for the page's address. |
 | Nothing done with one table changes another. | Adding, saving, hinting, renaming or deleting a table leaves every other in My tables as it was. Adding one again changes nothing, and a save never brings back a deleted table or rearranges a shared one. | That the page gives each table its own id, and saves the levels apart from them. |
 | Tabs on the same table share one cushion, and its pieces. | | With two tabs taking random turns on a level, each shows the other's moves, and neither undoes them. On a table of one's own, a tab follows the other's bends, pieces, renaming and deletion. |
-| A win without the hint earns a star. | Saving a board earns a medal only if it's solved. The first win earns a star just when no hint is on record, and no later win or hint changes the medal. Saving a board never forgets a hint, and neither kind of save touches another level. | That the page records each hint and each win, with reloads, two tabs and full storage. That no two levels share a name. |
+| A win without the hint earns a star. | Only saving a solved table earns a medal. The first win earns a star just when no hint is on record, and no later win or hint changes the medal. Saving a move never forgets a hint, and saving a move or a hint never touches another level. | That the page records each hint and each win, with reloads, two tabs and full storage. That no two levels share a name. |
 | Every win on a level of one bounce chalks one curve for each fan. | A solved table of one bounce has as many curves as fans, and any other table has none. | Each curve's foci and size, on random wins of the levels and on a few rearranged tables, and that each is painted. |
 | A ball's own path is drawn solid only if that ball scores. Different balls' paths may cover one another. | | On random tables, a miss has clear gaps all along it, even where it doubles back. Where it crosses itself, a gap or two may be narrower. Every kind of miss is painted that way. |
 | On a phone, held either way, the table, the bounces, the count and the buttons for play are in sight together. The page doesn't scroll, and the table doesn't move under a finger. | | Every level, before and after a win, in windows from 320 by 568 up. The fullest table too, as it's arranged and played. |
@@ -120,7 +130,8 @@ keys, interrupted drags, two tabs, bad saves and bad links.
 - The straight rails are cushions too, and a bounce off one counts.
 - A ball that has used up its bounces stops at the next cushion. A post stops any ball.
 - A ball drops once its center crosses the rim of any pocket, even too early or in the wrong color.
-- Each level saves one shape, and its history ends with a reload or a change of level.
+- Each level saves one shape. Its history keeps the last 1,000 steps, and ends with a reload or a
+  change of level.
 - Coming back to a win by undo, redo, My win, a dropped drag or a reload releases no balls. Replay
   does, and so does a click on the table.
 - Each arrow key that leaves the table won is a win. So after stepping a peg out of a win, My win goes
