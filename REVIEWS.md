@@ -54,3 +54,45 @@ in the lists, six window sizes, and freehand lines on the fullest table (under 0
   save, where a player can't get at it. I found no way for the page itself to damage a save.
 - **Undo keeps only the last 1,000 steps.** Each arrow key on a piece is a step, so holding the keys
   down can push earlier changes, and wins, out of the history.
+
+## 2027-01-08, second review, at 766ac10
+
+One new bug, seen in the built page in Chromium. The code hasn't changed since the review above, so
+its two bugs are still open.
+
+I looked where that review didn't. I tried tabs that load at the same moment, a frozen tab, blocked
+and cleared storage, 1,000 tables, plain HTTP, and links with huge numbers or deep nesting. I tried a
+pen, a second finger or mouse button, keys during a piece's drag and behind dialogs, a double click on
+Delete, odd numbers in the fields, and 31 window sizes by mouse and by touch, playing and arranging.
+By a meter, the sound of a win plays, doesn't clip and can be muted. I didn't try a real phone or
+another browser.
+
+### Bug
+
+**3. Links that are opened together lose tables, and a link that's loading can undo another tab's win.**
+
+- Input: win First Bend at 152, Make a table, and Share. Make a table and Share again, for a second
+  link. In a browser with nothing saved, open both at once in two background tabs, as one would a
+  folder of bookmarks. I opened them by two calls of DevTools' `Target.createTarget`.
+- Right answer: each tab shows its link's table, and My tables lists both. README.md says that a
+  link's table joins My tables, and that nothing done with one table changes another.
+- What it did: one tab shows level 1, with no message, and My tables has only the other table. The
+  link has left that tab's address bar, so a reload doesn't bring it back. Opening it again does.
+- It happened 10 times in 10 with two links, and 10 in 10 with three. With two links 0.1 s apart it
+  was 5 in 10, and at 0.3 s or 1 s apart it was 0 in 8.
+- It can lose the player's own work too, though the timing has to be close. On an unbent copy of First
+  Bend, drag the peg to 152, open a link in a background tab, and let go while that tab is starting
+  (0.09 s later here, 3 times in 3). The peg should stay at 152. It ends up at 0, with no remembered
+  win, nothing to undo and no message.
+- That's easier to hit with repeated moves. While arranging, keep pressing Left on a selected fan as
+  the link loads. In 6 tries of 6 the fan was deselected and Undo's whole history was lost.
+
+### For the owner to decide
+
+- **A reload can change which table a tab shows.** Open The Gate in one tab, and then a link in
+  another. Go back, move a peg on The Gate, and reload: that tab now shows the link's table. The move
+  is saved.
+- **On a table of one's own, the chalk can be far from every bounce.** Copy First Bend at 152, and give
+  its fan Balls 2, First -70 and Last 45. One ball banks off the bottom rail, and it's "2 of 2". The
+  ellipse is about 100 units from both bounces, where README.md says "a little off". No one ellipse
+  with those foci could fit both.
