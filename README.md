@@ -24,6 +24,7 @@ sound hasn't been checked by ear.
     stet run --watch    # serves the page, and needs Node 22.15 or later
     stet prove          # proves the claims
     stet test           # runs the tests, some of them in Chromium
+    stet test --scripts # also has real tabs save at the same moment
 
 ## A question for the owner
 
@@ -77,6 +78,15 @@ same link resumes it, and different tables never share progress, whatever their 
 cut short, can't be read, or holds a table that Share wouldn't have given is refused, and nothing
 saved changes.
 
+## Tabs and saves
+
+Nothing done with one table or level, in any tab, loses or changes another. However close the timing,
+a tab keeps its moves, wins, selection and history while another opens or changes a different one.
+If two tabs move on the same table at the same instant, either move may stand.
+
+Each level and each table is saved under its own key. Older saves, which had one key for all the
+levels and one for all the tables, are still read, and count wherever there's no newer save.
+
 ## The rules, and how they're kept
 
 The proofs are about the code in rules/ and tables/. Three gaps apply to the whole table below:
@@ -110,7 +120,7 @@ clear of every piece.
 | A table of one's own keeps the rules for pieces. | In play it always has the allowed numbers and sizes of pieces and bounces. It has passed the checks for the room's edge, for overlaps, and for the cushion both bent and unbent. Outside a drag, the pieces that the panel or a key asks for are taken just when they pass those checks, which ends any roll. If they don't pass, there's a reason to show. | What each change or drag asks for, and that the reason is the right one. Finding a spot for a new piece, and giving a reason when there's no spot, there are too many, or a typed number is too large or isn't whole. |
 | A link that opens isn't won unbent, and can be won. Its Hint shows a win. | Its unbent cushion is allowed and doesn't win, and its maker's cushion is allowed and wins. That's checked each time a link is opened. | That Hint chalks the maker's cushion. That a cut or forged link is refused, and nothing saved changes. That each of the fourteen levels can be shared. |
 | A link gives exactly the table that was shared. | A table that's written into a link is read back with the same name, pieces and winning cushion. It plays as the maker's does, and starts unbent. | That Share uses the open table as it stands, and builds the address. That the longest link leaves 300 of the 2,000 characters for the page's address. |
-| Nothing done with one table changes another. | Adding, saving, hinting, renaming or deleting a table leaves every other in My tables as it was. Adding one again changes nothing, and a save never brings back a deleted table or rearranges a shared one. | That the page gives each table its own id, and saves the levels apart from them. |
+| Nothing done with one table, in any tab, loses or changes another. | Adding, saving, hinting, renaming or deleting a table leaves every other in My tables as it was. Adding one again changes nothing, and a save never brings back a deleted table or rearranges a shared one. Reading the saves back gives each table and level its own save, or else its older one. | That the page gives each table its own id, and writes only that table's key, or that level's. That each kind of save leaves another tab's work alone, even if it arrives late. In real tabs, that links which are opened together all keep their tables, and that one which is loading costs another tab no move. |
 | Tabs on the same table share one cushion, and its pieces. | | With two tabs taking random turns on a level, each shows the other's moves, and neither undoes them. On a table of one's own, a tab follows the other's bends, pieces, renaming and deletion. |
 | A win without the hint earns a star. | Only saving a solved table earns a medal. The first win earns a star just when no hint is on record, and no later win or hint changes the medal. Saving a move never forgets a hint, and saving a move or a hint never touches another level. | That the page records each hint and each win, with reloads, two tabs and full storage. That no two levels share a name. |
 | Every win on a level of one bounce chalks one curve for each fan. | A solved table of one bounce has as many curves as fans, and any other table has none. | Each curve's foci and size, on random wins of the levels and on a few rearranged tables, and that each is painted. |
@@ -159,7 +169,7 @@ keys, interrupted drags, two tabs, bad saves and bad links.
 
 In site/src, rules/ has the geometry and the game, with no vars or views. levels/ has the levels,
 and tables/ has My tables and their links. paint/ draws the canvas, session.stet has the page's
-state, and the other files are its controls.
+state, saves.stet and drawer.stet keep it in the browser, and the other files are its controls.
 
 It uses Stet's look, icons, dialog, menus, tooltips, shortcuts and undo. The list of levels isn't
 widgets/tabs, since it's a grid and the arrow keys are for pegs. A win or a refusal isn't a toast,

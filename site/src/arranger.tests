@@ -1,7 +1,7 @@
 import test_tabs { BrowserTab, css, open_blank_tab, open_tab, role }
 import ./player {
-  bend_of, enter, grab, lined_up, look_at, move_to, open_design, place_shown, refusal_shown, slide,
-  touch,
+  bend_of, enter, grab, lined_up, look_at, move_to, open_design, place_shown, refusal_shown,
+  saved_under, slide, touch,
 }
 import ./tables/design { low_road_at }
 
@@ -115,11 +115,11 @@ test "the count follows a dragged piece, which is ringed, and stays at its last 
 test "a piece's drag is dropped as a peg's is, and is never saved" {
   set_time_limit(2m)
   tab = open_low_road()
-  saved = tab.stored(:local, "tables")
+  saved = saved_under(tab, "tables")
   for way in 0..5 {
     touch(tab, 630, 560)
     slide(tab, 750, 400)
-    expect lined_up(tab) == "0 of 7" and tab.stored(:local, "tables") == saved
+    expect lined_up(tab) == "0 of 7" and saved_under(tab, "tables") == saved
     match way {
       0 => tab.press("escape")
       1 => tab.resize(1200, 800)

@@ -2,7 +2,7 @@
 // Here the two tabs are in different browsers, so the test chooses when the save arrives.
 import json
 import test_tabs { BrowserTab, open_blank_tab, open_tab }
-import ./player { bend_of, enter, lined_up, my_tables, raise_first_peg, rename }
+import ./player { bend_of, enter, lined_up, my_tables, raise_first_peg, rename, saved_under }
 import ./rules/progress { Record }
 import ./tables/design { Design, low_road_at }
 import ./tables/link { code_for }
@@ -88,14 +88,10 @@ fn survey(tab: BrowserTab, player: Player) -> List<Text> {
   seen
 }
 
-fn save_of(tab: BrowserTab) -> Map<Text, Text?> {
-  Map.of(tab.stored_keys(:local), name => (copy name, tab.stored(:local, name)))
-}
-
 test "whatever one tab saves, and however late it arrives, another keeps all of its own work" {
   set_time_limit(5m)
   (ann, bo) = (open_page(:ann), open_page(:bo))
-  before = save_of(bo)
+  before = saved_under(bo, "")
   carry_out(bo, :bo, each(Deed.all))
   for deed in Deed.all { carry_out(ann, :ann, deed) }
   screen = ann.screen()

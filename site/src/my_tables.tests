@@ -1,5 +1,5 @@
 import test_tabs { css, open_tab, role }
-import ./player { bend_of, lined_up, my_tables, raise_first_peg, rename, title }
+import ./player { bend_of, lined_up, my_tables, raise_first_peg, rename, saved_under, title }
 
 with test_tabs
 
@@ -7,7 +7,7 @@ test "a made table has the cushion as it stood, is saved, and leaves its origina
   set_time_limit(2m)
   tab = open_tab("/")
   raise_first_peg(tab, 152)
-  progress = tab.stored(:local, "progress")
+  progress = saved_under(tab, "progress")
   tab.click("Make a table")
   expect title(tab) == "My table 1" and lined_up(tab) == "7 of 7" and tab.is_disabled("Undo")
   expect not tab.is_visible("Next level") and not tab.is_visible("Hint")
@@ -19,7 +19,7 @@ test "a made table has the cushion as it stood, is saved, and leaves its origina
   tab.reload()
   expect tab.texts(css(".rule")) == ["Mine · exactly 1 bounce"] and bend_of(tab, 1) == 10
   expect my_tables(tab) == ["First Bend", "Made from First Bend"]
-  expect tab.stored(:local, "progress") == progress
+  expect saved_under(tab, "progress") == progress
 
   tab.click("Level 1: First Bend, solved with no hint")
   tab.reload()
@@ -78,7 +78,10 @@ test "a tab follows another's moves on its table, its new name and its deletion"
 test "a damaged table doesn't open, and doesn't take the others with it" {
   tab = open_tab("/")
   for target in ["Make a table", "Level 2: Off Center", "Make a table"] { tab.click(target) }
-  tab.store(:local, "tables", tab.stored(:local, "tables")?.replace(`"size":9`, `"size":99`))
+  for name, text in saved_under(tab, "tables") {
+    tab.store(:local, name, text?.replace(`"size":9`, `"size":99`))
+  }
+
   tab.reload()
   expect title(tab) == "Off Center"
   for target in ["My tables", "Open My table 2"] { tab.click(target) }

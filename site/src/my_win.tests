@@ -6,7 +6,7 @@ import ./levels/finale { full_circle }
 import ./making { choose, tab_to }
 import ./player {
   bend_of, enter, every_bend, grab, lined_up, look_at, move_to, my_tables, notice_shown,
-  open_design, place_shown, press_share, rename, sees_ball_pass,
+  open_design, place_shown, press_share, rename, saved_under, sees_ball_pass,
 }
 import ./tables/design { low_road_at }
 import ./tables/link { low_road_code }
@@ -225,12 +225,12 @@ test "if a piece is in the win's way, My win says so, moves nothing and keeps th
   take_peg_to(tab, 20)
   add_piece(tab, "Pillar")
   enter(tab, [("Y", 120), ("X", 500)])
-  saved = tab.stored(:local, "tables")
+  saved = saved_under(tab, "tables")
   tab.click("My win")
   expect notice_shown(tab).starts_with("A piece is now in the way")
   tab.click("Back to the table")
   expect bend_of(tab, 1) == 20 and place_shown(tab) == "500, 120"
-  expect tab.stored(:local, "tables") == saved
+  expect saved_under(tab, "tables") == saved
 
   for target in ["Remove", "My win"] { tab.click(target) }
   expect bend_of(tab, 1) == 135 and lined_up(tab) == "7 of 7"

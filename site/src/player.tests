@@ -148,6 +148,12 @@ pub fn my_tables(tab: BrowserTab) -> List<Text> {
   rows
 }
 
+// Each key that starts with this, and its text.
+pub fn saved_under(tab: BrowserTab, prefix: Str) -> Map<Text, Text?> {
+  names = tab.stored_keys(:local).filter(name => name.starts_with(prefix))
+  Map.of(names, name => (copy name, tab.stored(:local, name)))
+}
+
 pub fn title(tab: BrowserTab) -> Text { tab.texts(css(".briefing h2")).join("") }
 
 // Types numbers into the selected piece's fields.

@@ -9,17 +9,23 @@ import ./rules/geometry { Point }
 import ./rules/grip { Grip }
 import ./rules/level { Level }
 import ./rules/piece { Field }
-import ./rules/progress { Medal, Progress, Record }
+import ./rules/progress { Medal, Record }
+import ./saves { Opened, saved_levels, saved_tables }
 import ./sound
 import ./tables/design { Design }
 import ./tables/link { code_for }
-import ./tables/shelf { Kept, Shelf }
+import ./tables/shelf { Kept }
 
-live saved = storage.slot("progress", Progress {}, on.outside_change: follow_other_tab())
-live shelf = storage.slot("tables", Shelf {}, on.outside_change: follow_other_tabs_tables())
+live saved = saved_levels(on.outside_change: follow_other_tab())
+live shelf = saved_tables(on.outside_change: follow_other_tabs_tables())
+
+live last_opened = storage.slot("opened", Opened {
+  level_name: @saved.value.last_opened,
+  table_id: @shelf.value.last_opened,
+})
 
 // One of My tables is open, or else the latest level.
-var latest_level = levels.find_where(level => level.name == @saved.value.last_opened) else 0
+var latest_level = levels.find_where(level => level.name == @last_opened.value.level_name) else 0
 pub var table_id = last_table()
 pub var play = saved_game()
 pub var shows_hint = false
@@ -44,7 +50,7 @@ pub live can_return_to_win = @last_win is some(win) and @play.can_return_to(win)
 pub fn medal(level: Level) -> Medal { @saved.value.medal(level) }
 
 fn last_table() -> Text? {
-  id = try @shelf.value.last_opened
+  id = try @last_opened.value.table_id
   if @shelf.value.resume(id) is none { none } else { id }
 }
 
@@ -62,14 +68,14 @@ fn show(id: Text?) {
 
 fn switch_to(id: Text?) {
   show(id)
-  if @shelf.value.last_opened != id { @shelf.change(it => it.last_opened = copy id) }
+  @last_opened.change(it => it.table_id = copy id)
 }
 
 pub fn open_level(index: Int) {
   if index == @level_index { return }
   @latest_level = index
   switch_to(none)
-  @saved.change(it => it.last_opened = levels[index].name)
+  @last_opened.change(it => it.level_name = levels[index].name)
 }
 
 // Returns false if its save is damaged.
@@ -83,7 +89,7 @@ pub fn open_table(id: Str) -> Bool {
 // there already, and its save is damaged.
 pub fn open_shared(design: Design) -> Bool {
   id = code_for(design) catch _ { panic("a link only gives a table that can be shared") }
-  @shelf.change(it => it.add(id, :shared(design, Record {})))
+  @shelf.change(id, it => it.add(id, :shared(design, Record {})))
   open_table(id)
 }
 
@@ -103,16 +109,16 @@ pub fn copy_table(id: Str) -> Bool {
 
 fn make_from(original: Str, board: Board) {
   (id, made) = (page.uuid(), Design.of(@shelf.value.unused_name(), original, board))
-  @shelf.change(it => it.add(id, :own(made)))
+  @shelf.change(id, it => it.add(id, :own(made)))
   switch_to(id)
   @is_arranging = true
 }
 
-pub fn rename_table(id: Str, new_name: Str) { @shelf.change(it => it.rename(id, new_name)) }
+pub fn rename_table(id: Str, new_name: Str) { @shelf.change(id, it => it.rename(id, new_name)) }
 
 pub fn delete_table(id: Str) {
   if @table_id == id { switch_to(none) }
-  @shelf.change(it => it.delete(id))
+  @shelf.change(id, it => it.delete(id))
 }
 
 // Otherwise the next move or undo here would save an old shape over the other tab's.
@@ -144,9 +150,9 @@ pub fn toggle_arranging() {
 pub fn toggle_hint() {
   if @play.is_won() or @is_own { return }
   @shows_hint = not @shows_hint
-  if copy @table_id is some(id) { return @shelf.change(it => it.remember_hint(id)) }
+  if copy @table_id is some(id) { return @shelf.change(id, it => it.remember_hint(id)) }
   level_name = levels[@latest_level].name
-  @saved.change(it => it.remember_hint(level_name))
+  @saved.change(level_name, it => it.remember_hint(level_name))
 }
 
 // Every move goes through here, so that a shape is saved as soon as it's settled.
@@ -157,8 +163,11 @@ fn make_move(move: fn(edit Game)) {
   if @play.board.score() > score { sound.chime(@play.board.score(), @play.board.shots.size) }
   if @play.settled() == before { return }
   (board, pieces) = (copy @play.board, copy @play.arrangement)
-  if copy @table_id is some(id) { return @shelf.change(it => it.remember(id, board, pieces)) }
-  @saved.change(it => it.remember(board))
+  if copy @table_id is some(id) {
+    return @shelf.change(id, it => it.remember(id, board, pieces))
+  }
+
+  @saved.change(board.level.name, it => it.remember(board))
 }
 
 // While arranging, a piece comes before a peg, and a press that misses both draws no line.

@@ -129,16 +129,20 @@ test "another tab's hint, or its work on another level, leaves this tab's undo a
 
 test "a bad save from elsewhere, or an old one, doesn't take the cushion from the screen" {
   tab = open_tab("/")
-  (text, is_full) = each(
-    ("?", false),
-    (`{}`, false),
-    (`{"records": {"First Bend": {"bends": [0, 9999, 0, 0, 0]}}}`, false),
-    (`{"records": {"First Bend": {"bends": [0, 0, 0, 0, 0]}}}`, true),
+  (place, text, is_full) = each(
+    ("progress", "?", false),
+    ("progress", `{}`, false),
+    ("progress", `{"records": {"First Bend": {"bends": [0, 9999, 0, 0, 0]}}}`, false),
+    ("progress", `{"records": {"First Bend": {"bends": [0, 0, 0, 0, 0]}}}`, true),
+    ("progress/First Bend", "?", false),
+    ("progress/First Bend", `{}`, false),
+    ("progress/First Bend", `{"bends": [0, 9999, 0, 0, 0]}`, false),
+    ("progress/First Bend", `{"bends": [0, 0, 0, 0, 0]}`, true),
   )
   tab.set_storage_full(is_full)
   raise_first_peg(tab, 50)
   tab.set_storage_full(false)
-  tab.store(:local, "progress", text)
+  tab.store(:local, place, text)
   expect bend_of(tab, 1) == 50
 }
 

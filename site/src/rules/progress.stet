@@ -15,8 +15,9 @@ pub data Record {
   win: List<Int>? = none,
 }
 
-pub Record is Json
+pub Record is Json { is_saved = true }
 
+// Only older saves have a `last_opened`.
 pub data Progress { last_opened: Text = "", records: Map<Text, Record> = Map() }
 pub Progress is Json
 
@@ -72,6 +73,17 @@ spec fn agree_except_on(level_name: Str, before: Progress, after: Progress) -> B
   before.last_opened == after.last_opened and every name: Text {
     name == level_name or before.records.get(name) == after.records.get(name)
   }
+}
+
+// Each of these records takes the place of its level's.
+pub fn Progress.updated_by(take self, newer: Map<Text, Record>) -> Progress {
+  claim every name: Text {
+    result.records.get(name)
+      == if newer.has(name) { newer.get(name) } else { old @records.get(name) }
+  }
+
+  for name, record in newer { @records[name] = record }
+  self
 }
 
 pub fn Progress.remember(edit self, board: Board) {

@@ -41,7 +41,7 @@ pub fn Kept.resume(self) -> Game? {
 }
 
 pub data Shelf {
-  // It's none if a level has been opened since.
+  // Only older saves have one.
   last_opened: Text? = none,
   tables: Map<Text, Kept> = Map(),
   // The wins on tables of one's own. They're kept out of the designs, since those go in links.
@@ -56,6 +56,43 @@ spec fn agree_except_on(id: Str, before: Shelf, after: Shelf) -> Bool {
       or (before.tables.get(other) == after.tables.get(other)
         and before.own_wins.get(other) == after.own_wins.get(other))
   }
+}
+
+// All that's saved of one table. My tables lists them by their places, after any in an older save.
+pub type Entry = deleted | listed(place: Int, kept: Kept, own_win: List<Int>?)
+pub Entry is Json { is_saved = true }
+
+fn Entry.place(self) -> Int {
+  if self is :listed(place, _, _) { place } else { 0 }
+}
+
+// A table keeps its place, and a new one goes last.
+pub fn place_for(id: Str, entries: Map<Text, Entry>) -> Int {
+  if entries.get(id) is some(:listed(place, _, _)) { return place }
+  (entries.map((_, entry) => entry.place()).max() else 0) + 1
+}
+
+pub fn Shelf.entry(self, id: Str, place: Int) -> Entry {
+  kept = @tables.get(id) else return :deleted
+  :listed(place, kept, @own_wins.get(id))
+}
+
+// Each of these entries takes the place of its table.
+pub fn Shelf.updated_by(take self, newer: Map<Text, Entry>) -> Shelf {
+  claim every id, entry in newer { result.entry(id, entry.place()) == entry }
+  claim every id: Text { newer.has(id) or result.entry(id, 0) == old @entry(id, 0) }
+
+  // Tabs that add tables at the same moment may give them one place.
+  for id in newer.keys().sorted_by(id => (newer[id].place(), id[..])) { @put(id, newer[id]) }
+  self
+}
+
+fn Shelf.put(edit self, id: Str, entry: Entry) {
+  claim @entry(id, entry.place()) == entry and agree_except_on(id, old self, self)
+
+  :listed(_, kept, own_win) = entry else return @delete(id)
+  @tables[id] = kept
+  if own_win is some(win) { @own_wins[id] = win } else { _ = @own_wins.swap_remove(id) }
 }
 
 pub fn Shelf.resume(self, id: Str) -> Game? { (try @tables.get(id)).resume() }

@@ -1,0 +1,146 @@
+import test_tabs { BrowserTab, css, open_blank_tab, open_tab }
+import ./player { bend_of, my_tables, raise_first_peg, rename, saved_under, title }
+import ./tables/design { Design, low_road_at }
+import ./tables/link { low_road_code }
+import ./tables/shelf { Kept }
+
+with test_tabs
+
+fn names_in(tab: BrowserTab) -> List<Text> { my_tables(tab).chunks(2).map(row => copy row[0]) }
+
+fn delete(tab: BrowserTab, name: Str) {
+  for target in ["My tables", "Delete {name}", "Delete", "Back to the table"] { tab.click(target) }
+}
+
+// The tables Z and A, with Low Road between them, as they were saved when they all had one key.
+fn open_older_save() -> BrowserTab {
+  (z, a) = (
+    json.encode(Kept.own(Design { ..low_road_at(20), name: "Z" })),
+    json.encode(Kept.own(Design { ..low_road_at(0), name: "A" })),
+  )
+  record = `{"bends":[0,30,0,0,0],"medal":"hinted","has_seen_hint":true,"win":[0,140,0,0,0]}`
+  tab = open_blank_tab()
+  tab.store(
+    :local,
+    "progress",
+    `{"last_opened":"The Gate","records":{"First Bend":` + record + "}}",
+  )
+  tab.store(
+    :local,
+    "tables",
+    `{"last_opened":"z","own_wins":{"z":[0,136,0,0,0]},"tables":{"z":`
+      + z
+      + `,"`
+      + low_road_code
+      + `":{"shared":[`
+      + json.encode(low_road_at(135))
+      + ","
+      + record
+      + "]}"
+      + `,"a":`
+      + a
+      + "}}",
+  )
+  tab.visit("/")
+  tab
+}
+
+test "an older save opens with its order, medals and wins, which outlast newer moves" {
+  set_time_limit(2m)
+  tab = open_older_save()
+  expect title(tab) == "Z" and bend_of(tab, 1) == 20
+  tab.press_in("Peg 1", "up")
+  tab.click("Make a table")
+  tab.visit("/#{low_road_code}")
+  tab.press_in("Peg 1", "up")
+  tab.click("Level 1: First Bend, solved with a hint")
+  tab.press_in("Peg 1", "up")
+  tab.reload()
+  expect names_in(tab) == ["Z", "Low Road", "A", "My table 1"]
+  expect my_tables(tab)[3] == "Shared, solved with a hint" and tab.texts(css(".hinted")) == ["1"]
+  for (next, bend, win) in [("Low Road", 31, 140), ("Z", 31, 140), ("A", 21, 136)] {
+    expect bend_of(tab, 1) == bend
+    tab.click("My win")
+    expect bend_of(tab, 1) == win
+    for target in ["My tables", "Open {next}"] { tab.click(target) }
+  }
+}
+
+test "a table that's deleted from an older save frees its room, and comes back only by its link" {
+  set_time_limit(2m)
+  tab = open_older_save()
+  for name in ["Z", "Low Road"] { delete(tab, name) }
+  expect title(tab) == "The Gate" and tab.stored(:local, "tables")?.contains("Low Road") == false
+  tab.reload()
+  expect names_in(tab) == ["A"]
+  tab.visit("/#{low_road_code}")
+  expect my_tables(tab) == ["A", "Made from First Bend", "Low Road", "Shared"]
+}
+
+test "tables are listed as they were added, and a deleted one leaves nothing behind" {
+  set_time_limit(2m)
+  tab = open_tab("/")
+  for _ in 0..4 { tab.click("Make a table") }
+  rename(tab, "My table 1", "Oldest")
+  delete(tab, "My table 2")
+  tab.click("Make a table")
+  expect names_in(open_tab("/")) == ["Oldest", "My table 3", "My table 4", "My table 1"]
+  expect saved_under(tab, "tables").size == 4
+}
+
+test "opening a table or its link again doesn't save it, so that can't undo a move on it" {
+  tab = open_tab("/#{low_road_code}")
+  name = "tables/{low_road_code}"
+  spaced = " {tab.stored(:local, name) else panic("it's saved")}"
+  tab.store(:local, name, spaced)
+  expect title(open_tab(each("/", "/#{low_road_code}"))) == "Low Road"
+  expect tab.stored(:local, name) == spaced
+}
+
+const failed = "Your changes couldn't be saved on this device."
+
+test "a save that fails says so, and the next one that works includes it" {
+  set_time_limit(2m)
+  tab = open_tab("/")
+  tab.set_storage_full(true)
+  raise_first_peg(tab, 50)
+  expect tab.count(css("#notices > *"), showing: failed) == 1
+  tab.click("Make a table")
+  raise_first_peg(tab, 0)
+  expect tab.count(css("#notices > *"), showing: failed) == 1
+
+  tab.set_storage_full(false)
+  tab.click("Make a table")
+  tab.click("Level 2: Off Center")
+  tab.press_in("Peg 1", "up")
+  expect not tab.is_visible("Dismiss")
+  tab.reload()
+  tab.click("Level 1: First Bend")
+  expect bend_of(tab, 1) == 50 and names_in(tab) == ["My table 1", "My table 2"]
+}
+
+test "after a failed save, a tab neither follows another's save nor writes over it" {
+  set_time_limit(2m)
+  first = open_tab("/")
+  first.click("Make a table")
+  first.set_storage_full(true)
+  first.press_in("Peg 1", "up")
+  first.set_storage_full(false)
+  second = open_tab("/")
+  raise_first_peg(second, 50)
+  first.press_in("Peg 1", "up")
+  expect bend_of(first, 1) == 2 and first.is_visible("Dismiss") and bend_of(second, 1) == 50
+  first.reload()
+  expect bend_of(first, 1) == 50
+}
+
+test "a save that can't be read is left out with no message, and its text is kept" {
+  tab = open_blank_tab()
+  (damaged, kept) =
+    each<(Text, Text)>(("tables", "tables"), ("tables/{low_road_code}", "tables.unread"))
+  tab.store(:local, damaged, "cut sho")
+  tab.visit("/")
+  expect names_in(tab).is_empty() and not tab.is_visible("Dismiss")
+  tab.visit("/#{low_road_code}")
+  expect names_in(tab) == ["Low Road"] and tab.stored(:local, kept) == "cut sho"
+}
