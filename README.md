@@ -84,6 +84,9 @@ Nothing done with one table or level, in any tab, loses or changes another. Howe
 a tab keeps its moves, wins, selection and history while another opens or changes a different one.
 If two tabs move on the same table at the same instant, either move may stand.
 
+A reload keeps the tab's own level or table, unless that's been deleted. A new tab with no link starts
+on whatever was opened last, in any tab. A reload doesn't count as opening.
+
 Each level and each table is saved under its own key. Older saves, which had one key for all the
 levels and one for all the tables, are still read, and count wherever there's no newer save.
 
@@ -121,6 +124,7 @@ clear of every piece.
 | A link that opens isn't won unbent, and can be won. Its Hint shows a win. | Its unbent cushion is allowed and doesn't win, and its maker's cushion is allowed and wins. That's checked each time a link is opened. | That Hint chalks the maker's cushion. That a cut or forged link is refused, and nothing saved changes. That each of the fourteen levels can be shared. |
 | A link gives exactly the table that was shared. | A table that's written into a link is read back with the same name, pieces and winning cushion. It plays as the maker's does, and starts unbent. | That Share uses the open table as it stands, and builds the address. That the longest link leaves 300 of the 2,000 characters for the page's address. |
 | Nothing done with one table, in any tab, loses or changes another. | Adding, saving, hinting, renaming or deleting a table leaves every other in My tables as it was. Adding one again changes nothing, and a save never brings back a deleted table or rearranges a shared one. Reading the saves back gives each table and level its own save, or else its older one. | That the page gives each table its own id, and writes only that table's key, or that level's. That each kind of save leaves another tab's work alone, even if it arrives late. In real tabs, that links which are opened together all keep their tables, and that one which is loading costs another tab no move. |
+| A reload keeps the tab's own level or table. | | With three tabs that open, delete and reload at random, what each of them and a new tab shows. |
 | Tabs on the same table share one cushion, and its pieces. | | With two tabs taking random turns on a level, each shows the other's moves, and neither undoes them. On a table of one's own, a tab follows the other's bends, pieces, renaming and deletion. |
 | A win without the hint earns a star. | Only saving a solved table earns a medal. The first win earns a star just when no hint is on record, and no later win or hint changes the medal. Saving a move never forgets a hint, and saving a move or a hint never touches another level. | That the page records each hint and each win, with reloads, two tabs and full storage. That no two levels share a name. |
 | Every win on a level of one bounce chalks one curve for each fan. | A solved table of one bounce has as many curves as fans, and any other table has none. | Each curve's foci and size, on random wins of the levels and on a few rearranged tables, and that each is painted. |
@@ -163,7 +167,7 @@ keys, interrupted drags, two tabs, bad saves and bad links.
 - A new table is called "My table 1", or the next free number. Names may repeat. They're trimmed, and
   counted in Unicode code points.
 - A link leaves the address bar once it's been opened. Deleting the open table, in any tab, goes back
-  to the latest level.
+  to the tab's latest level.
 
 ## The code
 

@@ -24,9 +24,13 @@ live last_opened = storage.slot("opened", Opened {
   table_id: @shelf.value.last_opened,
 })
 
+// A reload keeps what this tab had open, and a new tab starts on what was opened last in any.
+live open_here = storage.slot<Opened?>("open", none, area: :session, shows_notice: false)
+live start = @open_here.value else @last_opened.value
+
 // One of My tables is open, or else the latest level.
-var latest_level = levels.find_where(level => level.name == @last_opened.value.level_name) else 0
-pub var table_id = last_table()
+var latest_level = levels.find_where(level => level.name == @start.level_name) else 0
+pub var table_id = first_table()
 pub var play = saved_game()
 pub var shows_hint = false
 pub var drags_finely = false
@@ -49,9 +53,15 @@ pub live can_return_to_win = @last_win is some(win) and @play.can_return_to(win)
 
 pub fn medal(level: Level) -> Medal { @saved.value.medal(level) }
 
-fn last_table() -> Text? {
-  id = try @last_opened.value.table_id
+fn first_table() -> Text? {
+  id = try @start.table_id
   if @shelf.value.resume(id) is none { none } else { id }
+}
+
+task remember_what_is_open {
+  restart on @latest_level, @table_id
+
+  @open_here.set(Opened { level_name: levels[@latest_level].name, table_id: @table_id })
 }
 
 fn saved_game() -> Game {
@@ -66,22 +76,25 @@ fn show(id: Text?) {
   @is_arranging = false
 }
 
+// Choosing what's open already leaves its game alone, but still counts as opening it.
 fn switch_to(id: Text?) {
-  show(id)
+  if @table_id != id { show(id) }
   @last_opened.change(it => it.table_id = copy id)
 }
 
 pub fn open_level(index: Int) {
-  if index == @level_index { return }
-  @latest_level = index
-  switch_to(none)
-  @last_opened.change(it => it.level_name = levels[index].name)
+  if index != @level_index {
+    @latest_level = index
+    show(none)
+  }
+
+  @last_opened.set(Opened { level_name: levels[index].name, table_id: none })
 }
 
 // Returns false if its save is damaged.
 pub fn open_table(id: Str) -> Bool {
   if @shelf.value.resume(id) is none { return false }
-  if @table_id != id { switch_to(id) }
+  switch_to(id)
   true
 }
 
