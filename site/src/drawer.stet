@@ -58,11 +58,12 @@ pub helper drawer<T: Json + Copy + Owned>(name: Str, on.outside_change) {
     }
   }
 
-  // This gives the same notice as a slot's.
+  // As with a slot, the notice stays until it's dismissed or a save works. Any other kind of error
+  // would go at the next press.
   task report_failure {
-    run while not @unsaved.is_empty()
+    restart on @unsaved.is_empty()
 
-    fail calls.CallError { kind: :failed, message: cannot_save }
+    if not @unsaved.is_empty() { fail calls.CallError { kind: :uncertain, message: cannot_save } }
   }
 }
 

@@ -104,6 +104,7 @@ test "a save that fails says so, and the next one that works includes it" {
   tab = open_tab("/")
   tab.set_storage_full(true)
   raise_first_peg(tab, 50)
+  tab.click("Fine")
   expect tab.count(css("#notices > *"), showing: failed) == 1
   tab.click("Make a table")
   raise_first_peg(tab, 0)
@@ -117,6 +118,16 @@ test "a save that fails says so, and the next one that works includes it" {
   tab.reload()
   tab.click("Level 1: First Bend")
   expect bend_of(tab, 1) == 50 and names_in(tab) == ["My table 1", "My table 2"]
+}
+
+test "a table that was made when nothing could be saved is saved and reopened after its next move" {
+  tab = open_tab("/")
+  tab.set_storage_full(true)
+  tab.click("Make a table")
+  tab.set_storage_full(false)
+  expect tab.is_visible("Dismiss")
+  tab.press_in("Peg 1", "up")
+  expect not tab.is_visible("Dismiss") and title(open_tab("/")) == "My table 1"
 }
 
 test "after a failed save, a tab neither follows another's save nor writes over it" {

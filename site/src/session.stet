@@ -175,6 +175,9 @@ fn make_move(move: fn(edit Game)) {
   move(edit @play)
   if @play.board.score() > score { sound.chime(@play.board.score(), @play.board.shots.size) }
   if @play.settled() == before { return }
+
+  // Any save that failed is tried again with the next move.
+  if @last_opened.has_failed { @last_opened.set(@last_opened.value) }
   (board, pieces) = (copy @play.board, copy @play.arrangement)
   if copy @table_id is some(id) {
     return @shelf.change(id, it => it.remember(id, board, pieces))
