@@ -6,7 +6,7 @@ import ../rules/geometry { Point, Polygon, distance, distance_to_segment }
 import ../rules/level { Level }
 import ../rules/random_tables { rearranged }
 import ../rules/samples { solved }
-import ../rules/shot { Leg }
+import ../rules/shot { Leg, Shot, Table }
 import ./catalog { levels }
 
 fn bent_board(number: u8, shares: [u8; 12]) -> Board {
@@ -33,9 +33,9 @@ fn point_on(curve: Curve, t: F64) -> Point {
   early.mix(late, t)
 }
 
-fn chain(board: Board, links: Size) -> Polygon {
+fn chain(table: Table, links: Size) -> Polygon {
   Polygon {
-    corners: board.table.outline.curves.flat_map(
+    corners: table.outline.curves.flat_map(
       curve => List.filled_by(links, i => point_on(curve, F64(i) / F64(links)))
     ),
   }
@@ -149,7 +149,7 @@ fn nears_post(board: Board, leg: Leg, gap: F64) -> Bool {
 }
 
 fn expect_clear_runs(board: Board) {
-  edge = chain(board, 40)
+  edge = chain(board.table, 40)
   for leg in board.shots.flat_map(shot => shot.legs) {
     // The proof of the law of reflection takes these two lengths for granted.
     expect leg.ray.direction.length_squared().is_near(1.0, 1e-12)
@@ -164,6 +164,15 @@ fn expect_clear_runs(board: Board) {
   }
 }
 
+// The chain itself is up to a tenth of a unit off the curve.
+pub fn expect_on_cloth(table: Table, shots: [Shot]) {
+  edge = chain(table, 40)
+  for leg in shots.flat_map(shot => shot.legs) {
+    expect leg.length > 0.0
+    for step in 1..=16 { expect edge.depth(leg.ray.at(leg.length * F64(step) / 16.0)) > -0.2 }
+  }
+}
+
 // The game's own check measures a coarser polygon, which may be out by half a unit.
 test "the curve itself keeps 6 from what's on the cloth, and the rail's 36 from a pillar" (
   number: u8,
@@ -174,7 +183,7 @@ test "the curve itself keeps 6 from what's on the cloth, and the rail's 36 from 
 }
 
 fn expect_clearances(board: Board) {
-  edge = chain(board, 200)
+  edge = chain(board.table, 200)
   for thing in board.level.posts + board.level.pockets.map(pocket => pocket.disc) {
     expect edge.depth(thing.center) - thing.radius > 5.5
   }
