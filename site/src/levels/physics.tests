@@ -1,12 +1,13 @@
 // Checks the shots on randomly bent tables against a slow, plain model of the cushion: a chain of
 // very short straight lines.
+import random
 import ../rules/board { Board }
 import ../rules/curve { Curve }
-import ../rules/geometry { Point, Polygon, distance, distance_to_segment }
+import ../rules/geometry { Point, Polygon, Ray, distance, distance_to_segment, heading }
 import ../rules/level { Level }
 import ../rules/random_tables { rearranged }
 import ../rules/samples { solved }
-import ../rules/shot { Leg, Shot, Table }
+import ../rules/shot { Ball, Leg, Shot, Table, trace_shot }
 import ./catalog { levels }
 
 fn bent_board(number: u8, shares: [u8; 12]) -> Board {
@@ -169,7 +170,9 @@ pub fn expect_on_cloth(table: Table, shots: [Shot]) {
   edge = chain(table, 40)
   for leg in shots.flat_map(shot => shot.legs) {
     expect leg.length > 0.0
-    for step in 1..=16 { expect edge.depth(leg.ray.at(leg.length * F64(step) / 16.0)) > -0.2 }
+    for step in 1..=16 {
+      expect edge.depth(leg.ray.at(leg.length * F64(step) / 16.0)) > -0.2
+    }
   }
 }
 
@@ -211,6 +214,66 @@ test "all of that holds on a table of the player's own" (number: u8, seed: u32, 
     for pocket in board.table.pockets {
       gap = distance_to_segment(pocket.disc.center, leg.ray.from, leg.end()) - pocket.disc.radius
       expect if leg.stop == :pocket(pocket) { gap < 1e-6 } else { gap > -1e-6 }
+    }
+  }
+}
+
+// Round numbers give square corners, and cushions that run at 45 degrees.
+fn roundly_bent(edit rng: random.Rng, level: Level) -> Table {
+  step = [1, 10, 60][rng.below(3)]
+  bends = level.knots.map(knot => rng.between(knot.low / step, knot.high / step) * step)
+  Table { outline: level.outline(bends), pockets: [], posts: [] }
+}
+
+// Lines through each knot, and through a point between knots. They run along the cushion there,
+// square to it, or at a round angle.
+fn exact_lines(edit rng: random.Rng, table: Table) -> List<Ray> {
+  var lines = List<Ray>()
+  for curve in table.outline.curves {
+    for t in [0.0, 1.0, rng.float()] {
+      along = curve.tangent(t)
+      ways = [along, Point { x: along.y, y: -along.x }, heading(F64(rng.below(8) * 45))]
+      for way in ways + ways.map(it => -it) {
+        lines.push(Ray { from: curve.at(t), direction: way })
+      }
+    }
+  }
+
+  lines
+}
+
+// Balls that take those lines, or miss them by next to nothing, from their cue or from a bounce.
+fn exact_balls(edit rng: random.Rng, table: Table) -> List<Ball> {
+  var rays = List<Ray>()
+  edge = chain(table, 40)
+  for line in exact_lines(edit rng, table) {
+    slip = heading(rng.float() * 360.0) * [0.0, 0.0, 1e-12, 1e-9, 1e-7][rng.below(5)]
+    cue = line.at(-F64(rng.between(20, 300))) + slip
+    if edge.depth(cue) < 13.0 { continue }
+    rays.push(Ray { ..line, from: cue })
+    away = Ball { color: :amber, ray: Ray { from: cue, direction: -line.direction } }
+    banked = trace_shot(table, away, 1).last_leg()
+    rays.push(Ray { from: banked.ray.at(banked.length / 2.0), direction: -banked.ray.direction })
+  }
+
+  rays.filter(ray => edge.depth(ray.from) >= 13.0).map(ray => Ball { color: :amber, ray })
+}
+
+test "a ball that meets a corner exactly, or grazes the cushion, has a path on the cloth" (
+  seed: u32,
+) {
+  set_time_limit(5m)
+  var rng = random.new(seed)
+  for level in levels {
+    table = roundly_bent(edit rng, level)
+    shots = exact_balls(edit rng, table).map(ball => trace_shot(table, ball, 3))
+    expect_on_cloth(table, shots)
+
+    // Nothing but a corner can cost a ball a bounce.
+    for shot in shots.filter(it => it.legs.size < 4) {
+      expect any i, knot in level.knots {
+        knot.is_corner and distance(table.outline.curves[i].start, shot.last_leg().end()) < 0.01
+      }
     }
   }
 }
