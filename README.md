@@ -76,7 +76,8 @@ the winning cushion. The link's table opens unbent and plays like a level, with 
 as its Hint. It joins My tables, marked as shared, with its medal, and can be copied or deleted. The
 same link resumes it, and different tables never share progress, whatever their names. A link that's
 cut short, can't be read, or holds a table that Share wouldn't have given is refused, and nothing
-saved changes.
+saved changes. That includes a link whose win went through the rails. If its table is in My tables
+already, it still opens from there, with its medal and its remembered win, though that no longer scores.
 
 ## Tabs and saves
 
@@ -101,18 +102,16 @@ The proofs are about the code in rules/ and tables/. Three gaps apply to the who
   scores or a table is won, it means by the paths that the game has worked out.
 - **No proof rules out a panic,** which drops the move and shows "Something went wrong."
 
-The last two matter on a table of one's own, or one that's shared. There a shot that's aimed exactly
-at a corner can go through the rails and score, or cause a panic. REVIEWS.md has both bugs.
-
 A *shape* is a place for every peg. It's *allowed* if each peg is on its track and the cushion is
 clear of every piece.
 
 | Rule | Proved | Only tested |
 |-|-|-|
 | A bounce leaves the cushion at the angle it arrived. | A path starts at its cue, and turns only by reflecting off the cushion. That keeps the ball's speed along the cushion and reverses its speed into it, to within 1e-10. | That each direction is a vector of length 1, as the proof supposes. On random tables, the two angles agree to 0.0001 degrees, except in a corner. |
-| A ball runs to the first thing in its way. | Each straight run ends at the nearest crossing of the cushion that was found, or at the first post or pocket if that comes sooner. A ball that starts outside a post or a pocket meets it at its rim, and never passes through it. | That every crossing is found, so that a ball stays on the cloth, which has the bug above. That no ball starts inside a post or a pocket. |
+| A ball runs to the first thing in its way. | Each straight run ends at the nearest crossing of the cushion that was found, or at the first post or pocket if that comes sooner. A ball that starts outside a post or a pocket meets it at its rim, and never passes through it. | That every crossing is found. That no ball starts inside a post or a pocket. |
+| On every allowed table, each ball has a path, and it never leaves the cloth. | Every bounce is checked, and is taken just when the check finds that the rebound stays on the cloth. One that's taken has a cushion ahead of it. | That the check is right, and that a ball has a cushion ahead of its cue. On every level's rails, bent at random, balls are aimed exactly at each corner and along the cushion, and stay on the cloth. |
 | Balls ignore one another. | Each path is what its ball would do alone on the table, as the table is now. | |
-| A ball scores only in its own pocket, after exactly the required bounces. | A shot scores just when its path ends that way, within the rim of a pocket that's on the table. No path stops at a cushion with a bounce to spare. The score counts those shots, and a level is solved just when they all do. | |
+| A ball scores only in its own pocket, after exactly the required bounces. | A shot scores just when its path ends that way, within the rim of a pocket that's on the table. No path stops at a cushion with a bounce to spare, unless that bounce fails the check for staying on the cloth. The score counts those shots, and a level is solved just when they all do. | |
 | The played shot follows the previewed path. | A rolling ball has a steady speed, and is just as far along its own path as it has traveled, through every bounce. No move changes a path under a rolling ball: a new shape ends the roll, or wins and starts a new one. | That no straight run has a negative length. On every level, that each path is painted, and each ball on it, in its color and on time. |
 | Success releases all the balls, in a glowing pattern. | Letting go of a solved table's cushion starts a roll, and so does an arrow key that moves a peg and leaves the table solved. The roll has several waves, each with a ball for every shot, and there are as many shots as the fans call for. | That the roll lasts until its last ball has faded. On three levels, each ball's glow and tail, in its color. On one, the ring that spreads from the pocket. |
 | The cushion goes round obstacles. | The pegs are always on their tracks. The cushion is checked for obstacles on every bend and whenever a save is opened, and that check leaves out no post, pocket, cue or pillar. | The check measures a polygon that's close to the curve. On random tables, the curve itself comes at most half a unit nearer. |
@@ -132,7 +131,7 @@ clear of every piece.
 | On a phone, held either way, the table, the bounces, the count and the buttons for play are in sight together. The page doesn't scroll, and the table doesn't move under a finger. | | Every level, before and after a win, in windows from 320 by 568 up. The fullest table too, as it's arranged and played. |
 
 Some things are checked at run time, by a panic. The main ones are that a ball has a cushion ahead
-of it, that the cushion has a direction there, that a blocked bend ends on an allowed shape, and that
+of its cue, that the cushion has a direction there, that a blocked bend ends on an allowed shape, and that
 the pieces that undo brings back keep the rules.
 
 The tests compare the shots on randomly bent and arranged tables with a slow, plain model of the
@@ -143,6 +142,9 @@ keys, interrupted drags, two tabs, bad saves and bad links.
 
 - The straight rails are cushions too, and a bounce off one counts.
 - A ball that has used up its bounces stops at the next cushion. A post stops any ball.
+- **A ball whose bounce would take it off the cloth stops there, and misses.** That only happens to a
+  ball that's aimed exactly at a corner, or along a rail from its corner. Any other ball that meets a
+  corner bounces off one of its sides, and then off the other if that's in its way. Each counts.
 - A ball drops once its center crosses the rim of any pocket, even too early or in the wrong color.
 - Each level saves one shape. Its history keeps the last 1,000 steps, and ends with a reload or a
   change of level.

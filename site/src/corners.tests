@@ -1,18 +1,22 @@
 // Round numbers can aim a ball exactly at a corner, along the very line of the cushion there.
+import json
 import test_tabs { open_blank_tab, open_tab }
 import ./arranger { add_piece }
-import ./levels/one_bounce { the_bulge, the_pillar }
+import ./levels/one_bounce { first_bend, the_bulge, the_pillar }
 import ./levels/physics { expect_on_cloth }
-import ./levels/two_bounces { telescope }
-import ./player { bend_of, enter, lined_up, notice_shown, open_design, press_share, saved_under }
+import ./levels/two_bounces { periscope, telescope }
+import ./player {
+  bend_of, enter, lined_up, my_tables, notice_shown, open_design, press_share, saved_under,
+}
 import ./rules/arrangement { Arrangement }
 import ./rules/board { Board }
+import ./rules/geometry { distance, point }
 import ./rules/level { Level }
 import ./rules/piece { Piece }
 import ./rules/samples { placed }
 import ./rules/shot { Color }
 import ./tables/design { Design }
-import ./tables/link { forged }
+import ./tables/link { design_in, forged }
 
 fn new_fan(color: Color, x: Int, y: Int, aim: i32) -> Piece {
   placed(:fan(color, :spreading(aim - 20, aim + 20)), x, y, 7)
@@ -67,6 +71,57 @@ test "a ball that grazes its way into a corner has a path" {
     )
   )
   expect_on_cloth(board.table, board.shots)
+}
+
+test "a ball whose bounce would take it off the cloth stops in the corner, with bounces to spare" {
+  (design, corner) = each(
+    (one_line(telescope, 3, (630, 200), 135, (270, 560), [0, 0, 0, -80]), point(600, 230)),
+    (one_line(telescope, 3, (450, 510), -90, (730, 350), [0, 70, 60, 30]), point(450, 470)),
+    (one_line(the_bulge, 3, (430, 260), 45, (300, 350), [0, -110, 0]), point(740, 570)),
+  )
+  shot = board_of(design).shots[0]
+  expect shot.outcome == :misses and shot.legs.size == 1
+  expect distance(shot.last_leg().end(), corner) < 0.01
+}
+
+fn one_line(
+  level: Level,
+  bounces: Int,
+  cue: (Int, Int),
+  aim: i32,
+  pocket: (Int, Int),
+  pegs: [Int],
+) -> Design {
+  fan = placed(:fan(:amber, :spreading(aim, aim)), cue.0, cue.1, 2)
+  made_from(level, bounces, [fan, placed(:pocket(:amber), pocket.0, pocket.1, 18)], pegs)
+}
+
+test "a ball can still win by way of a corner, or along a rail" {
+  design = each(
+    // Into a square corner, and straight back.
+    one_line(first_bend, 2, (730, 510), 45, (630, 410), [0]),
+    // Down the very edge of the wall, and up again.
+    one_line(periscope, 1, (430, 300), 90, (430, 200), [0, 0, 0, 0]),
+  )
+  expect board_of(design).is_solved()
+}
+
+test "a shared table that was kept for a false win still opens, with its medal and its win"
+    with test_tabs {
+  set_time_limit(2m)
+  (design, code) = (false_win(-80), forged(false_win(-80)))
+  record = `{"medal":"unaided","win":` + json.encode(design.bends) + "}"
+  kept = `{"shared":[` + json.encode(design) + "," + record + "]}"
+  tab = open_blank_tab()
+  tab.store(
+    :local,
+    "tables",
+    `{"last_opened":"` + code + `","tables":{"` + code + `":` + kept + "}}",
+  )
+  tab.visit("/")
+  tab.click("My win")
+  expect bend_of(tab, 4) == -80 and lined_up(tab) == "0 of 7"
+  expect my_tables(tab) == ["Mine", "Shared, solved with no hint"] and design_in(code) is none
 }
 
 test "a table whose win went through the rails isn't won, and can't be shared" with test_tabs {

@@ -63,7 +63,9 @@ pub helper drawer<T: Json + Copy + Owned>(name: Str, on.outside_change) {
   task report_failure {
     restart on @unsaved.is_empty()
 
-    if not @unsaved.is_empty() { fail calls.CallError { kind: :uncertain, message: cannot_save } }
+    if not @unsaved.is_empty() {
+      fail calls.CallError { kind: :uncertain, message: cannot_save }
+    }
   }
 }
 

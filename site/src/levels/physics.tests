@@ -269,10 +269,10 @@ test "a ball that meets a corner exactly, or grazes the cushion, has a path on t
     shots = exact_balls(edit rng, table).map(ball => trace_shot(table, ball, 3))
     expect_on_cloth(table, shots)
 
-    // Nothing but a corner can cost a ball a bounce.
+    // A ball only loses a bounce if it's heading exactly for a corner, or has just passed one.
     for shot in shots.filter(it => it.legs.size < 4) {
       expect any i, knot in level.knots {
-        knot.is_corner and distance(table.outline.curves[i].start, shot.last_leg().end()) < 0.01
+        knot.is_corner and shot.last_leg().ray.side_of(table.outline.curves[i].start).abs() < 0.01
       }
     }
   }

@@ -23,11 +23,16 @@ pub fn Curve.tangent(self, t: F64) -> Point {
 // Each t at which the curve crosses the ray's line from its left to its right. A table's cushion
 // runs clockwise, so those are where the line leaves the table. Leaving out the other crossings
 // stops a ball from meeting the spot that it has just bounced off.
-pub fn Curve.exits(self, ray: Ray) -> List<F64> {
+pub fn Curve.exits(self, ray: Ray) -> List<F64> { @crossings(ray, to_right: true) }
+
+// The other crossings, where the line comes onto the table.
+pub fn Curve.entries(self, ray: Ray) -> List<F64> { @crossings(ray, to_right: false) }
+
+fn Curve.crossings(self, ray: Ray, to_right: Bool) -> List<F64> {
   var found = List<F64>(), low = 0.0
   for high in @turning_points(ray) + [1.0] {
-    if not @is_right_of(ray, low) and @is_right_of(ray, high) {
-      found.push(@bisect(ray, low, high))
+    if @is_right_of(ray, low) != to_right and @is_right_of(ray, high) == to_right {
+      found.push(@bisect(ray, low, high, to_right))
     }
 
     low = high
@@ -54,12 +59,12 @@ fn quadratic_roots(a: F64, b: F64, c: F64) -> List<F64> {
   [q / a, c / q]
 }
 
-fn Curve.bisect(self, ray: Ray, low: F64, high: F64) -> F64 {
-  var left = low, right = high
+fn Curve.bisect(self, ray: Ray, low: F64, high: F64, to_right: Bool) -> F64 {
+  var before = low, after = high
   for _ in 0..50 {
-    middle = (left + right) / 2.0
-    if @is_right_of(ray, middle) { right = middle } else { left = middle }
+    middle = (before + after) / 2.0
+    if @is_right_of(ray, middle) == to_right { after = middle } else { before = middle }
   }
 
-  left
+  before
 }

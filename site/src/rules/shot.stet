@@ -5,8 +5,8 @@ import ./outline { Contact, Outline }
 
 pub const ball_radius = 7.0
 
-// After a bounce, the next cushion is looked for from a hair short of this one. That point is on
-// the table even if the ball went exactly into a corner.
+// After a bounce, the next cushion is looked for from a hair short of this one, so that a ball that
+// went exactly into a corner meets its other side.
 const nearly_all = 1.0 - 1e-9
 
 pub type Color = amber | blue
@@ -48,6 +48,15 @@ pub spec fn is_potted(shot: Shot, bounces: u8) -> Bool {
 spec fn lookout_after(cue: Point, legs: [Leg]) -> Point {
   last = legs.last() else return cue
   lookout_after(cue, legs[..legs.size - 1]) + last.ray.direction * (last.length * nearly_all)
+}
+
+// A bounce at the end of these legs would keep the ball on the cloth, as far as the next cushion.
+spec fn can_bounce(table: Table, cue: Point, legs: [Leg]) -> Bool {
+  last = legs.last() else return false
+  last.stop is :cushion(tangent) and table.outline.holds(Ray {
+    from: lookout_after(cue, legs),
+    direction: reflect(last.ray.direction, tangent),
+  })
 }
 
 // The ball touches no post, and crosses no pocket's rim, before it has gone this far.
@@ -95,7 +104,7 @@ pub spec fn ends_in(leg: Leg, hole: Disc) -> Bool {
 }
 
 // Follows a ball until it drops or hits a post. If it has used up its bounces, it can't score any
-// more, so it stops at the next cushion.
+// more, so it stops at the next cushion. So does a ball whose bounce would take it off the cloth.
 pub fn trace_shot(table: Table, ball: Ball, bounces: u8) -> Shot {
   claim result.color == ball.color
   claim result.legs.size > 0 and identical(result.legs[0].ray, ball.ray)
@@ -108,9 +117,14 @@ pub fn trace_shot(table: Table, ball: Ball, bounces: u8) -> Shot {
     ends_at_first_thing(table, leg, lookout_after(ball.ray.from, result.legs[..i]))
   }
 
-  // No ball is given an extra bounce, or denied one.
+  // Every bounce keeps the ball on the cloth.
+  claim every i in 1..result.legs.size { can_bounce(table, ball.ray.from, result.legs[..i]) }
+
+  // No ball is given an extra bounce, or denied one that would keep it on the cloth.
   claim result.legs.size <= Int(bounces) + 1
-  claim if result.last_leg().stop is :cushion(_) { result.legs.size == Int(bounces) + 1 }
+  claim if result.last_leg().stop is :cushion(_) {
+    result.legs.size == Int(bounces) + 1 or not can_bounce(table, ball.ray.from, result.legs)
+  }
 
   claim result.scores() == is_potted(result, bounces)
   claim if result.scores() {
@@ -129,9 +143,10 @@ pub fn trace_shot(table: Table, ball: Ball, bounces: u8) -> Shot {
     }
 
     :cushion(tangent) = leg.stop else break
-    legs.push(leg)
     rebound = Ray { from: leg.end(), direction: reflect(leg.ray.direction, tangent) }
     lookout += leg.ray.direction * (leg.length * nearly_all)
+    if not table.outline.holds(Ray { ..rebound, from: lookout }) { break }
+    legs.push(leg)
     leg = run(table, rebound, lookout)
   }
 

@@ -42,9 +42,22 @@ pub spec fn is_fair(level: Level) -> Bool {
     and is_won_by(level, level.answer())
 }
 
-// The table as a level for someone else to play, with the maker's cushion as its answer.
+// The table as a level for someone else to play, with the maker's cushion as its answer. It's none
+// if it's damaged.
+pub fn Design.level(self) -> Level? {
+  frame = try @frame()
+  if @arrangement.refusal(frame, @bends) is not none { return none }
+  Level {
+    ..@arrangement.put_on(frame),
+    brief: "Its maker found a cushion that wins. Can you?",
+    discovery: "Make a table from it, and send one back.",
+  }
+}
+
+// That level, if it's fit to share.
 pub fn Design.puzzle(self) -> Level fails Flaw {
   claim if succeeds { is_fair(result) and result.answer() == @bends }
+  claim if succeeds { identical(some(result), @level()) }
 
   // Only its words differ from the maker's own table, so the same cushion makes the same paths.
   claim if succeeds {
@@ -55,14 +68,7 @@ pub fn Design.puzzle(self) -> Level fails Flaw {
     })
   }
 
-  frame = @frame() else fail Flaw.damaged
-  if @arrangement.refusal(frame, @bends) is not none { fail Flaw.damaged }
-  level = Level {
-    ..@arrangement.put_on(frame),
-    brief: "Its maker found a cushion that wins. Can you?",
-    discovery: "Make a table from it, and send one back.",
-  }
-
+  level = @level() else fail Flaw.damaged
   if not is_solved_at(level, level.answer()) { fail Flaw.not_won }
   if is_solved_at(level, level.unbent()) { fail Flaw.won_unbent }
   level

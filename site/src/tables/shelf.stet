@@ -21,10 +21,11 @@ pub fn Kept.medal(self) -> Medal {
   if self is :shared(_, record) { record.medal } else { :unsolved }
 }
 
-// The table as it was left. It's none if its save is damaged.
+// The table as it was left. It's none if its save is damaged. A shared table that has been kept
+// opens even if its link no longer would.
 pub fn Kept.resume(self) -> Game? {
   // A shared table can't be arranged, and is unbent until the player has bent it.
-  claim if self is :shared(made, record) and made.puzzle() returns level {
+  claim if self is :shared(made, record) and made.level() is some(level) {
     result is some(play)
       and play.arrangement is none
       and identical(play.board.level, level)
@@ -34,7 +35,7 @@ pub fn Kept.resume(self) -> Game? {
   match self {
     :own(made) => made.game()
     :shared(made, record) => {
-      level = made.puzzle() catch _ { return none }
+      level = try made.level()
       Game(Board.shaped(level, record.bends) else Board(level))
     }
   }
@@ -112,7 +113,7 @@ pub fn Shelf.last_win(self, id: Str) -> List<Int>? {
   }
 
   // A shared table's is the player's own, and never comes from its maker's cushion.
-  claim if @tables.get(id) is some(:shared(made, record)) and made.puzzle() returns level {
+  claim if @tables.get(id) is some(:shared(made, record)) and made.level() is some(level) {
     result == record.last_win(level)
   }
 
@@ -121,7 +122,7 @@ pub fn Shelf.last_win(self, id: Str) -> List<Int>? {
       if @own_wins.get(id) is some(win) { return win }
       if (try made.game()).is_won() { made.bends } else { none }
     }
-    :shared(made, record) => record.last_win(made.puzzle() catch _ { return none })
+    :shared(made, record) => record.last_win(try made.level())
   }
 }
 
