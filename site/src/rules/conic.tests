@@ -7,7 +7,7 @@ import ../levels/kit
 import ./geometry { point }
 import ./level { Level }
 import ./samples { distance_to_curve, solved, with_pegs }
-import ./shot { ball_radius }
+import ./shot { Pocket, ball_radius }
 
 fn eccentricity_of(level: Level) -> F64 { conics_found(solved(level))[0].eccentricity.length() }
 
@@ -133,4 +133,33 @@ test "a fan that converges on the pocket's mirror image has the straight line be
   for y in [100.0, 350.0, 600.0] {
     expect distance_to_curve(point(740, y), conics_found(board)[0]) < 0.01
   }
+}
+
+fn two_ball_win(level: Level, aim: Aim, pocket: Pocket, pegs: [Int]) -> Board {
+  with_pegs(Level { ..level, fans: [Fan { count: 2, aim }], pockets: [pocket] }, pegs)
+}
+
+test "where no one ellipse fits both bounces, it has the true foci and goes through one of them" {
+  (board, bounces) = each(
+    (
+      two_ball_win(first_bend, :spreading(point(370, 480), -70, 45), kit.pocket(630, 480, 28), [
+        152,
+      ]),
+      [point(494.5, 138), point(500, 610)],
+    ),
+    (
+      two_ball_win(
+        whispering_gallery,
+        :spreading(point(358, 487), -137, -34),
+        kit.pocket(732, 445, 28),
+        [19, 10, 18, 6, 58],
+      ),
+      [point(201, 340.6), point(711.6, 248.5)],
+    ),
+  )
+  found = conics_found(board)
+  expect board.score() == 2 and found.size == 1
+  expect bounces.any(spot => distance_to_curve(spot, found[0]) < 0.5)
+  expect found[0].focus == board.level.pockets[0].disc.center
+  expect distance(other_focus(found[0]), board.shots[0].legs[0].ray.from) < 0.5
 }
