@@ -6,6 +6,7 @@ import ../levels/two_bounces { off_the_rail }
 import ../levels/kit
 import ./geometry { point }
 import ./level { Level }
+import ./random_tables { rearranged }
 import ./samples { distance_to_curve, solved, with_pegs }
 import ./shot { Pocket, ball_radius }
 
@@ -162,4 +163,51 @@ test "where no one ellipse fits both bounces, it has the true foci and goes thro
   expect bounces.any(spot => distance_to_curve(spot, found[0]) < 0.5)
   expect found[0].focus == board.level.pockets[0].disc.center
   expect distance(other_focus(found[0]), board.shots[0].legs[0].ray.from) < 0.5
+}
+
+// What's the same all along one of a fan's curves: the length of a path by way of it, give or take.
+fn path_length(fan: Fan, leg: Leg, pocket: Point) -> F64 {
+  head_start = if fan.aim is :parallel(_, _, angle) {
+    heading(angle).dot(leg.ray.from)
+  } else {
+    0.0
+  }
+
+  head_start + leg.length + distance(leg.end(), pocket)
+}
+
+fn expect_middle_curve(curve: Conic, board: Board, fan: Fan) {
+  pocket = board.level.pockets.filter(it => it.color == fan.color)[0].disc.center
+  expect curve.focus == pocket
+  match fan.aim {
+    :spreading(spot, _, _) | :converging(spot, _, _, _) => {
+      expect distance(other_focus(curve), spot) < 0.01
+    }
+    :parallel(_, _, angle) => { expect curve.eccentricity == -heading(angle) }
+  }
+
+  legs = fan.balls().map(ball => trace_shot(board.table, ball, 1).legs[0])
+  lengths = legs.map(leg => path_length(fan, leg, pocket))
+  expect legs.any(leg => {
+    own = path_length(fan, leg, pocket)
+    (shorter, longer) = (lengths.count(it => it < own - 1e-6), lengths.count(it => it > own + 1e-6))
+    max(shorter, longer) * 2 <= legs.size and distance_to_curve(leg.end(), curve) < 0.5
+  })
+}
+
+// Hardly any of these is a win, so their bounces are as scattered as can be.
+test "on any table, a fan's curve has its true foci, and goes through its middle bounce" (
+  number: u8,
+  seed: u32,
+) {
+  set_time_limit(120s)
+  for original in [levels[Int(number) % levels.size], sunbeams, the_bulge] {
+    board = Board(Level { ..rearranged(original, seed), posts: [] })
+    for fan in board.level.fans {
+      all_bounce = fan.balls().all(ball => trace_shot(board.table, ball, 1).legs.size == 2)
+      if all_bounce and board.level.pockets.any(it => it.color == fan.color) {
+        expect_middle_curve(fit(board, fan), board, fan)
+      }
+    }
+  }
 }
