@@ -8,9 +8,11 @@ parabola and the hyperbola to two bounces, two colors, and a whole elliptical ta
   the dotted tracks, and the pegs jump to your line, each as near as the obstacles let it.
 - A solid path scores, and a dashed one doesn't. Let go when they're all solid, and the balls are
   released.
-- Every win on a level of one bounce chalks in the curve that you've found, one for each fan, at a
-  size that fits your bounces. A pocket is wide, so a winning cushion may stand a little off the
-  true curve, which is chalked all the same.
+- Every win on a level of one bounce chalks in the curve that you've found, one for each fan. Its
+  foci are the pocket's center, and the fan's cue or the point that it aims at. A parallel fan has a
+  parabola, with its focus at the pocket and its axis along the shots. Each bounce lies on one such
+  curve, and the middle one of those is chalked, or one of the two middle ones. A pocket is wide, so
+  the other bounces may stand a little off it, and on a made or shared table they can be far from it.
 - For small moves, turn on **Fine**, hold Shift, or Tab to a peg and use the arrow keys.
 - **Hint** chalks one answer. A win without it earns a star. Progress is kept in the browser.
 - **My win,** or the W key, puts the pegs back where they last won this table.
@@ -126,7 +128,8 @@ clear of every piece.
 | A reload keeps the tab's own level or table. | | With three tabs that open, delete and reload at random, what each of them and a new tab shows. |
 | Tabs on the same table share one cushion, and its pieces. | | With two tabs taking random turns on a level, each shows the other's moves, and neither undoes them. On a table of one's own, a tab follows the other's bends, pieces, renaming and deletion. |
 | A win without the hint earns a star. | Only saving a solved table earns a medal. The first win earns a star just when no hint is on record, and no later win or hint changes the medal. Saving a move never forgets a hint, and saving a move or a hint never touches another level. | That the page records each hint and each win, with reloads, two tabs and full storage. That no two levels share a name. |
-| Every win on a level of one bounce chalks one curve for each fan. | A solved table of one bounce has as many curves as fans, and any other table has none. | Each curve's foci and size, on random wins of the levels and on a few rearranged tables, and that each is painted. |
+| Every win on a level of one bounce chalks one curve for each fan. | A solved table of one bounce has as many curves as fans, and any other table has none. | That each is painted. |
+| Each chalked curve has its true foci, and passes through a bounce of its fan. | | Its foci, and that it's the middle curve, on random wins of the levels and on randomly arranged tables. |
 | A ball's own path is drawn solid only if that ball scores. Different balls' paths may cover one another. | | On random tables, a miss has clear gaps all along it, even where it doubles back. Where it crosses itself, a gap or two may be narrower. Every kind of miss is painted that way. |
 | On a phone, held either way, the table, the bounces, the count and the buttons for play are in sight together. The page doesn't scroll, and the table doesn't move under a finger. | | Every level, before and after a win, in windows from 320 by 568 up. The fullest table too, as it's arranged and played. |
 

@@ -1,8 +1,8 @@
 // The ellipse, parabola or hyperbola that a solved cushion is a piece of.
 import ./board { Board }
 import ./fan { Aim, Fan }
-import ./geometry { Point, distance, heading }
-import ./shot { Leg, trace_shot }
+import ./geometry { Point, Ray, distance, heading }
+import ./shot { trace_shot }
 
 // A hyperbola whose axis has no length is a straight line, which a Conic can only come close to.
 const flattest_axis = 1e-6
@@ -29,32 +29,40 @@ pub fn conics_found(board: Board) -> List<Conic> {
   board.level.fans.map(fan => fit(board, fan))
 }
 
-// The fan and its pocket fix the foci, and the player's bounces choose the size. A pocket is wide,
-// so they may stand a little off the curve.
+// The fan and its pocket fix the foci. Each bounce lies on one curve with those foci, and this is
+// the middle one of them.
 fn fit(board: Board, fan: Fan) -> Conic {
   pocket = board.level.pockets.first_where(it => it.color == fan.color)
     else panic("a fan that scores has a pocket of its color")
   focus = pocket.disc.center
   legs = fan.balls().map(ball => trace_shot(board.table, ball, 1).legs[0])
-  bounces = legs.map(leg => leg.end() - focus)
-  eccentricity = eccentricity_for(fan.aim, focus, legs)
-  sizes = bounces.map(spot => spot.length() - eccentricity.dot(spot))
-  Conic { focus, eccentricity, size: mean(sizes) }
+  arrivals = legs.map(leg => Ray { ..leg.ray, from: leg.end() })
+  middle = arrivals.sorted_by(it => axis_through(it, fan.aim, focus))[arrivals.size / 2]
+  curve_through(middle, fan.aim, focus)
 }
 
-// Each leg runs from a cue to its bounce. An ellipse keeps the sum of the distances to its foci,
-// and a hyperbola their difference.
-fn eccentricity_for(aim: Aim, focus: Point, legs: [Leg]) -> Point {
-  match aim {
-    :spreading(cue, _, _) =>
-      (cue - focus) / mean(legs.map(leg => distance(leg.end(), focus) + leg.length))
+// An arrival starts at a bounce, and points the way that the ball was going.
+fn curve_through(arrival: Ray, aim: Aim, focus: Point) -> Conic {
+  axis = axis_through(arrival, aim, focus)
+  eccentricity = match aim {
     :parallel(_, _, angle) => -heading(angle)
-    :converging(target, range, _, _) => {
-      // Shots that pass through their target spread from it, and so have an ellipse.
-      axis = mean(legs.map(leg => distance(leg.end(), focus) + leg.length - range))
-      (target - focus) / (if axis.abs() < flattest_axis { flattest_axis } else { axis })
-    }
+    :spreading(other, _, _) | :converging(other, _, _, _) =>
+      (other - focus) / (if axis.abs() < flattest_axis { flattest_axis } else { axis })
+  }
+
+  spot = arrival.from - focus
+  Conic { focus, eccentricity, size: spot.length() - eccentricity.dot(spot) }
+}
+
+// What stays the same along a curve. An ellipse keeps the sum of the distances to its foci, and a
+// hyperbola their difference. A parabola's other focus is infinitely far back along the shots.
+fn axis_through(arrival: Ray, aim: Aim, focus: Point) -> F64 {
+  distance(arrival.from, focus) + match aim {
+    :parallel(_, _, _) => -arrival.travel_to(focus)
+    :spreading(cue, _, _) => distance(arrival.from, cue)
+
+    // Shots that pass through their target spread from it, and so have an ellipse.
+    :converging(target, _, _, _) =>
+      distance(arrival.from, target).copysign(-arrival.travel_to(target))
   }
 }
-
-fn mean(values: [F64]) -> F64 { values.sum(value => value) / F64(values.size) }

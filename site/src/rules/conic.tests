@@ -8,7 +8,7 @@ import ./geometry { point }
 import ./level { Level }
 import ./random_tables { rearranged }
 import ./samples { distance_to_curve, solved, with_pegs }
-import ./shot { Pocket, ball_radius }
+import ./shot { Leg, Pocket }
 
 fn eccentricity_of(level: Level) -> F64 { conics_found(solved(level))[0].eccentricity.length() }
 
@@ -62,9 +62,10 @@ test "a win that stands off the true ellipse still has one" {
   found = conics_found(board)
   expect board.is_solved() and found.size == 1
   expect found[0].eccentricity.length() < 1.0
-  expect found[0].focus == pocket and distance(other_focus(found[0]), cue) < 2.5
+  expect found[0].focus == pocket and distance(other_focus(found[0]), cue) < 0.01
+  expect_middle_curve(found[0], board, board.level.fans[0])
   for shot in board.shots {
-    expect distance_to_curve(shot.legs[0].end(), found[0]) < 15.0
+    expect distance_to_curve(shot.legs[0].end(), found[0]) < 16.0
   }
 }
 
@@ -84,25 +85,13 @@ fn random_win(level: Level, seed: u32) -> Board {
   board
 }
 
+// On a level, the other bounces are near the curve too.
 fn expect_to_fit(curve: Conic, board: Board, fan: Fan) {
+  expect_middle_curve(curve, board, fan)
   pocket = board.level.pockets.filter(it => it.color == fan.color)[0].disc
-  expect curve.focus == pocket.center
-  match fan.aim {
-    :spreading(spot, _, _) | :converging(spot, _, _, _) => {
-      expect distance(other_focus(curve), spot) < ball_radius
-    }
-    :parallel(_, _, angle) => { expect curve.eccentricity == -heading(angle) }
+  for ball in fan.balls() {
+    expect distance_to_curve(trace_shot(board.table, ball, 1).legs[0].end(), curve) < pocket.radius
   }
-
-  // The curve runs among the bounces, with some on each side of it.
-  bounces = fan.balls().map(ball => trace_shot(board.table, ball, 1).legs[0].end())
-  beyond = bounces.count(spot => {
-    on_curve = curve.point_toward((spot - curve.focus).normalize_or_zero()) else return false
-    distance(spot, curve.focus) > distance(on_curve, curve.focus)
-  })
-
-  expect 0 < beyond < bounces.size
-  for spot in bounces { expect distance_to_curve(spot, curve) < pocket.radius }
 }
 
 test "any win of one bounce has a curve for each fan, with its foci and its size" (seed: u32) {
