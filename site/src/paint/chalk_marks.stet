@@ -1,7 +1,7 @@
 // What's drawn in chalk, over the cloth and the floor.
 import browser
 import ../rules/conic { Conic }
-import ../rules/geometry { Point, heading }
+import ../rules/geometry { Point }
 import ../rules/level { Level, room_height }
 import ./shapes { Pen, chalk, circle, curves, polyline, stroke, stroke_dashed, tint }
 
@@ -27,11 +27,7 @@ pub fn paint_hint(pen: Pen, level: Level) {
 
 // The whole of a curve that the player has found a piece of. It's drawn on as `share` goes to 1.
 pub fn paint_conic(pen: Pen, found: Conic, share: F64) {
-  // The sweep starts in the gap of an open curve, so that the curve comes out as one line.
-  opening = found.eccentricity * found.size.sign()
-  start = opening.y.atan2(opening.x).to_degrees()
-  directions = List.filled_by(361, step => heading(start + F64(step) * share))
-  polyline(pen, directions.filter_map(direction => found.point_toward(direction)))
+  polyline(pen, found.line(share))
 
   // The line fades out where it leaves the canvas.
   fading = pen.create_linear_gradient(0, 0, 0, room_height)

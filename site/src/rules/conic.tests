@@ -1,7 +1,7 @@
 import random
 import ../levels/catalog { levels }
 import ../levels/finale { full_circle }
-import ../levels/one_bounce { first_bend, sunbeams, the_bulge, whispering_gallery }
+import ../levels/one_bounce { first_bend, sunbeams, the_bulge, the_gate, whispering_gallery }
 import ../levels/two_bounces { off_the_rail }
 import ../levels/kit
 import ./geometry { point }
@@ -198,5 +198,27 @@ test "on any table, a fan's curve has its true foci, and goes through its middle
         expect_middle_curve(fit(board, fan), board, fan)
       }
     }
+  }
+}
+
+// The bulge only clips these balls, so their bounce is on the line between the foci, or close by.
+test "a curve that's as thin as a line is still drawn truly, and through its bounce" {
+  (cue, y) = (point(300, 339), F64(each(339..365)))
+  aim = each(
+    Aim.spreading(cue, 0, 0),
+    :parallel(cue, cue, 0),
+    :converging(point(400, 339), 100, 0, 0),
+  )
+  board =
+    two_ball_win(Level { ..the_gate, posts: [] }, aim, kit.pocket(640, y, 40), [200, -50, 200])
+  expect board.is_solved()
+  curve = conics_found(board)[0]
+  expect_middle_curve(curve, board, board.level.fans[0])
+
+  // Nearly all of it is within a few degrees of west, as seen from the pocket.
+  west = curve.eccentricity.y.atan2(curve.eccentricity.x).to_degrees()
+  for degrees in [0.01, 0.1, 0.3, 0.5, 1.5] {
+    spot = curve.point_toward(heading(west + degrees)) else continue
+    expect distance_to_curve(spot, curve) < 0.5
   }
 }

@@ -3,7 +3,7 @@ import ./arrangement { Arrangement }
 import ./board { Board }
 import ./conic { Conic }
 import ./fan { Fan }
-import ./geometry { Disc, Point, disc, distance_to_segment, heading, point }
+import ./geometry { Disc, Point, disc, distance_to_segment, point }
 import ./level { Knot, Level }
 import ./piece { Kind, Piece }
 import ./shot { Pocket }
@@ -49,14 +49,11 @@ pub fn solved(level: Level) -> Board {
   Board.shaped(level, level.answer()) else panic("the answer is allowed")
 }
 
+// It measures the line that's painted.
 pub fn distance_to_curve(spot: Point, curve: Conic) -> F64 {
   var nearest = F64.infinity()
-  for degrees in 0..360 {
-    from = curve.point_toward(heading(F64(degrees))) else continue
-    to = curve.point_toward(heading(F64(degrees + 1))) else continue
-    nearest = min(nearest, distance_to_segment(spot, from, to))
-  }
-
+  line = curve.line(1.0)
+  for i in 1..line.size { nearest = min(nearest, distance_to_segment(spot, line[i - 1], line[i])) }
   nearest
 }
 
