@@ -1,0 +1,47 @@
+// Reads the chalk back from the canvas, on tables whose bounces share no ellipse.
+import test_tabs { open_blank_tab }
+import ./player { lined_up, look_at, open_design }
+import ./rules/arrangement { Arrangement }
+import ./rules/piece { Piece }
+import ./rules/samples { peg_at, placed }
+import ./tables/design { Design }
+
+with test_tabs
+
+fn made_from(original: Str, fan: Piece, pocket: Piece, bends: [Int]) -> Design {
+  Design {
+    name: "Mine",
+    original,
+    arrangement: Arrangement { bounces: 1, pieces: [fan, pocket] },
+    bends,
+  }
+}
+
+test "the chalked ellipse goes through one of two bounces, and not between them" {
+  set_time_limit(2m)
+  (design, one, other) = each(
+    (
+      made_from(
+        "First Bend",
+        placed(:fan(:amber, :spreading(-70, 45)), 370, 480, 2),
+        placed(:pocket(:amber), 630, 480, 28),
+        peg_at(152),
+      ),
+      (494.5, 138.0),
+      (500.0, 610.0),
+    ),
+    (
+      made_from(
+        "Whispering Gallery",
+        placed(:fan(:amber, :spreading(-137, -34)), 358, 487, 2),
+        placed(:pocket(:amber), 732, 445, 28),
+        [19, 10, 18, 6, 58, 0, 0],
+      ),
+      (201.0, 340.6),
+      (711.6, 248.5),
+    ),
+  )
+  tab = open_design(open_blank_tab(), design)
+  expect lined_up(tab) == "2 of 2"
+  expect [one, other].count(((x, y)) => look_at(tab, x, y) == :white) == 1
+}
