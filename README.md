@@ -28,13 +28,6 @@ sound hasn't been checked by ear.
     stet test           # runs the tests, some of them in Chromium
     stet test --scripts # also has real tabs save at the same moment
 
-## A question for the owner
-
-What should My win do if a piece has since been put where the winning cushion would touch it, or
-leave it on the wrong side? It can't both put every peg back and move no piece, since the cushion
-always goes round obstacles. For now it moves nothing, rings the piece in red and says why. The win is kept,
-and My win works again once the piece is out of the way.
-
 ## My win
 
 Every level, shared table and table of your own remembers the last cushion with which it stood won,
@@ -48,6 +41,9 @@ there, and during a drag. Under More, pressing it closes More. These always hold
 
 - My win never moves a piece or changes a medal. So on a table that has been changed since, the count
   may fall short.
+- If a piece has since been put where the winning cushion would touch it, or leave it on the wrong
+  side, no peg moves. The piece is ringed in red, a notice says why, and the win is kept. My win works
+  again once the piece is out of the way.
 - A table's remembered win is only ever a cushion with which you won that table, and only a later win
   there replaces it.
 
