@@ -12,7 +12,8 @@ parabola and the hyperbola to two bounces, two colors, and a whole elliptical ta
   foci are the pocket's center, and the fan's cue or the point that it aims at. A parallel fan has a
   parabola, with its focus at the pocket and its axis along the shots. Each bounce lies on one such
   curve, and the middle one of those is chalked, or one of the two middle ones. A pocket is wide, so
-  the other bounces may stand a little off it, and on a made or shared table they can be far from it.
+  on a level the other bounces may stand a little off it. On a made or shared table, they can be far
+  from it.
 - For small moves, turn on **Fine**, hold Shift, or Tab to a peg and use the arrow keys.
 - **Hint** chalks one answer. A win without it earns a star. Progress is kept in the browser.
 - **My win,** or the W key, puts the pegs back where they last won this table.
@@ -75,7 +76,8 @@ as its Hint. It joins My tables, marked as shared, with its medal, and can be co
 same link resumes it, and different tables never share progress, whatever their names. A link that's
 cut short, can't be read, or holds a table that Share wouldn't have given is refused, and nothing
 saved changes. That includes a link whose win went through the rails. If its table is in My tables
-already, it still opens from there, with its medal and its remembered win, though that no longer scores.
+already, it still opens from there, with its medal and its remembered win. That cushion and its Hint
+don't score.
 
 ## Tabs and saves
 
@@ -143,7 +145,8 @@ keys, interrupted drags, two tabs, bad saves and bad links.
 - A ball that has used up its bounces stops at the next cushion. A post stops any ball.
 - **A ball whose bounce would take it off the cloth stops there, and misses.** That only happens to a
   ball that's aimed exactly at a corner, or along a rail from its corner. Any other ball that meets a
-  corner bounces off one of its sides, and then off the other if that's in its way. Each counts.
+  corner bounces off one of its sides, and then off the other if that's in its way. Each counts as a
+  bounce, and rounding picks the first side, the same way each time.
 - A ball drops once its center crosses the rim of any pocket, even too early or in the wrong color.
 - Each level saves one shape. Its history keeps the last 1,000 steps, and ends with a reload or a
   change of level.

@@ -7,7 +7,7 @@ import ./shot { trace_shot }
 // A hyperbola whose axis has no length is a straight line, which a Conic can only come close to.
 const flattest_axis = 1e-6
 
-// So is a curve of less than this size, whose bounce is in line with both foci.
+// A curve of less than this size has no width to draw. Its bounce is in line with both foci.
 const least_size = 1e-7
 
 // At a distance r from the focus, in direction u, the curve has r = size / (1 - eccentricity · u).
@@ -70,7 +70,7 @@ fn fit(board: Board, fan: Fan) -> Conic {
   curve = curve_through(middle, fan.aim, focus)
   if curve.size.abs() >= least_size { return curve }
 
-  // The nearest thing to that line is the curve that's a tenth of a unit to one side.
+  // The curve that passes a tenth of a unit to one side looks the same, and can be drawn.
   beside = middle.from + point(-curve.eccentricity.y, curve.eccentricity.x) * 0.1
   curve_through(Ray { ..middle, from: beside }, fan.aim, focus)
 }

@@ -8,7 +8,7 @@ const smoothing_rounds = 40
 // How far off the table a ray may be, and still count as on it. That's far more than any rounding.
 const hair = 1e-8
 
-// How much of a run may go unchecked. In a sharp corner, a hair to one side changes it by less.
+// How much of a run may go unchecked. Deep in a sharp corner, there's no room for a ray beside it.
 const slack = 0.01
 
 pub data Node { at: Point, is_corner: Bool = false }

@@ -53,7 +53,10 @@ pub fn solved(level: Level) -> Board {
 pub fn distance_to_curve(spot: Point, curve: Conic) -> F64 {
   var nearest = F64.infinity()
   line = curve.line(1.0)
-  for i in 1..line.size { nearest = min(nearest, distance_to_segment(spot, line[i - 1], line[i])) }
+  for i in 1..line.size {
+    nearest = min(nearest, distance_to_segment(spot, line[i - 1], line[i]))
+  }
+
   nearest
 }
 
