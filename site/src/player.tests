@@ -172,6 +172,9 @@ pub fn open_design(tab: BrowserTab, design: Design) -> BrowserTab {
   var saved = Shelf { last_opened: "mine" }
   saved.add("mine", :own(design))
   tab.store(:local, "tables", json.encode(saved))
+
+  // A tab that has shown the page already would keep what it had open.
+  tab.store(:session, "open", none)
   tab.visit("/")
   tab.click("Arrange")
   tab
