@@ -15,15 +15,20 @@ const server = createServer(async (request, response) => {
   const body = await readFile(join(process.env.SITE, path)).catch(() => null);
   response.writeHead(body ? 200 : 404, { "content-type": types[extname(path)] ?? "text/plain" });
   response.end(body);
-}).listen(process.env.PORT, "127.0.0.1");
-const home = `http://127.0.0.1:${process.env.PORT}/`;
+}).listen(0, "127.0.0.1");
+await once(server, "listening");
+const home = `http://127.0.0.1:${server.address().port}/`;
 
 const profile = await mkdtemp(join(tmpdir(), "tabs-"));
 const chromium = spawn(
   process.env.CHROME_PATH ?? "chromium",
   ["--headless", "--no-sandbox", "--remote-debugging-pipe", `--user-data-dir=${profile}`],
-  { stdio: ["ignore", "ignore", "ignore", "pipe", "pipe"] },
+  { stdio: ["ignore", "ignore", "pipe", "pipe", "pipe"] },
 );
+
+let log = "";
+chromium.stderr.on("data", (text) => (log += text));
+chromium.on("exit", (status) => assert.equal(status, 0, `Chromium stopped: ${log}`));
 
 const waiting = new Map();
 let lastId = 0, received = "";
@@ -36,9 +41,10 @@ chromium.stdio[4].setEncoding("utf8").on("data", (text) => {
 function send(method, params, sessionId) {
   const id = ++lastId;
   chromium.stdio[3].write(JSON.stringify({ id, method, params, sessionId }) + "\0");
-  return new Promise((resolve, reject) =>
-    waiting.set(id, ({ result, error }) => (error ? reject(new Error(error.message)) : resolve(result)))
-  );
+  return new Promise((resolve, reject) => {
+    waiting.set(id, ({ result, error }) => (error ? reject(new Error(error.message)) : resolve(result)));
+    setTimeout(() => reject(new Error(`Chromium didn't answer ${method}`)), 30_000).unref();
+  });
 }
 
 class Tab {
