@@ -182,3 +182,55 @@ test "the arrow keys move a new piece the way that they point, and Delete remove
   tab.press("delete")
   expect lined_up(tab) == "7 of 7" and not tab.texts(css("option")).has("Post")
 }
+
+test "Fine slows a piece's drag, Alt and an arrow don't move it, and Backspace removes it" {
+  set_time_limit(2m)
+  tab = open_tab("/")
+  for target in ["Make a table", "Fine"] { tab.click(target) }
+  grab(tab, 630, 480)
+  move_to(tab, 710, 520)
+  tab.pointer_up()
+  expect place_shown(tab) == "650, 490"
+  tab.press("alt+down")
+  expect place_shown(tab) == "650, 490"
+
+  tab.press("backspace")
+  expect lined_up(tab) == "0 of 7" and tab.texts(css(".misses")) == ["7 miss."]
+  tab.click("Undo")
+  expect tab.value("Piece") == ""
+  tab.type("Piece", "Amber pocket")
+  expect place_shown(tab) == "650, 490"
+}
+
+test "another tab's move drops a piece that's held here, and the tab goes on arranging" {
+  set_time_limit(2m)
+  first = open_tab("/")
+  first.click("Make a table")
+  first.type("Piece", "Amber pocket")
+  enter(first, [("X", 700)])
+  second = open_tab("/")
+  grab(first, 700, 480)
+  move_to(first, 750, 500)
+  expect place_shown(first) == "750, 500"
+  second.press_in("Peg 1", "up")
+  move_to(first, 760, 510)
+  first.pointer_up()
+
+  expect first.is_visible("Play") and bend_of(first, 1) == 1
+  expect first.value("Piece") == "" and first.is_disabled("Undo")
+  first.type("Piece", "Amber pocket")
+  expect place_shown(first) == "700, 480"
+}
+
+test "a parallel or a converging fan that's turned keeps its place, and the count follows" {
+  set_time_limit(2m)
+  (level, aim, place, count) = each(
+    ("Level 4: Sunbeams", 10, "140, 112", "0 of 8"),
+    ("Level 6: The Bulge", 4, "820, 350", "1 of 10"),
+  )
+  tab = open_tab("/")
+  for target in [level, "Make a table"] { tab.click(target) }
+  tab.type("Piece", "Amber fan")
+  enter(tab, [("Aim", aim)])
+  expect tab.value("Aim") == "{aim}" and place_shown(tab) == place and lined_up(tab) == count
+}

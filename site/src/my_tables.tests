@@ -1,5 +1,7 @@
 import test_tabs { css, open_tab, role }
-import ./player { bend_of, lined_up, my_tables, raise_first_peg, rename, saved_under, title }
+import ./player {
+  bend_of, lined_up, my_tables, notice_shown, raise_first_peg, rename, saved_under, title,
+}
 
 with test_tabs
 
@@ -88,6 +90,26 @@ test "a damaged table doesn't open, and doesn't take the others with it" {
   expect tab.is_visible("That table's save is damaged, so it can only be deleted.")
   for target in ["Back to the table", "My tables", "Open My table 1"] { tab.click(target) }
   expect title(tab) == "My table 1"
+}
+
+test "a table that's damaged while it's open is left, and can only be deleted" {
+  set_time_limit(2m)
+  tab = open_tab("/")
+  for target in ["Level 2: Off Center", "Make a table"] { tab.click(target) }
+  for name, text in saved_under(tab, "tables") {
+    tab.store(:local, name, text?.replace(`"size":9`, `"size":99`))
+  }
+
+  expect title(tab) == "Off Center"
+  for target in ["My tables", "Copy My table 1"] { tab.click(target) }
+  expect notice_shown(tab) == "That table's save is damaged, so it can only be deleted."
+  tab.click("Back to the table")
+  expect my_tables(tab) == ["My table 1", "Made from Off Center"]
+  for target in ["My tables", "Delete My table 1", "Delete", "Back to the table"] {
+    tab.click(target)
+  }
+
+  expect my_tables(tab).is_empty()
 }
 
 test "a table can be made and played when nothing can be saved" {

@@ -155,3 +155,58 @@ test "a save that can't be read is left out with no message, and its text is kep
   tab.visit("/#{low_road_code}")
   expect names_in(tab) == ["Low Road"] and tab.stored(:local, kept) == "cut sho"
 }
+
+// People's saves have to go on opening, so this one is written out as the page wrote it.
+fn written_save() -> Map<Text, Text?> {
+  var texts = Map<Text, Text?>()
+  texts["opened"] = `{"level_name":"The Gate","table_id":"` + low_road_code + `"}`
+  texts["progress/First Bend"] =
+    `{"bends":[0,152,0,0,0],"medal":"unaided","has_seen_hint":false,"win":[0,152,0,0,0]}`
+  texts["tables/6a3bb0b6-8104-4b93-a81b-70cc762ab8d1"] = [
+    `{"listed":[1,{"own":{"name":"My table 1","original":"First Bend","arrangement":{"bounces":1,`,
+    `"pieces":[{"kind":{"fan":["amber",{"spreading":[-95,-45]}]},"x":370,"y":480,"size":7},`,
+    `{"kind":{"pocket":"amber"},"x":630,"y":480,"size":28}]},"bends":[0,0,0,0,0]}},[0,152,0,0,0]]}`,
+  ].join("")
+  texts["tables/{low_road_code}"] = [
+    `{"listed":[2,{"shared":[{"name":"Low Road","original":"First Bend","arrangement":{"bounces":1,`,
+    `"pieces":[{"kind":{"fan":["amber",{"spreading":[-95,-45]}]},"x":370,"y":560,"size":7},`,
+    `{"kind":{"pocket":"amber"},"x":630,"y":560,"size":28}]},"bends":[0,135,0,0,0]},`,
+    `{"bends":[],"medal":"unsolved","has_seen_hint":true}]},null]}`,
+  ].join("")
+  texts
+}
+
+test "a save is written letter for letter as it always was" {
+  set_time_limit(2m)
+  tab = open_tab("/")
+  raise_first_peg(tab, 152)
+  for target in ["Make a table", "Reset"] { tab.click(target) }
+  tab.visit("/#{low_road_code}")
+  for target in ["Hint", "Level 3: The Gate"] { tab.click(target) }
+  tab.visit("/#{low_road_code}")
+
+  // A made table's key is random.
+  expect saved_under(tab, "").values().sorted_by(text => text?.size else 0)
+    == written_save().values().sorted_by(text => text?.size else 0)
+  for name in ["opened", "progress/First Bend", "tables/{low_road_code}"] {
+    expect tab.stored(:local, name) == written_save()[name]
+  }
+}
+
+test "that save opens with its order, its hint, its win and its latest level" {
+  set_time_limit(2m)
+  tab = open_blank_tab()
+  for name, text in written_save() { tab.store(:local, name, text) }
+  tab.visit("/")
+  expect title(tab) == "Low Road" and bend_of(tab, 1) == 0 and tab.is_disabled("My win")
+  raise_first_peg(tab, 135)
+  expect my_tables(tab)
+    == ["My table 1", "Made from First Bend", "Low Road", "Shared, solved with a hint"]
+
+  for target in ["My tables", "Open My table 1"] { tab.click(target) }
+  expect bend_of(tab, 1) == 0
+  tab.click("My win")
+  expect bend_of(tab, 1) == 152
+  delete(tab, "My table 1")
+  expect title(tab) == "The Gate"
+}

@@ -1,7 +1,9 @@
 import random
 import test_tabs { BrowserTab, css, open_blank_tab, open_tab }
 import ./levels/catalog { levels }
-import ./player { bend_of, grab, lined_up, look_at, move_to, raise_first_peg, solve }
+import ./player {
+  bend_of, enter, grab, lined_up, look_at, move_to, place_shown, raise_first_peg, solve, title,
+}
 
 with test_tabs
 
@@ -166,4 +168,26 @@ test "the game goes on when nothing can be saved" {
   raise_first_peg(tab, 152)
   tab.click("Next level")
   expect tab.texts(css("h2")) == ["Off Center"]
+}
+
+fn is_on(tab: BrowserTab, button: Str) -> Bool { tab.attribute(button, "aria-pressed") == "true" }
+
+test "choosing the level or table that's open leaves it as it is, and a reload starts it afresh" {
+  set_time_limit(2m)
+  tab = open_tab("/")
+  raise_first_peg(tab, 50)
+  for target in ["Hint", "Fine", "Level 1: First Bend"] { tab.click(target) }
+  expect is_on(tab, "Hint") and tab.is_enabled("Undo")
+
+  tab.click("Make a table")
+  tab.type("Piece", "Amber pocket")
+  enter(tab, [("X", 700)])
+  for target in ["My tables", "Open My table 1"] { tab.click(target) }
+  expect tab.is_visible("Play") and place_shown(tab) == "700, 480" and is_on(tab, "Fine")
+  tab.click("Undo")
+  expect place_shown(tab) == "630, 480"
+
+  tab.reload()
+  expect title(tab) == "My table 1" and tab.is_visible("Arrange")
+  expect not is_on(tab, "Fine") and tab.is_disabled("Undo")
 }

@@ -52,6 +52,16 @@ test "a link opens unbent, plays like a level, and is resumed if it's opened aga
   expect my_tables(tab) == ["Low Road", "Shared, solved with no hint"]
 }
 
+test "a link opens with a query before its #, which isn't passed on to a new link" {
+  set_time_limit(2m)
+  tab = open_tab("/?from=mail#{low_road_code}")
+  expect title(tab) == "Low Road"
+  tab.click("Make a table")
+  raise_first_peg(tab, 135)
+  address = press_share(tab)
+  expect address.starts_with("http") and not address.contains("?")
+}
+
 test "a shared table's hint chalks its maker's cushion, and costs the star" {
   set_time_limit(2m)
   tab = open_tab("/#{low_road_code}")

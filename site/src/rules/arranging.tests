@@ -163,6 +163,18 @@ test "a press selects the nearest piece in reach, or none, and is no step" {
   expect game.arrangement == low_road()
 }
 
+test "each shift of a piece is a step, and the history keeps the last 1,000" {
+  set_time_limit(2m)
+  var game = after(List.filled_by(1001, i => Change.shift(pocket, i32([1, -1][i % 2]), 0)))
+  var steps = 0
+  while game.can_undo() {
+    game.undo()
+    steps += 1
+  }
+
+  expect steps == 1000 and pocket_spot(game) == point(631, 560)
+}
+
 test "a level can't be arranged" {
   var game = Game(solved(first_bend))
   game.rearrange(:add(:post))

@@ -1,6 +1,7 @@
 import ../levels/catalog { levels }
 import ../levels/one_bounce { first_bend, sunbeams, the_bulge }
-import ./geometry { distance, heading }
+import ./geometry { Point, distance, heading, point }
+import ./level { Level }
 import ./samples { low_road, placed, solved, square }
 
 fn changed(change: Change) -> Arrangement { change.applied_to(low_road(), Board(first_bend)) }
@@ -26,8 +27,25 @@ test "turning any kind of fan turns each of its shots by as much" {
   expect after.pieces[0].get(:aim) == aim + 4 and after.refusal(level, level.unbent()) is none
   for i, ball in after.put_on(level).balls() {
     (was, now) = (level.balls()[i].ray.direction, ball.ray.direction)
-    expect distance(geometry.point(was.dot(now), was.cross(now)), heading(4)) < 1e-9
+    expect distance(point(was.dot(now), was.cross(now)), heading(4)) < 1e-9
   }
+}
+
+fn cues_when_aimed(level: Level, aim: i32) -> List<Point> {
+  turned = Change.set(0, :aim, aim).applied_to(Arrangement.of(level), Board(level))
+  turned.put_on(level).balls().map(ball => ball.ray.from)
+}
+
+test "turning a parallel fan leaves its cues where they are" {
+  cues = cues_when_aimed(sunbeams, 10)
+  expect cues == sunbeams.balls().map(ball => ball.ray.from)
+  expect cues.first() == point(140, 112) and cues.last() == point(140, 588)
+}
+
+test "turning a converging fan swings its cues round the point that it aims at" {
+  ends = [0, 9].map(i => cues_when_aimed(the_bulge, 4)[i])
+  expect ends.map(cue => "{cue.x.to_fixed(1)}, {cue.y.to_fixed(1)}")
+    == ["567.3, 577.5", "601.5, 89.5"]
 }
 
 test "a turn that's too large to hold is refused" {
