@@ -4,9 +4,9 @@ import json
 import test_tabs { BrowserTab, open_blank_tab, open_tab }
 import ./player { bend_of, enter, lined_up, my_tables, raise_first_peg, rename, saved_under }
 import ./rules/progress { Record }
+import ./saves/older { OlderTables }
 import ./tables/design { Design, low_road_at }
 import ./tables/link { code_for }
-import ./tables/shelf { Shelf }
 
 with test_tabs
 
@@ -22,14 +22,14 @@ table Player | level: Str {
 }
 
 fn open_page(player: Player) -> BrowserTab {
-  var saved = Shelf {}
+  var saved = OlderTables {}
   for owner in Player.all {
     for name in ["Own", "Old", "Spare"].map(it => "{it} {owner.name}") {
-      saved.add(name, :own(named(name)))
+      saved.tables[name] = :own(named(name))
     }
 
     shared = named("Shared {owner.name}")
-    saved.add(code_for(shared), :shared(shared, Record {}))
+    saved.tables[code_for(shared)] = :shared(shared, Record {})
   }
 
   tab = open_blank_tab(browser: player.name)

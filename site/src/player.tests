@@ -6,13 +6,14 @@ import ./rules/geometry { Point }
 import ./rules/level { Level }
 import ./rules/progress { Progress }
 import ./rules/shot { Color }
+import ./saves/older { OlderLevels, OlderTables }
 import ./tables/design { Design }
-import ./tables/shelf { Shelf }
 
 // Opens the page as if it had been left on this board.
 pub fn open_board(board: Board) -> BrowserTab {
-  var saved = Progress { last_opened: board.level.name }
-  saved.remember(board)
+  var progress = Progress {}
+  progress.remember(board)
+  saved = OlderLevels { last_opened: board.level.name, records: progress.records }
   tab = open_blank_tab()
   tab.store(:local, "progress", json.encode(saved))
   tab.visit("/")
@@ -169,8 +170,8 @@ pub fn refusal_shown(tab: BrowserTab) -> Text { tab.texts(css(".refusal")).join(
 
 // Opens the page on a table of the player's own, and starts to arrange it.
 pub fn open_design(tab: BrowserTab, design: Design) -> BrowserTab {
-  var saved = Shelf { last_opened: "mine" }
-  saved.add("mine", :own(design))
+  var saved = OlderTables { last_opened: "mine" }
+  saved.tables["mine"] = :own(design)
   tab.store(:local, "tables", json.encode(saved))
 
   // A tab that has shown the page already would keep what it had open.

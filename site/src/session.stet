@@ -10,19 +10,16 @@ import ./rules/grip { Grip }
 import ./rules/level { Level }
 import ./rules/piece { Field }
 import ./rules/progress { Medal, Record }
-import ./saves { Opened, saved_levels, saved_tables }
+import ./saves/saves { Opened, all_saves }
 import ./sound
 import ./tables/design { Design }
 import ./tables/link { code_for }
 import ./tables/shelf { Kept }
 
-live saved = saved_levels(on.outside_change: follow_other_tab())
-live shelf = saved_tables(on.outside_change: follow_other_tabs_tables())
+live saved =
+  all_saves(on.levels_change: follow_other_tab(), on.tables_change: follow_other_tabs_tables())
 
-live last_opened = storage.slot("opened", Opened {
-  level_name: @saved.value.last_opened,
-  table_id: @shelf.value.last_opened,
-})
+live last_opened = storage.slot("opened", @saved.opened_in_older_save)
 
 // A reload keeps what this tab had open, and a new tab starts on what was opened last in any.
 live open_here = storage.slot<Opened?>("open", none, area: :session, shows_notice: false)
@@ -36,7 +33,7 @@ pub var shows_hint = false
 pub var drags_finely = false
 pub var is_arranging = false
 
-pub live tables = @shelf.value.tables
+pub live tables = @saved.shelf.tables
 pub live kept_table: Kept? = if @table_id is some(id) { @tables.get(id) } else { none }
 pub live level_index: Int? = if @table_id is none { @latest_level } else { none }
 pub live name = @kept_table?.design().name else @play.board.level.name
@@ -45,17 +42,17 @@ pub live can_advance = @play.is_won() and @level_index is some(index) and index 
 
 // It comes straight from the saves, so that tabs share it.
 live last_win = match @table_id {
-  some(id) => @shelf.value.last_win(id)
-  none => @saved.value.last_win(levels[@latest_level])
+  some(id) => @saved.shelf.last_win(id)
+  none => @saved.progress.last_win(levels[@latest_level])
 }
 
 pub live can_return_to_win = @last_win is some(win) and @play.can_return_to(win)
 
-pub fn medal(level: Level) -> Medal { @saved.value.medal(level) }
+pub fn medal(level: Level) -> Medal { @saved.progress.medal(level) }
 
 fn first_table() -> Text? {
   id = try @start.table_id
-  if @shelf.value.resume(id) is none { none } else { id }
+  if @saved.shelf.resume(id) is none { none } else { id }
 }
 
 task remember_what_is_open {
@@ -65,8 +62,8 @@ task remember_what_is_open {
 }
 
 fn saved_game() -> Game {
-  id = @table_id else return Game(@saved.value.resume(levels[@latest_level]))
-  @shelf.value.resume(id) else panic("a table is checked before it's opened")
+  id = @table_id else return Game(@saved.progress.resume(levels[@latest_level]))
+  @saved.shelf.resume(id) else panic("a table is checked before it's opened")
 }
 
 fn show(id: Text?) {
@@ -93,7 +90,7 @@ pub fn open_level(index: Int) {
 
 // Returns false if its save is damaged.
 pub fn open_table(id: Str) -> Bool {
-  if @shelf.value.resume(id) is none { return false }
+  if @saved.shelf.resume(id) is none { return false }
   switch_to(id)
   true
 }
@@ -102,7 +99,7 @@ pub fn open_table(id: Str) -> Bool {
 // there already, and its save is damaged.
 pub fn open_shared(design: Design) -> Bool {
   id = code_for(design) catch _ { panic("a link only gives a table that can be shared") }
-  @shelf.change(id, it => it.add(id, :shared(design, Record {})))
+  @saved.change_table(id, it => it.add(id, :shared(design, Record {})))
   open_table(id)
 }
 
@@ -121,29 +118,31 @@ pub fn copy_table(id: Str) -> Bool {
 }
 
 fn make_from(original: Str, board: Board) {
-  (id, made) = (page.uuid(), Design.of(@shelf.value.unused_name(), original, board))
-  @shelf.change(id, it => it.add(id, :own(made)))
+  (id, made) = (page.uuid(), Design.of(@saved.shelf.unused_name(), original, board))
+  @saved.change_table(id, it => it.add(id, :own(made)))
   switch_to(id)
   @is_arranging = true
 }
 
-pub fn rename_table(id: Str, new_name: Str) { @shelf.change(id, it => it.rename(id, new_name)) }
+pub fn rename_table(id: Str, new_name: Str) {
+  @saved.change_table(id, it => it.rename(id, new_name))
+}
 
 pub fn delete_table(id: Str) {
   if @table_id == id { switch_to(none) }
-  @shelf.change(id, it => it.delete(id))
+  @saved.delete_table(id)
 }
 
 // Otherwise the next move or undo here would save an old shape over the other tab's.
 fn follow_other_tab() {
   if @table_id is not none { return }
-  board = @saved.value.saved_board(@play.board.level) else return
+  board = @saved.progress.saved_board(@play.board.level) else return
   if board.bends != @play.settled_bends() { @play = Game(board) }
 }
 
 fn follow_other_tabs_tables() {
   id = copy @table_id else return
-  theirs = @shelf.value.resume(id) else return show(none)
+  theirs = @saved.shelf.resume(id) else return show(none)
   if theirs.settled() != @play.settled() { @play = theirs }
 }
 
@@ -163,9 +162,9 @@ pub fn toggle_arranging() {
 pub fn toggle_hint() {
   if @play.is_won() or @is_own { return }
   @shows_hint = not @shows_hint
-  if copy @table_id is some(id) { return @shelf.change(id, it => it.remember_hint(id)) }
+  if copy @table_id is some(id) { return @saved.change_table(id, it => it.remember_hint(id)) }
   level_name = levels[@latest_level].name
-  @saved.change(level_name, it => it.remember_hint(level_name))
+  @saved.change_level(level_name, it => it.remember_hint(level_name))
 }
 
 // Every move goes through here, so that a shape is saved as soon as it's settled.
@@ -180,10 +179,10 @@ fn make_move(move: fn(edit Game)) {
   if @last_opened.has_failed { @last_opened.set(@last_opened.value) }
   (board, pieces) = (copy @play.board, copy @play.arrangement)
   if copy @table_id is some(id) {
-    return @shelf.change(id, it => it.remember(id, board, pieces))
+    return @saved.change_table(id, it => it.remember(id, board, pieces))
   }
 
-  @saved.change(board.level.name, it => it.remember(board))
+  @saved.change_level(board.level.name, it => it.remember(board))
 }
 
 // While arranging, a piece comes before a peg, and a press that misses both draws no line.

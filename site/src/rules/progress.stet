@@ -17,9 +17,7 @@ pub data Record {
 
 pub Record is Json { is_saved = true }
 
-// Only older saves have a `last_opened`.
-pub data Progress { last_opened: Text = "", records: Map<Text, Record> = Map() }
-pub Progress is Json
+pub data Progress { records: Map<Text, Record> = Map() }
 
 // The last cushion with which the level stood won. Every win leaves a medal, so without one there's
 // no win to go back to, and going back can never earn one.
@@ -70,7 +68,7 @@ pub fn updated(take record: Record, board: Board) -> Record {
 spec fn Progress.record(self, level_name: Str) -> Record { @records.get(level_name) else Record {} }
 
 spec fn agree_except_on(level_name: Str, before: Progress, after: Progress) -> Bool {
-  before.last_opened == after.last_opened and every name: Text {
+  every name: Text {
     name == level_name or before.records.get(name) == after.records.get(name)
   }
 }

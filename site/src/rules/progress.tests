@@ -10,7 +10,7 @@ test "a level remembers its last win, whatever is saved after it" (pegs: List<u8
     board = with_pegs(first_bend, [peg])
     saved.remember(board)
     saved.remember_hint(first_bend.name)
-    saved = json.decode<Progress>(json.encode(saved))
+    for _, edit record in saved.records { record = json.decode<Record>(json.encode(record)) }
     if board.score() == 7 { last = peg_at(peg) }
     expect saved.last_win(first_bend) == last
   }

@@ -42,14 +42,10 @@ pub fn Kept.resume(self) -> Game? {
 }
 
 pub data Shelf {
-  // Only older saves have one.
-  last_opened: Text? = none,
   tables: Map<Text, Kept> = Map(),
   // The wins on tables of one's own. They're kept out of the designs, since those go in links.
   own_wins: Map<Text, List<Int>> = Map(),
 }
-
-pub Shelf is Json
 
 spec fn agree_except_on(id: Str, before: Shelf, after: Shelf) -> Bool {
   every other: Text {

@@ -5,6 +5,14 @@ fn resumed(shelf: Shelf, id: Str) -> Game {
   shelf.resume(id) else panic("the table is there, and is sound")
 }
 
+fn saved_and_read(shelf: Shelf) -> Shelf {
+  entries = Map.of(
+    shelf.tables.keys(),
+    id => (copy id, json.decode<Entry>(json.encode(shelf.entry(id, 1)))),
+  )
+  Shelf {}.updated_by(entries)
+}
+
 test "a table of one's own comes back as it was left, and earns no medal" {
   var shelf = Shelf {}
   shelf.add("a", :own(low_road_at(0)))
@@ -14,7 +22,7 @@ test "a table of one's own comes back as it was left, and earns no medal" {
   play.nudge(1, 135)
   shelf.remember("a", play.board, play.arrangement)
   expect play.is_won() and shelf.tables.get("a")?.medal() == :unsolved
-  expect resumed(json.decode<Shelf>(json.encode(shelf)), "a").settled() == play.settled()
+  expect resumed(saved_and_read(shelf), "a").settled() == play.settled()
 }
 
 test "a shared table starts unbent, keeps its own medal, and isn't reset by being added again" {
@@ -87,7 +95,7 @@ test "each table's win is its own, is saved, and goes when the table does" {
   }
 
   shelf.rename("b", "Renamed")
-  shelf = json.decode<Shelf>(json.encode(shelf))
+  shelf = saved_and_read(shelf)
   expect shelf.last_win("a") == peg_at(136) and shelf.last_win("b") == peg_at(140)
   shelf.delete("a")
   shelf.add("a", kept)

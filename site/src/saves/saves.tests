@@ -1,8 +1,8 @@
 import test_tabs { BrowserTab, css, open_blank_tab, open_tab }
-import ./player { bend_of, my_tables, raise_first_peg, rename, saved_under, title }
-import ./tables/design { Design, low_road_at }
-import ./tables/link { low_road_code }
-import ./tables/shelf { Kept }
+import ../player { bend_of, my_tables, raise_first_peg, rename, saved_under, title }
+import ../tables/design { Design, low_road_at }
+import ../tables/link { low_road_code }
+import ../tables/shelf { Kept }
 
 with test_tabs
 
