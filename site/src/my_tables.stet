@@ -79,7 +79,7 @@ view Row(id: Str, kept: Kept) {
           {summary(kept)}
         </small>
       </button>
-      if kept is :own(_) {
+      if kept is :own(_, _) {
         <button
           class="ghost icon"
           aria-label="Rename {name}"
@@ -111,7 +111,7 @@ view Row(id: Str, kept: Kept) {
 
 fn summary(kept: Kept) -> Text {
   match kept {
-    :own(made) => "Made from {made.original}"
+    :own(made, _) => "Made from {made.original}"
     :shared(_, record) => "Shared{standing(record.medal)}"
   }
 }

@@ -119,7 +119,7 @@ pub fn copy_table(id: Str) -> Bool {
 
 fn make_from(original: Str, board: Board) {
   (id, made) = (page.uuid(), Design.of(@saved.shelf.unused_name(), original, board))
-  @saved.change_table(id, it => it.add(id, :own(made)))
+  @saved.change_table(id, it => it.add(id, :own(made, none)))
   switch_to(id)
   @is_arranging = true
 }

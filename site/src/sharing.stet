@@ -17,7 +17,7 @@ table why_not(flaw: Flaw) -> Str {
 const bad_link = "That link can't be opened. It's cut short, or doesn't hold a table that can be shared. Nothing of yours has changed."
 
 pub fn share() {
-  some(:own(made)) = session.kept_table else return
+  some(:own(made, _)) = session.kept_table else return
   code = code_for(made) catch flaw { return commands.open_overlay(:notice(why_not(flaw))) }
   commands.open_overlay(:link("{window.origin}{page_path()}#{code}"))
 }

@@ -4,7 +4,8 @@
 import json { Json }
 import storage
 import ../rules/progress { Progress, Record }
-import ../tables/shelf { Kept, Shelf }
+import ../tables/shelf { Shelf }
+import ./entry { Stored }
 import ./saves { Opened }
 
 pub data OlderLevels { last_opened: Text = "", records: Map<Text, Record> = Map() }
@@ -12,13 +13,21 @@ pub OlderLevels is Json
 
 pub data OlderTables {
   last_opened: Text? = none,
-  tables: Map<Text, Kept> = Map(),
+  tables: Map<Text, Stored> = Map(),
   own_wins: Map<Text, List<Int>> = Map(),
 }
 
 pub OlderTables is Json
 
-fn OlderTables.shelf(self) -> Shelf { Shelf { tables: @tables, own_wins: @own_wins } }
+fn OlderTables.shelf(self) -> Shelf {
+  claim every id: Text {
+    result.tables.get(id) == @tables.get(id).map(stored => stored.kept(@own_wins.get(id)))
+  }
+
+  var shelf = Shelf {}
+  for id, stored in @tables { shelf.tables[id] = stored.kept(@own_wins.get(id)) }
+  shelf
+}
 
 fn OlderTables.delete(edit self, id: Str) {
   claim not @tables.has(id) and not @own_wins.has(id) and @last_opened == old @last_opened

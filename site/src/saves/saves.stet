@@ -2,8 +2,9 @@
 // no other, so tabs on different tables can't undo each other's work.
 import json { Json }
 import ../rules/progress { Progress, Record }
-import ../tables/shelf { Entry, Shelf, place_for }
+import ../tables/shelf { Shelf }
 import ./drawer { drawer }
+import ./entry { Entry, place_for, with_entries }
 import ./older { older_saves }
 
 // One of My tables, or else the latest level.
@@ -18,7 +19,7 @@ pub helper all_saves(on.levels_change, on.tables_change) {
   live entries = drawer<Entry>("tables", on.outside_change: on.tables_change())
 
   pub live progress = @older.progress.updated_by(@records.all)
-  pub live shelf = @older.shelf.updated_by(@entries.all)
+  pub live shelf = with_entries(@older.shelf, @entries.all)
   pub live opened_in_older_save = @older.last_opened
 
   // Only what happens to this level is kept.
@@ -35,9 +36,10 @@ pub helper all_saves(on.levels_change, on.tables_change) {
     @entries.read_again()
     var changed = copy @shelf
     make_change(edit changed)
-    place = place_for(id, @entries.all)
-    entry = changed.entry(id, place)
-    if entry != @shelf.entry(id, place) { @entries.set(id, entry) }
+    kept = copy changed.tables.get(id) else return
+    if kept != @shelf.tables.get(id) {
+      @entries.set(id, Entry.of(kept, place_for(id, @entries.all)))
+    }
   }
 
   pub fn delete_table(id: Str) {

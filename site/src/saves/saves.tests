@@ -2,7 +2,7 @@ import test_tabs { BrowserTab, css, open_blank_tab, open_tab }
 import ../player { bend_of, my_tables, raise_first_peg, rename, saved_under, title }
 import ../tables/design { Design, low_road_at }
 import ../tables/link { low_road_code }
-import ../tables/shelf { Kept }
+import ./entry { Stored }
 
 with test_tabs
 
@@ -15,8 +15,8 @@ fn delete(tab: BrowserTab, name: Str) {
 // The tables Z and A, with Low Road between them, as they were saved when they all had one key.
 fn open_older_save() -> BrowserTab {
   (z, a) = (
-    json.encode(Kept.own(Design { ..low_road_at(20), name: "Z" })),
-    json.encode(Kept.own(Design { ..low_road_at(0), name: "A" })),
+    json.encode(Stored.own(Design { ..low_road_at(20), name: "Z" })),
+    json.encode(Stored.own(Design { ..low_road_at(0), name: "A" })),
   )
   record = `{"bends":[0,30,0,0,0],"medal":"hinted","has_seen_hint":true,"win":[0,140,0,0,0]}`
   tab = open_blank_tab()

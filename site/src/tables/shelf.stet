@@ -1,19 +1,17 @@
-// My tables, as they're kept between visits. They go by id and never by name, and are saved apart
-// from the levels' progress.
-import json { Json }
+// My tables. They go by id and never by name, and are apart from the levels' progress.
 import ../rules/arrangement { Arrangement }
 import ../rules/board { Board }
 import ../rules/game { Game }
 import ../rules/progress { Medal, Record, updated }
 import ./design { Design, name_from }
 
-// A shared table's design has its maker's cushion, and its record has this player's.
-pub type Kept = own(Design) | shared(Design, Record)
-pub Kept is Json
+// All that's kept of one table. A win is never part of a design, since that goes in links. A shared
+// table's design has its maker's cushion, and its record has this player's cushion and win.
+pub type Kept = own(Design, win: List<Int>?) | shared(Design, Record)
 
 pub fn Kept.design(self) -> Design {
   match self {
-    :own(made) | :shared(made, _) => made
+    :own(made, _) | :shared(made, _) => made
   }
 }
 
@@ -33,7 +31,7 @@ pub fn Kept.resume(self) -> Game? {
   }
 
   match self {
-    :own(made) => made.game()
+    :own(made, _) => made.game()
     :shared(made, record) => {
       level = try made.level()
       Game(Board.shaped(level, record.bends) else Board(level))
@@ -41,66 +39,23 @@ pub fn Kept.resume(self) -> Game? {
   }
 }
 
-pub data Shelf {
-  tables: Map<Text, Kept> = Map(),
-  // The wins on tables of one's own. They're kept out of the designs, since those go in links.
-  own_wins: Map<Text, List<Int>> = Map(),
-}
+// The tables are in the order that they're listed.
+pub data Shelf { tables: Map<Text, Kept> = Map() }
 
 spec fn agree_except_on(id: Str, before: Shelf, after: Shelf) -> Bool {
   every other: Text {
-    other == id
-      or (before.tables.get(other) == after.tables.get(other)
-        and before.own_wins.get(other) == after.own_wins.get(other))
+    other == id or before.tables.get(other) == after.tables.get(other)
   }
-}
-
-// All that's saved of one table. My tables lists them by their places, after any in an older save.
-pub type Entry = deleted | listed(place: Int, kept: Kept, own_win: List<Int>?)
-pub Entry is Json { is_saved = true }
-
-fn Entry.place(self) -> Int {
-  if self is :listed(place, _, _) { place } else { 0 }
-}
-
-// A table keeps its place, and a new one goes last.
-pub fn place_for(id: Str, entries: Map<Text, Entry>) -> Int {
-  if entries.get(id) is some(:listed(place, _, _)) { return place }
-  (entries.map((_, entry) => entry.place()).max() else 0) + 1
-}
-
-pub fn Shelf.entry(self, id: Str, place: Int) -> Entry {
-  kept = @tables.get(id) else return :deleted
-  :listed(place, kept, @own_wins.get(id))
-}
-
-// Each of these entries takes the place of its table.
-pub fn Shelf.updated_by(take self, newer: Map<Text, Entry>) -> Shelf {
-  claim every id, entry in newer { result.entry(id, entry.place()) == entry }
-  claim every id: Text { newer.has(id) or result.entry(id, 0) == old @entry(id, 0) }
-
-  // Tabs that add tables at the same moment may give them one place.
-  for id in newer.keys().sorted_by(id => (newer[id].place(), id[..])) { @put(id, newer[id]) }
-  self
-}
-
-fn Shelf.put(edit self, id: Str, entry: Entry) {
-  claim @entry(id, entry.place()) == entry and agree_except_on(id, old self, self)
-
-  :listed(_, kept, own_win) = entry else return @delete(id)
-  @tables[id] = kept
-  if own_win is some(win) { @own_wins[id] = win } else { _ = @own_wins.swap_remove(id) }
 }
 
 pub fn Shelf.resume(self, id: Str) -> Game? { (try @tables.get(id)).resume() }
 
-// The last cushion with which the table stood won. A new table, like one that was saved before My
-// win, has only the cushion that it stands with, if that wins.
+// The last cushion with which the table stood won.
 pub fn Shelf.last_win(self, id: Str) -> List<Int>? {
-  claim if @tables.get(id) is some(:own(made)) {
+  claim if @tables.get(id) is some(:own(made, win)) {
     result
-      == if @own_wins.has(id) {
-        @own_wins.get(id)
+      == if win is not none {
+        win
       } else if made.game() is some(play) and play.board.is_solved() {
         some(made.bends)
       } else {
@@ -114,12 +69,16 @@ pub fn Shelf.last_win(self, id: Str) -> List<Int>? {
   }
 
   match try @tables.get(id) {
-    :own(made) => {
-      if @own_wins.get(id) is some(win) { return win }
-      if (try made.game()).is_won() { made.bends } else { none }
-    }
+    :own(made, win) => last_own_win(made, win)
     :shared(made, record) => record.last_win(try made.level())
   }
+}
+
+// A new table, like one that was saved before My win, has only the cushion that it stands with, if
+// that wins.
+fn last_own_win(made: Design, on_record: List<Int>?) -> List<Int>? {
+  if on_record is not none { return on_record }
+  if (try made.game()).is_won() { made.bends } else { none }
 }
 
 pub fn Shelf.unused_name(self) -> Text {
@@ -131,7 +90,7 @@ pub fn Shelf.unused_name(self) -> Text {
 // A table that's already there is left as it is.
 pub fn Shelf.add(edit self, id: Str, kept: Kept) {
   claim @tables.get(id) == ((old @tables).get(id) else kept)
-  claim agree_except_on(id, old self, self) and identical(@own_wins, old @own_wins)
+  claim agree_except_on(id, old self, self)
 
   if not @tables.has(id) { @tables[id] = kept }
 }
@@ -144,7 +103,7 @@ pub fn Shelf.remember(edit self, id: Str, board: Board, pieces: Arrangement?) {
   claim match (old @tables).get(id) {
     none => not @tables.has(id)
     some(:shared(made, record)) => @tables.get(id) == Kept.shared(made, updated(record, board))
-    some(:own(made)) => @tables.get(id) is some(:own(now))
+    some(:own(made, _)) => @tables.get(id) is some(:own(now, _))
       and now.name == made.name
       and now.original == made.original
       and pieces == now.arrangement
@@ -152,18 +111,14 @@ pub fn Shelf.remember(edit self, id: Str, board: Board, pieces: Arrangement?) {
   }
 
   // One's own remembers a win, and nothing else replaces that.
-  claim if (old @tables).get(id) is some(:own(_)) {
-    @own_wins.get(id) == if board.is_solved() { some(board.bends) } else { old @last_win(id) }
-  }
-
-  if @tables.get(id) is some(:own(_)) {
-    latest = if board.is_solved() { some(copy board.bends) } else { @last_win(id) }
-    if latest is some(win) { @own_wins[id] = win }
+  claim if @tables.get(id) is some(:own(_, win)) {
+    win == if board.is_solved() { some(board.bends) } else { old @last_win(id) }
   }
 
   edit kept = @tables.get(id) else return
   match edit kept {
-    :own(made) => {
+    :own(made, win) => {
+      win = if board.is_solved() { some(copy board.bends) } else { last_own_win(made, win) }
       made.arrangement = pieces else panic("a table of one's own has an arrangement")
       made.bends = board.bends
     }
@@ -172,9 +127,10 @@ pub fn Shelf.remember(edit self, id: Str, board: Board, pieces: Arrangement?) {
 }
 
 pub fn Shelf.remember_hint(edit self, id: Str) {
-  claim agree_except_on(id, old self, self) and identical(@own_wins, old @own_wins)
-  claim if (old @tables).get(id) is some(:shared(made, record)) {
-    @tables.get(id) == Kept.shared(made, Record { ..record, has_seen_hint: true })
+  claim agree_except_on(id, old self, self)
+  claim @tables.get(id) == match (old @tables).get(id) {
+    some(:shared(made, record)) => some(Kept.shared(made, Record { ..record, has_seen_hint: true }))
+    other => other
   }
 
   if edit @tables.get(id) is some(:shared(_, record)) { record.has_seen_hint = true }
@@ -183,19 +139,17 @@ pub fn Shelf.remember_hint(edit self, id: Str) {
 // Only a table of one's own can be renamed.
 pub fn Shelf.rename(edit self, id: Str, name: Str) {
   require name_from(name) == name
-  claim agree_except_on(id, old self, self) and identical(@own_wins, old @own_wins)
+  claim agree_except_on(id, old self, self)
   claim @tables.get(id) == match (old @tables).get(id) {
-    some(:own(made)) => some(Kept.own(Design { ..made, name }))
+    some(:own(made, win)) => some(Kept.own(Design { ..made, name }, win))
     other => other
   }
 
-  if edit @tables.get(id) is some(:own(made)) { made.name = name }
+  if edit @tables.get(id) is some(:own(made, _)) { made.name = name }
 }
 
 pub fn Shelf.delete(edit self, id: Str) {
   claim not @tables.has(id) and agree_except_on(id, old self, self)
-  claim not @own_wins.has(id)
 
   @tables.retain((other, _) => other != id)
-  @own_wins.retain((other, _) => other != id)
 }

@@ -1,4 +1,6 @@
+import json
 import ../rules/samples { peg_at }
+import ../saves/entry { Entry, with_entries }
 import ./design { low_road_at }
 
 fn resumed(shelf: Shelf, id: Str) -> Game {
@@ -6,16 +8,17 @@ fn resumed(shelf: Shelf, id: Str) -> Game {
 }
 
 fn saved_and_read(shelf: Shelf) -> Shelf {
-  entries = Map.of(
-    shelf.tables.keys(),
-    id => (copy id, json.decode<Entry>(json.encode(shelf.entry(id, 1)))),
-  )
-  Shelf {}.updated_by(entries)
+  var entries = Map<Text, Entry>()
+  for id, kept in shelf.tables {
+    entries[id] = json.decode<Entry>(json.encode(Entry.of(kept, 1)))
+  }
+
+  with_entries(Shelf {}, entries)
 }
 
 test "a table of one's own comes back as it was left, and earns no medal" {
   var shelf = Shelf {}
-  shelf.add("a", :own(low_road_at(0)))
+  shelf.add("a", :own(low_road_at(0), none))
   var play = resumed(shelf, "a")
   play.rearrange(:add(:pillar))
   play.rearrange(:set(2, :x, 60))
@@ -47,7 +50,7 @@ test "a shared table starts unbent, keeps its own medal, and isn't reset by bein
 test "deleting a table keeps the others in order, and frees its name" {
   var shelf = Shelf {}
   for id in ["a", "b", "c"] {
-    shelf.add(id, :own(Design { ..low_road_at(0), name: shelf.unused_name() }))
+    shelf.add(id, :own(Design { ..low_road_at(0), name: shelf.unused_name() }, none))
   }
 
   shelf.delete("a")
@@ -64,8 +67,8 @@ fn play_on(edit shelf: Shelf, id: Str, move: fn(edit Game)) {
 test "a new table has a win only if it's won as it stands, and a shared one never has its maker's" {
   var shelf = Shelf {}
   (kept, win) = each<(Kept, List<Int>?)>(
-    (Kept.own(low_road_at(135)), some(peg_at(135))),
-    (Kept.own(low_road_at(100)), none),
+    (Kept.own(low_road_at(135), none), some(peg_at(135))),
+    (Kept.own(low_road_at(100), none), none),
     (Kept.shared(low_road_at(135), Record {}), none),
   )
   shelf.add("a", kept)
@@ -76,7 +79,7 @@ test "a new table has a win only if it's won as it stands, and a shared one neve
 
 test "moving a piece out of a win keeps that win, and moving it into one replaces it" {
   var shelf = Shelf {}
-  shelf.add("a", :own(low_road_at(135)))
+  shelf.add("a", :own(low_road_at(135), none))
   play_on(edit shelf, "a", it => it.rearrange(:set(1, :x, 700)))
   play_on(edit shelf, "a", it => it.nudge(1, 5))
   expect shelf.last_win("a") == peg_at(135)
@@ -87,7 +90,7 @@ test "moving a piece out of a win keeps that win, and moving it into one replace
 
 test "each table's win is its own, is saved, and goes when the table does" {
   var shelf = Shelf {}
-  kept = each(Kept.own(low_road_at(0)), Kept.shared(low_road_at(135), Record {}))
+  kept = each(Kept.own(low_road_at(0), none), Kept.shared(low_road_at(135), Record {}))
   for (id, peg) in [("a", 136), ("b", 140)] {
     shelf.add(id, kept)
     play_on(edit shelf, id, it => it.nudge(1, peg))
