@@ -1,9 +1,8 @@
-// What's kept between visits. Levels go by name, so that they can be reordered.
+// What the player has done on each level. Levels go by name, so that they can be reordered.
 import json { Json }
 import ./board { Board, is_won_by }
 import ./level { Level }
 
-// From the worst to the best.
 pub type Medal = unsolved | hinted | unaided
 pub Medal is Json
 
@@ -33,11 +32,10 @@ pub fn Record.last_win(self, level: Level) -> List<Int>? {
 }
 
 pub fn Record.update(edit self, board: Board) {
-  // A medal is only earned by solving the level, and is never lost or lowered.
+  // A medal is only earned by solving the level.
   claim if not board.is_solved() { @medal == old @medal } else { @medal != :unsolved }
-  claim Int(@medal) >= Int(old @medal)
 
-  // The first win settles it, and earns a star just when the hint hasn't been seen.
+  // The first win settles it for good, and earns a star just when the hint hasn't been seen.
   claim if old @medal != :unsolved { @medal == old @medal }
   claim if old @medal == :unsolved and board.is_solved() {
     (@medal == :unaided) == not old @has_seen_hint
