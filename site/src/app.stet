@@ -9,6 +9,7 @@ import ./level_list { LevelList, Standing }
 import ./levels/catalog { levels }
 import ./my_tables { MyTables, TableButtons }
 import ./rules/level { Level }
+import ./saves/opened
 import ./session
 import ./sharing { LinkDialog }
 import ./sound
@@ -28,7 +29,7 @@ view Page() {
   <main
     class="game dark"
     class.arranging={session.is_arranging}
-    class.first-level={session.level_index == 0}
+    class.first-level={opened.current == :level(0)}
     on.keydown={if event.key == "Escape" { session.cancel() } else { commands.press(event) }}
   >
     <header>
@@ -103,9 +104,9 @@ view Masthead() {
 }
 
 view Briefing(level: Level, is_won: Bool) {
-  source = match session.level_index {
-    some(index) => "Level {index + 1}"
-    none => if session.is_own { "Mine" } else { "Shared" }
+  source = match opened.current {
+    :level(index) => "Level {index + 1}"
+    :table(_) => if session.is_own { "Mine" } else { "Shared" }
   }
 
   <section class="briefing">
@@ -118,7 +119,7 @@ view Briefing(level: Level, is_won: Bool) {
 view Story(level: Level, is_won: Bool) {
   if is_won {
     <p class="discovery"><strong>"All in! "</strong><span>{level.discovery}</span></p>
-    if session.level_index == levels.size - 1 { <Standing/> }
+    if opened.current == :level(levels.size - 1) { <Standing/> }
   } else {
     <p><span>{level.brief}</span></p>
   }

@@ -2,6 +2,8 @@
 import icons { Icon }
 import ./levels/catalog { levels }
 import ./rules/progress { Medal }
+import ./saves/opened
+import ./saves/saves
 import ./session
 
 pub table standing(medal: Medal) -> Str {
@@ -13,14 +15,14 @@ pub table standing(medal: Medal) -> Str {
 pub view LevelList(on.choose) {
   <nav class="levels" aria-label="Levels">
     for i, level in levels key i {
-      medal = session.medal(level)
+      medal = saves.progress.medal(level)
       <button
         class="plain {medal.name}"
         aria-label="Level {i + 1}: {level.name}{standing(medal)}"
-        aria-current={if i == session.level_index { "step" } else { none }}
+        aria-current={if opened.current == :level(i) { "step" } else { none }}
         data-tip="{level.name}{standing(medal)}"
         on.click={
-          session.open_level(i)
+          session.open(:level(i))
           on.choose()
         }
       >
@@ -33,8 +35,8 @@ pub view LevelList(on.choose) {
 
 // What's said after the last level.
 pub view Standing() {
-  solved = levels.count(level => session.medal(level) != :unsolved)
-  stars = levels.count(level => session.medal(level) == :unaided)
+  solved = levels.count(level => saves.progress.medal(level) != :unsolved)
+  stars = levels.count(level => saves.progress.medal(level) == :unaided)
 
   <p>
     "You've solved {solved} of {levels.size} tables, and earned {stars.with_noun("star", "stars")}."

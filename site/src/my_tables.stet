@@ -4,6 +4,8 @@ import icons { Icon }
 import widgets/dialog
 import ./commands
 import ./level_list { standing }
+import ./saves/opened
+import ./saves/saves
 import ./session
 import ./tables/design { name_from }
 import ./tables/shelf { Kept }
@@ -29,11 +31,11 @@ pub view MyTables(on.close) {
   <dialog.Dialog class="my-tables" aria-label="My tables" on.close={on.close()}>
     <h2>"My tables"</h2>
     <ul class="list" tabindex="-1">
-      for id, kept in session.tables key id {
+      for id, kept in saves.shelf.tables key id {
         <Row id={id} kept={kept}/>
       }
     </ul>
-    if session.tables.is_empty() {
+    if saves.shelf.tables.is_empty() {
       <p class="muted">"There are none yet. Open any level, and choose Make a table."</p>
     }
     <footer><button class="primary" on.click={on.close()}>"Back to the table"</button></footer>
@@ -70,7 +72,7 @@ view Row(id: Str, kept: Kept) {
         class="plain open"
         aria-label="Open {name}"
         aria-description={summary(kept)}
-        aria-current={if session.table_id == id { "true" } else { none }}
+        aria-current={if opened.current == :table(id) { "true" } else { none }}
         on.click={show_or_explain(session.open_table(id))}
       >
         <strong>{name}</strong>
@@ -124,7 +126,7 @@ view Rename(id: Str, name: Str, on.close) {
 
   fn save() {
     if name_from(@typed) is some(new_name) {
-      session.rename_table(id, new_name)
+      saves.rename_table(id, new_name)
       on.close()
     } else {
       @is_refused = true

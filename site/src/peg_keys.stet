@@ -1,6 +1,7 @@
 // The pegs as sliders, for the keyboard and for screen readers. The canvas shows which has the
 // focus.
 import ./rules/geometry { Point, point }
+import ./saves/opened
 import ./session
 import ./viewport { Viewport }
 
@@ -54,7 +55,7 @@ pub view PegKeys(screen: Viewport) {
 
 // A slider that's removed with its level gets no blur.
 task forget_focus {
-  restart on session.level_index, session.table_id
+  restart on opened.current
 
   @focused_peg = none
 }

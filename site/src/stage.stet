@@ -6,6 +6,7 @@ import ./piece_keys
 import ./rules/carry { Carry }
 import ./rules/geometry { Point }
 import ./rules/grip { Grip }
+import ./saves/opened
 import ./session
 import ./viewport { Viewport }
 
@@ -86,6 +87,6 @@ pub view Stage() {
       on.pointerup={lift(event)}
       on.pointercancel={if session.play.is_held_by(event.id) { session.cancel() }}
     ></canvas>
-    <PegKeys key={(session.level_index, session.table_id)} screen={@viewport}/>
+    <PegKeys key={opened.current} screen={@viewport}/>
   </div>
 }

@@ -12,7 +12,7 @@ pub Entry is Json { is_saved = true }
 pub type Stored = own(Design) | shared(Design, Record)
 pub Stored is Json
 
-pub fn Stored.kept(self, own_win: List<Int>?) -> Kept {
+pub fn Stored.kept(self, take own_win: List<Int>?) -> Kept {
   match self {
     :own(made) => :own(made, own_win)
     :shared(made, record) => :shared(made, record)

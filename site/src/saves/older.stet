@@ -5,8 +5,8 @@ import json { Json }
 import storage
 import ../rules/progress { Progress, Record }
 import ../tables/shelf { Shelf }
+import ./choice { Opened }
 import ./entry { Stored }
-import ./saves { Opened }
 
 pub data OlderLevels { last_opened: Text = "", records: Map<Text, Record> = Map() }
 pub OlderLevels is Json

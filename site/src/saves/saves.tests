@@ -1,3 +1,4 @@
+import json
 import test_tabs { BrowserTab, css, open_blank_tab, open_tab }
 import ../player { bend_of, my_tables, raise_first_peg, rename, saved_under, title }
 import ../tables/design { Design, low_road_at }
