@@ -7,7 +7,9 @@ import ./controls { Actions, MyWin, Tools }
 import ./help { Help }
 import ./level_list { LevelList, Standing }
 import ./levels/catalog { levels }
+import ./moves
 import ./my_tables { MyTables, TableButtons }
+import ./roll_clock  // Nothing calls it, and its task starts with the page.
 import ./rules/level { Level }
 import ./saves/opened
 import ./session
@@ -21,7 +23,7 @@ import ./tally { Tally }
 task drop_interrupted_drag {
   loop {
     await Window.wait_for(["blur", "resize"])
-    session.cancel()
+    moves.cancel()
   }
 }
 
@@ -30,7 +32,7 @@ view Page() {
     class="game dark"
     class.arranging={session.is_arranging}
     class.first-level={opened.current == :level(0)}
-    on.keydown={if event.key == "Escape" { session.cancel() } else { commands.press(event) }}
+    on.keydown={if event.key == "Escape" { moves.cancel() } else { commands.press(event) }}
   >
     <header>
       <Masthead/>

@@ -1,6 +1,7 @@
 // The panel for arranging a table: which piece is selected, its numbers, and what was refused.
 import icons { Icon }
 import widgets/menus
+import ./moves
 import ./piece_keys { focus_table }
 import ./piece_words { color_name, field_name, kind_name, piece_name, reason }
 import ./rules/arrangement { Arrangement }
@@ -15,7 +16,7 @@ const new_kinds: List<Kind> = [
 
 // The arrow keys can then move the new piece.
 fn add(kind: Kind) {
-  session.rearrange(:add(kind))
+  moves.rearrange(:add(kind))
   focus_table()
 }
 
@@ -24,7 +25,7 @@ pub view Arranger(arrangement: Arrangement, selected: Int?) {
     <div class="choices">
       <label>
         "Piece"
-        <select value={selected} on.change={session.select(value)}>
+        <select value={selected} on.change={moves.select(value)}>
           <option value="">"None"</option>
           for i in 0..arrangement.pieces.size {
             <option value="{i}">{piece_name(arrangement.pieces, i)}</option>
@@ -36,7 +37,7 @@ pub view Arranger(arrangement: Arrangement, selected: Int?) {
         aria-label="Remove"
         data-tip="Remove"
         disabled={selected is none}
-        on.click={session.remove_selected()}
+        on.click={moves.remove_selected()}
       >
         <Icon name={icons.trash_2}/>
       </button>
@@ -48,7 +49,7 @@ pub view Arranger(arrangement: Arrangement, selected: Int?) {
       </menus.Menu>
       <label>
         "Bounces"
-        <select value={arrangement.bounces} on.change={session.rearrange(:bounces(value))}>
+        <select value={arrangement.bounces} on.change={moves.rearrange(:bounces(value))}>
           for count in 1..=3 { <option value="{count}">"{count}"</option> }
         </select>
       </label>
@@ -71,13 +72,13 @@ view Numbers(index: Int, piece: Piece) {
     number = piece.get(field) else continue
     <label>
       {field_name(field, piece.kind)}
-      <input type="number" value="{number}" on.change={session.type_number(index, field, value)}/>
+      <input type="number" value="{number}" on.change={moves.type_number(index, field, value)}/>
     </label>
   }
   if piece.color() is some(color) {
     <label class="color">
       "Color"
-      <select value={color} on.change={session.rearrange(:recolor(index, value))}>
+      <select value={color} on.change={moves.rearrange(:recolor(index, value))}>
         for choice in Color.all {
           <option value={choice.name}>{color_name(choice)}</option>
         }

@@ -1,5 +1,6 @@
 // The keyboard's shortcuts. This one list feeds both the keys and the help.
 import widgets/shortcuts { Command }
+import ./moves
 import ./session
 
 pub type Shortcut = shoot | next_level | hint | reset | my_win | undo | redo | help
@@ -21,7 +22,7 @@ pub var overlay: Overlay? = none
 var listener = shortcuts.Listener()
 
 pub fn open_overlay(wanted: Overlay) {
-  session.cancel()
+  moves.cancel()
   @overlay = wanted
 }
 
@@ -31,22 +32,22 @@ const win_is_blocked = "A piece is now in the way of your winning cushion, so no
 
 pub fn return_to_win() {
   close_overlay()
-  session.return_to_win()
+  moves.return_to_win()
 
   // Only a piece can have kept the pegs from getting there.
-  if session.can_return_to_win { open_overlay(:notice(win_is_blocked)) }
+  if moves.can_return_to_win { open_overlay(:notice(win_is_blocked)) }
 }
 
 pub fn press(event: KeyEvent) {
   shortcut = @listener.press(event, all) else return
   match shortcut {
-    :shoot => session.shoot()
+    :shoot => moves.shoot()
     :next_level => session.advance()
     :hint => session.toggle_hint()
-    :reset => session.reset()
+    :reset => moves.reset()
     :my_win => return_to_win()
-    :undo => session.undo()
-    :redo => session.redo()
+    :undo => moves.undo()
+    :redo => moves.redo()
     :help => open_overlay(:help)
   }
 }

@@ -1,12 +1,13 @@
 // The buttons under the tally.
 import icons { Icon }
 import ./commands
+import ./moves
 import ./session
 import ./sharing
 
 pub view Actions() {
   <div class="actions">
-    <button disabled={session.play.is_dragging()} on.click={session.shoot()}>
+    <button disabled={session.play.is_dragging()} on.click={moves.shoot()}>
       <Icon name={icons.play}/>
       if session.play.is_won() { "Replay" } else { "Shoot" }
     </button>
@@ -26,7 +27,7 @@ pub view Actions() {
 pub view MyWin(...button) {
   <button
     class="my-win"
-    disabled={not session.can_return_to_win}
+    disabled={not moves.can_return_to_win}
     on.click={commands.return_to_win()}
     ...
   >
@@ -36,13 +37,13 @@ pub view MyWin(...button) {
 
 pub view Tools() {
   <div class="tools">
-    <button class="ghost" disabled={not session.play.can_undo()} on.click={session.undo()}>
+    <button class="ghost" disabled={not session.play.can_undo()} on.click={moves.undo()}>
       <Icon name={icons.undo_2}/>"Undo"
     </button>
-    <button class="ghost" disabled={not session.play.can_redo()} on.click={session.redo()}>
+    <button class="ghost" disabled={not session.play.can_redo()} on.click={moves.redo()}>
       <Icon name={icons.redo_2}/>"Redo"
     </button>
-    <button class="ghost" disabled={not session.play.can_reset()} on.click={session.reset()}>
+    <button class="ghost" disabled={not session.play.can_reset()} on.click={moves.reset()}>
       <Icon name={icons.rotate_ccw}/>"Reset"
     </button>
     <MyWin class="ghost"/>

@@ -6,7 +6,7 @@ import ./commands
 import ./level_list { standing }
 import ./saves/opened
 import ./saves/saves
-import ./session
+import ./table_actions
 import ./tables/design { name_from }
 import ./tables/shelf { Kept }
 
@@ -16,7 +16,7 @@ pub view TableButtons() {
       class="small"
       on.click={
         commands.close_overlay()
-        session.make_table()
+        table_actions.make_table()
       }
     >
       <Icon name={icons.plus}/>"Make a table"
@@ -56,7 +56,7 @@ action delete(id: Text, name: Text) {
     accept: "Delete",
     is_destructive: true,
   ) {
-    session.delete_table(id)
+    table_actions.delete_table(id)
   }
 }
 
@@ -73,7 +73,7 @@ view Row(id: Str, kept: Kept) {
         aria-label="Open {name}"
         aria-description={summary(kept)}
         aria-current={if opened.current == :table(id) { "true" } else { none }}
-        on.click={show_or_explain(session.open_table(id))}
+        on.click={show_or_explain(table_actions.open_table(id))}
       >
         <strong>{name}</strong>
         <small>
@@ -95,7 +95,7 @@ view Row(id: Str, kept: Kept) {
         class="ghost icon"
         aria-label="Copy {name}"
         data-tip="Copy"
-        on.click={show_or_explain(session.copy_table(id))}
+        on.click={show_or_explain(table_actions.copy_table(id))}
       >
         <Icon name={icons.copy_plus}/>
       </button>

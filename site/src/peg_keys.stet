@@ -1,5 +1,6 @@
 // The pegs as sliders, for the keyboard and for screen readers. The canvas shows which has the
 // focus.
+import ./moves
 import ./rules/geometry { Point, point }
 import ./saves/opened
 import ./session
@@ -30,7 +31,7 @@ fn nudge(peg: Int, event: KeyEvent, screen: Viewport) {
 
   // A key that's held down stops at a win, and doesn't run on past it.
   if event.repeat and session.play.is_won() { return }
-  session.nudge(peg, if is_outward { step } else { -step })
+  moves.nudge(peg, if is_outward { step } else { -step })
 }
 
 pub view PegKeys(screen: Viewport) {

@@ -1,19 +1,10 @@
-// What the page knows, and the only ways to change it.
-import page
+// The game that's being played in this tab, kept in step with its save and with other tabs.
 import ./levels/catalog { levels }
-import ./rules/board { Board }
-import ./rules/change { Change }
 import ./rules/game { Game }
-import ./rules/geometry { Point }
-import ./rules/grip { Grip }
-import ./rules/piece { Field }
-import ./rules/progress { Record }
 import ./saves/choice { Choice }
 import ./saves/opened
 import ./saves/saves
 import ./sound
-import ./tables/design { Design }
-import ./tables/link { code_for }
 import ./tables/shelf { Kept }
 
 pub var play = saved_game()
@@ -33,10 +24,6 @@ pub live is_own = @play.arrangement is not none
 pub live can_advance =
   @play.is_won() and opened.current is :level(index) and index + 1 < levels.size
 
-// It comes straight from the saves, so that tabs share it.
-live last_win = saves.last_win(opened.current)
-pub live can_return_to_win = @last_win is some(win) and @play.can_return_to(win)
-
 fn saved_game() -> Game {
   saves.resume(opened.current) else panic("a table is checked before it's opened")
 }
@@ -54,54 +41,9 @@ pub fn open(choice: Choice) {
   if not was_open { start_afresh() }
 }
 
-fn leave_table() {
+pub fn leave_table() {
   opened.go_back_to_level()
   start_afresh()
-}
-
-// Returns false if its save is damaged.
-pub fn open_table(id: Str) -> Bool {
-  if saves.shelf.resume(id) is none { return false }
-  open(:table(id))
-  true
-}
-
-// A shared table's id is its link's code, so only the same link resumes it. Returns false if it's
-// there already, and its save is damaged.
-pub fn open_shared(design: Design) -> Bool {
-  id = code_for(design) catch _ { panic("a link only gives a table that can be shared") }
-  saves.add_table(id, :shared(design, Record {}))
-  open_table(id)
-}
-
-// Copies what's open.
-pub fn make_table() {
-  cancel()
-  make_from(@kept_table?.design().original else copy @play.board.level.name, copy @play.board)
-}
-
-// Returns false if its save is damaged.
-pub fn copy_table(id: Str) -> Bool {
-  kept = copy saves.shelf.tables.get(id) else return false
-  game = kept.resume() else return false
-  make_from(kept.design().original, game.board)
-  true
-}
-
-fn make_from(original: Str, board: Board) {
-  id = page.uuid()
-  saves.add_table(id, :own(Design.of(saves.shelf.unused_name(), original, board), none))
-  open(:table(id))
-  @is_arranging = true
-}
-
-pub fn delete_table(id: Str) {
-  if opened.current == :table(id) {
-    leave_table()
-    opened.forget_last_table()
-  }
-
-  saves.delete_table(id)
 }
 
 // These two keep the next move or undo here from saving an old shape over another tab's. A level
@@ -130,10 +72,12 @@ pub fn advance() {
 
 pub fn toggle_fine() { @drags_finely = not @drags_finely }
 
+pub fn start_arranging() { @is_arranging = true }
+
 pub fn toggle_arranging() {
   if not @is_own { return }
-  cancel()
-  select(none)
+  make_move(it => it.cancel())
+  make_move(it => it.select(none))
   @is_arranging = not @is_arranging
 }
 
@@ -144,7 +88,7 @@ pub fn toggle_hint() {
 }
 
 // Every move goes through here, so that a shape is saved as soon as it's settled.
-fn make_move(move: fn(edit Game)) {
+pub fn make_move(move: fn(edit Game)) {
   before = @play.settled()
   score = @play.board.score()
   move(edit @play)
@@ -156,53 +100,5 @@ fn make_move(move: fn(edit Game)) {
   saves.remember(opened.current, @play.board, @play.arrangement)
 }
 
-// While arranging, a piece comes before a peg, and a press that misses both draws no line.
-pub fn press(pointer: Int, at: Point, reach: F64) {
-  if @is_arranging {
-    make_move(it => it.pick_up(pointer, at, reach))
-    if Grip.at(@play.board, at, reach) is none { return }
-  }
-
-  make_move(it => it.press(pointer, at, reach))
-}
-
-pub fn drag(pointer: Int, to: Point, is_fine: Bool) {
-  if @play.is_dragging() { make_move(it => it.drag(pointer, to, is_fine: is_fine)) }
-}
-
-pub fn lift(pointer: Int) { make_move(it => it.lift(pointer)) }
-pub fn cancel() { make_move(it => it.cancel()) }
-pub fn nudge(peg: Int, step: Int) { make_move(it => it.nudge(peg, step)) }
-pub fn undo() { make_move(it => it.undo()) }
-pub fn redo() { make_move(it => it.redo()) }
-pub fn reset() { make_move(it => it.reset()) }
-pub fn shoot() { make_move(it => it.shoot()) }
-pub fn select(piece: Int?) { make_move(it => it.select(piece)) }
-pub fn rearrange(change: Change) { make_move(it => it.rearrange(change)) }
-
-pub fn return_to_win() {
-  if copy @last_win is some(win) { make_move(it => it.return_to(win)) }
-}
-
-pub fn type_number(piece: Int, field: Field, typed: Str) {
-  make_move(it => it.type_number(piece, field, typed))
-}
-
-pub fn remove_selected() {
-  if @play.selected_piece is some(piece) { rearrange(:remove(piece)) }
-}
-
-task roll_balls {
-  run while @play.is_rolling()
-
-  var last_frame = await Window.next_frame()
-  loop {
-    now = await Window.next_frame()
-
-    // A hidden tab gets no frames, and shouldn't miss the show.
-    seconds = min(now - last_frame, 250.0) / 1000.0
-    if @play.phase is :rolling(so_far) { sound.play_roll(@play.board, so_far, so_far + seconds) }
-    @play.pass_time(seconds)
-    last_frame = now
-  }
-}
+// Time isn't a move, since it changes nothing that's saved.
+pub fn pass_time(seconds: F64) { @play.pass_time(seconds) }

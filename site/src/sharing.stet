@@ -5,6 +5,7 @@ import widgets/dialog
 import ./commands
 import ./my_tables { select_all, show_or_explain }
 import ./session
+import ./table_actions
 import ./tables/design { Flaw }
 import ./tables/link { code_for, design_in }
 
@@ -30,7 +31,7 @@ task open_link {
   code = router.fragment()
   if code.is_empty() { return }
   if design_in(code) is some(design) {
-    show_or_explain(session.open_shared(design))
+    show_or_explain(table_actions.open_shared(design))
   } else {
     commands.open_overlay(:notice(bad_link))
   }

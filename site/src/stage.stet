@@ -1,5 +1,6 @@
 // The canvas on which the table is drawn, and the pointer that bends it.
 import browser
+import ./moves
 import ./paint/scene { paint_scene }
 import ./peg_keys { PegKeys }
 import ./piece_keys
@@ -44,7 +45,7 @@ fn finish_typing() {
 fn lift(event: PointerEvent) {
   if session.play.held_pegs() is [peg] { peg_keys.focus_peg(peg) }
   if session.play.phase is :carrying(_) { piece_keys.focus_table() }
-  session.lift(event.id)
+  moves.lift(event.id)
 }
 
 pub view Stage() {
@@ -79,13 +80,13 @@ pub view Stage() {
       on.mount={watch_size(element)}
       on.keydown={piece_keys.press(event, @viewport)}
       on.pointerenter={if event.touch { finish_typing() }}
-      on.pointerdown={if event.button == 0 { session.press(event.id, spot(event), reach(event)) }}
+      on.pointerdown={if event.button == 0 { moves.press(event.id, spot(event), reach(event)) }}
       on.pointermove={
-        session.drag(event.id, spot(event), event.shift or session.drags_finely)
+        moves.drag(event.id, spot(event), event.shift or session.drags_finely)
         @can_grip = can_take_hold(event)
       }
       on.pointerup={lift(event)}
-      on.pointercancel={if session.play.is_held_by(event.id) { session.cancel() }}
+      on.pointercancel={if session.play.is_held_by(event.id) { moves.cancel() }}
     ></canvas>
     <PegKeys key={opened.current} screen={@viewport}/>
   </div>

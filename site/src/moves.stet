@@ -1,0 +1,48 @@
+// The moves that the pointer, the keys and the buttons can make in the open game.
+import ./rules/change { Change }
+import ./rules/geometry { Point }
+import ./rules/grip { Grip }
+import ./rules/piece { Field }
+import ./saves/opened
+import ./saves/saves
+import ./session { make_move }
+
+// It comes straight from the saves, so that tabs share it.
+live last_win = saves.last_win(opened.current)
+pub live can_return_to_win = @last_win is some(win) and session.play.can_return_to(win)
+
+// While arranging, a piece comes before a peg, and a press that misses both draws no line.
+pub fn press(pointer: Int, at: Point, reach: F64) {
+  if session.is_arranging {
+    make_move(it => it.pick_up(pointer, at, reach))
+    if Grip.at(session.play.board, at, reach) is none { return }
+  }
+
+  make_move(it => it.press(pointer, at, reach))
+}
+
+pub fn drag(pointer: Int, to: Point, is_fine: Bool) {
+  if session.play.is_dragging() { make_move(it => it.drag(pointer, to, is_fine: is_fine)) }
+}
+
+pub fn lift(pointer: Int) { make_move(it => it.lift(pointer)) }
+pub fn cancel() { make_move(it => it.cancel()) }
+pub fn nudge(peg: Int, step: Int) { make_move(it => it.nudge(peg, step)) }
+pub fn undo() { make_move(it => it.undo()) }
+pub fn redo() { make_move(it => it.redo()) }
+pub fn reset() { make_move(it => it.reset()) }
+pub fn shoot() { make_move(it => it.shoot()) }
+pub fn select(piece: Int?) { make_move(it => it.select(piece)) }
+pub fn rearrange(change: Change) { make_move(it => it.rearrange(change)) }
+
+pub fn return_to_win() {
+  if copy @last_win is some(win) { make_move(it => it.return_to(win)) }
+}
+
+pub fn type_number(piece: Int, field: Field, typed: Str) {
+  make_move(it => it.type_number(piece, field, typed))
+}
+
+pub fn remove_selected() {
+  if session.play.selected_piece is some(piece) { rearrange(:remove(piece)) }
+}
