@@ -3,12 +3,14 @@ import widgets/dialog
 import widgets/tooltips
 import ./arranger { Arranger }
 import ./commands
-import ./controls { Actions, MyWin, Tools }
+import ./controls { Actions, Tools }
 import ./help { Help }
 import ./level_list { LevelList, Standing }
 import ./levels/catalog { levels }
 import ./moves
 import ./my_tables { MyTables, TableButtons }
+import ./my_win { MyWin }
+import ./overlays { BackToTable }
 import ./roll_clock  // Nothing calls it, and its task starts with the page.
 import ./rules/level { Level }
 import ./saves/opened
@@ -43,7 +45,7 @@ view Page() {
     <button
       class="ghost more-button"
       aria-haspopup="dialog"
-      on.click={commands.open_overlay(:more)}
+      on.click={overlays.open(:more)}
     >
       <Icon name={icons.menu}/>"More"
     </button>
@@ -56,28 +58,26 @@ view Page() {
       <Actions/>
       <Tools/>
     </section>
-    if commands.overlay is some(shown) {
-      <Overlay shown={shown} on.close={commands.close_overlay()}/>
-    }
+    if overlays.shown is some(shown) { <Overlay shown={shown}/> }
     <dialog.ConfirmDialog/>
     <tooltips.Tooltips/>
   </main>
 }
 
-view Overlay(shown: commands.Overlay, on.close) {
+view Overlay(shown: overlays.Overlay) {
   match shown {
-    :help => <Help on.close={on.close()}/>
-    :more => <More on.close={on.close()}/>
-    :tables => <MyTables on.close={on.close()}/>
-    :link(address) => <LinkDialog address={address} on.close={on.close()}/>
-    :notice(words) => <Notice words={words} on.close={on.close()}/>
+    :help => <Help/>
+    :more => <More/>
+    :tables => <MyTables/>
+    :link(address) => <LinkDialog address={address}/>
+    :notice(words) => <Notice words={words}/>
   }
 }
 
-view Notice(words: Str, on.close) {
-  <dialog.Dialog class="notice" aria-labelledby="notice" on.close={on.close()}>
+view Notice(words: Str) {
+  <dialog.Dialog class="notice" aria-labelledby="notice" on.close={overlays.close()}>
     <p id="notice">{words}</p>
-    <footer><button class="primary" on.click={on.close()}>"Back to the table"</button></footer>
+    <footer><BackToTable/></footer>
   </dialog.Dialog>
 }
 
@@ -98,7 +98,7 @@ view Masthead() {
       class="ghost icon"
       aria-label="How to play"
       data-tip="How to play"
-      on.click={commands.open_overlay(:help)}
+      on.click={overlays.open(:help)}
     >
       <Icon name={icons.circle_question_mark}/>
     </button>
@@ -128,18 +128,18 @@ view Story(level: Level, is_won: Bool) {
 }
 
 // What a phone has no room for beside the table.
-view More(on.close) {
+view More() {
   level = session.play.board.level
 
-  <dialog.Dialog class="more" aria-label="Levels and words" on.close={on.close()}>
+  <dialog.Dialog class="more" aria-label="Levels and words" on.close={overlays.close()}>
     <Masthead/>
-    <LevelList on.choose={on.close()}/>
+    <LevelList on.choose={overlays.close()}/>
     <TableButtons/>
     <h2>{session.name}</h2>
     <Story level={level} is_won={session.play.is_won()}/>
     <footer>
       <MyWin/>
-      <button class="primary" on.click={on.close()}>"Back to the table"</button>
+      <BackToTable/>
     </footer>
   </dialog.Dialog>
 }

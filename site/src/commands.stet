@@ -1,6 +1,8 @@
 // The keyboard's shortcuts. This one list feeds both the keys and the help.
 import widgets/shortcuts { Command }
 import ./moves
+import ./my_win { return_to_win }
+import ./overlays
 import ./session
 
 pub type Shortcut = shoot | next_level | hint | reset | my_win | undo | redo | help
@@ -16,27 +18,7 @@ pub const all: List<Command<Shortcut>> = [
   Command { id: Shortcut.help, label: "This help", keys: "?" },
 ]
 
-pub type Overlay = help | more | tables | notice(Text) | link(Text)
-
-pub var overlay: Overlay? = none
 var listener = shortcuts.Listener()
-
-pub fn open_overlay(wanted: Overlay) {
-  moves.cancel()
-  @overlay = wanted
-}
-
-pub fn close_overlay() { @overlay = none }
-
-const win_is_blocked = "A piece is now in the way of your winning cushion, so no peg has moved. It's ringed in red. Move or remove it, and try My win again."
-
-pub fn return_to_win() {
-  close_overlay()
-  moves.return_to_win()
-
-  // Only a piece can have kept the pegs from getting there.
-  if moves.can_return_to_win { open_overlay(:notice(win_is_blocked)) }
-}
 
 pub fn press(event: KeyEvent) {
   shortcut = @listener.press(event, all) else return
@@ -48,6 +30,6 @@ pub fn press(event: KeyEvent) {
     :my_win => return_to_win()
     :undo => moves.undo()
     :redo => moves.redo()
-    :help => open_overlay(:help)
+    :help => overlays.open(:help)
   }
 }

@@ -1,7 +1,7 @@
 // The buttons under the tally.
 import icons { Icon }
-import ./commands
 import ./moves
+import ./my_win { MyWin }
 import ./session
 import ./sharing
 
@@ -22,17 +22,6 @@ pub view Actions() {
       </button>
     }
   </div>
-}
-
-pub view MyWin(...button) {
-  <button
-    class="my-win"
-    disabled={not moves.can_return_to_win}
-    on.click={commands.return_to_win()}
-    ...
-  >
-    <Icon name={icons.trophy}/>"My win"
-  </button>
 }
 
 pub view Tools() {

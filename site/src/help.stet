@@ -2,9 +2,10 @@
 import widgets/dialog
 import widgets/shortcuts
 import ./commands
+import ./overlays { BackToTable }
 
-pub view Help(on.close) {
-  <dialog.Dialog class="help" aria-label="How to play" on.close={on.close()}>
+pub view Help() {
+  <dialog.Dialog class="help" aria-label="How to play" on.close={overlays.close()}>
     <h2 tabindex="-1" autofocus>"How to play"</h2>
     <p>"You can't aim the shots. Bend the table until every one of them scores."</p>
     <div class="columns">
@@ -38,6 +39,6 @@ pub view Help(on.close) {
         <shortcuts.Sheet commands={commands.all}/>
       </div>
     </div>
-    <footer><button class="primary" on.click={on.close()}>"Back to the table"</button></footer>
+    <footer><BackToTable/></footer>
   </dialog.Dialog>
 }

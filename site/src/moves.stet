@@ -3,13 +3,7 @@ import ./rules/change { Change }
 import ./rules/geometry { Point }
 import ./rules/grip { Grip }
 import ./rules/piece { Field }
-import ./saves/opened
-import ./saves/saves
 import ./session { make_move }
-
-// It comes straight from the saves, so that tabs share it.
-live last_win = saves.last_win(opened.current)
-pub live can_return_to_win = @last_win is some(win) and session.play.can_return_to(win)
 
 // While arranging, a piece comes before a peg, and a press that misses both draws no line.
 pub fn press(pointer: Int, at: Point, reach: F64) {
@@ -34,10 +28,6 @@ pub fn reset() { make_move(it => it.reset()) }
 pub fn shoot() { make_move(it => it.shoot()) }
 pub fn select(piece: Int?) { make_move(it => it.select(piece)) }
 pub fn rearrange(change: Change) { make_move(it => it.rearrange(change)) }
-
-pub fn return_to_win() {
-  if copy @last_win is some(win) { make_move(it => it.return_to(win)) }
-}
 
 pub fn type_number(piece: Int, field: Field, typed: Str) {
   make_move(it => it.type_number(piece, field, typed))

@@ -2,8 +2,8 @@
 import browser
 import icons { Icon }
 import widgets/dialog
-import ./commands
 import ./level_list { standing }
+import ./overlays { BackToTable, select_all }
 import ./saves/opened
 import ./saves/saves
 import ./table_actions
@@ -12,23 +12,17 @@ import ./tables/shelf { Kept }
 
 pub view TableButtons() {
   <div class="table-buttons">
-    <button
-      class="small"
-      on.click={
-        commands.close_overlay()
-        table_actions.make_table()
-      }
-    >
+    <button class="small" on.click={table_actions.make_table()}>
       <Icon name={icons.plus}/>"Make a table"
     </button>
-    <button class="small" aria-haspopup="dialog" on.click={commands.open_overlay(:tables)}>
+    <button class="small" aria-haspopup="dialog" on.click={overlays.open(:tables)}>
       <Icon name={icons.library}/>"My tables"
     </button>
   </div>
 }
 
-pub view MyTables(on.close) {
-  <dialog.Dialog class="my-tables" aria-label="My tables" on.close={on.close()}>
+pub view MyTables() {
+  <dialog.Dialog class="my-tables" aria-label="My tables" on.close={overlays.close()}>
     <h2>"My tables"</h2>
     <ul class="list" tabindex="-1">
       for id, kept in saves.shelf.tables key id {
@@ -38,13 +32,8 @@ pub view MyTables(on.close) {
     if saves.shelf.tables.is_empty() {
       <p class="muted">"There are none yet. Open any level, and choose Make a table."</p>
     }
-    <footer><button class="primary" on.click={on.close()}>"Back to the table"</button></footer>
+    <footer><BackToTable/></footer>
   </dialog.Dialog>
-}
-
-pub fn show_or_explain(has_opened: Bool) {
-  if has_opened { return commands.close_overlay() }
-  commands.open_overlay(:notice("That table's save is damaged, so it can only be deleted."))
 }
 
 action delete(id: Text, name: Text) {
@@ -73,7 +62,7 @@ view Row(id: Str, kept: Kept) {
         aria-label="Open {name}"
         aria-description={summary(kept)}
         aria-current={if opened.current == :table(id) { "true" } else { none }}
-        on.click={show_or_explain(table_actions.open_table(id))}
+        on.click={table_actions.open_table(id)}
       >
         <strong>{name}</strong>
         <small>
@@ -95,7 +84,7 @@ view Row(id: Str, kept: Kept) {
         class="ghost icon"
         aria-label="Copy {name}"
         data-tip="Copy"
-        on.click={show_or_explain(table_actions.copy_table(id))}
+        on.click={table_actions.copy_table(id)}
       >
         <Icon name={icons.copy_plus}/>
       </button>
@@ -117,8 +106,6 @@ fn summary(kept: Kept) -> Text {
     :shared(_, record) => "Shared{standing(record.medal)}"
   }
 }
-
-pub fn select_all(field: HTMLInputElement) { field.select() }
 
 view Rename(id: Str, name: Str, on.close) {
   var typed: Text = name

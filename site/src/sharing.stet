@@ -2,8 +2,7 @@
 import browser
 import router
 import widgets/dialog
-import ./commands
-import ./my_tables { select_all, show_or_explain }
+import ./overlays { BackToTable, select_all }
 import ./session
 import ./table_actions
 import ./tables/design { Flaw }
@@ -19,8 +18,8 @@ const bad_link = "That link can't be opened. It's cut short, or doesn't hold a t
 
 pub fn share() {
   some(:own(made, _)) = session.kept_table else return
-  code = code_for(made) catch flaw { return commands.open_overlay(:notice(why_not(flaw))) }
-  commands.open_overlay(:link("{window.origin}{page_path()}#{code}"))
+  code = code_for(made) catch flaw { return overlays.open(:notice(why_not(flaw))) }
+  overlays.open(:link("{window.origin}{page_path()}#{code}"))
 }
 
 fn page_path() -> Text { router.url.cut('#').0.cut('?').0 }
@@ -31,16 +30,16 @@ task open_link {
   code = router.fragment()
   if code.is_empty() { return }
   if design_in(code) is some(design) {
-    show_or_explain(table_actions.open_shared(design))
+    table_actions.open_shared(design)
   } else {
-    commands.open_overlay(:notice(bad_link))
+    overlays.open(:notice(bad_link))
   }
 
   // Otherwise a reload would open the link again, even after its table had been left or deleted.
   router.replace(Href.on_this_site(page_path()) else "#")
 }
 
-pub view LinkDialog(address: Str, on.close) {
+pub view LinkDialog(address: Str) {
   var outcome = ""
 
   task copy_link {
@@ -48,13 +47,13 @@ pub view LinkDialog(address: Str, on.close) {
     @outcome = if is_copied { "The link has been copied." } else { "Copy the link from here." }
   }
 
-  <dialog.Dialog aria-label="Share this table" on.close={on.close()}>
+  <dialog.Dialog aria-label="Share this table" on.close={overlays.close()}>
     <h2>"Share this table"</h2>
     <label>
       "Link"
       <input readonly autofocus value={address} on.mount={select_all(element)}/>
     </label>
     <p role="status">"{@outcome} Later changes to your table won't alter it."</p>
-    <footer><button class="primary" on.click={on.close()}>"Back to the table"</button></footer>
+    <footer><BackToTable/></footer>
   </dialog.Dialog>
 }

@@ -1,6 +1,7 @@
 // Making, opening, copying and deleting the tables of My tables.
 import page
 import ./moves
+import ./overlays
 import ./rules/board { Board }
 import ./rules/progress { Record }
 import ./saves/opened
@@ -9,16 +10,16 @@ import ./session
 import ./tables/design { Design }
 import ./tables/link { code_for }
 
-// Returns false if its save is damaged.
-pub fn open_table(id: Str) -> Bool {
-  if saves.shelf.resume(id) is none { return false }
+const damaged_save = "That table's save is damaged, so it can only be deleted."
+
+pub fn open_table(id: Str) {
+  if saves.shelf.resume(id) is none { return overlays.open(:notice(damaged_save)) }
   session.open(:table(id))
-  true
+  overlays.close()
 }
 
-// A shared table's id is its link's code, so only the same link resumes it. Returns false if it's
-// there already, and its save is damaged.
-pub fn open_shared(design: Design) -> Bool {
+// A shared table's id is its link's code, so only the same link resumes it.
+pub fn open_shared(design: Design) {
   id = code_for(design) catch _ { panic("a link only gives a table that can be shared") }
   saves.add_table(id, :shared(design, Record {}))
   open_table(id)
@@ -33,12 +34,12 @@ pub fn make_table() {
   )
 }
 
-// Returns false if its save is damaged.
-pub fn copy_table(id: Str) -> Bool {
-  kept = copy saves.shelf.tables.get(id) else return false
-  game = kept.resume() else return false
-  make_from(kept.design().original, game.board)
-  true
+pub fn copy_table(id: Str) {
+  if copy saves.shelf.tables.get(id) is some(kept) and kept.resume() is some(game) {
+    make_from(kept.design().original, game.board)
+  } else {
+    overlays.open(:notice(damaged_save))
+  }
 }
 
 fn make_from(original: Str, board: Board) {
@@ -46,6 +47,7 @@ fn make_from(original: Str, board: Board) {
   saves.add_table(id, :own(Design.of(saves.shelf.unused_name(), original, board), none))
   session.open(:table(id))
   session.start_arranging()
+  overlays.close()
 }
 
 pub fn delete_table(id: Str) {

@@ -101,7 +101,7 @@ test "a pillar in a win's way is named, and nothing moves until it's gone" {
   game.rearrange(:set(added, :y, 120))
   game.rearrange(:set(added, :x, 500))
   before = game.settled()
-  game.return_to(peg_at(135))
+  expect game.return_to(peg_at(135))?.center == point(500, 120)
   expect game.settled() == before and game.obstacle?.center == point(500, 120)
 
   // The refusal was no step, so this takes back the pillar's last move.

@@ -264,8 +264,8 @@ pub fn Game.reset(edit self) {
 }
 
 // Puts the pegs back as they were in an earlier win. If a piece has since been put in that
-// cushion's way, it moves none of them, and names the piece as the obstacle.
-pub fn Game.return_to(edit self, win: [Int]) {
+// cushion's way, it moves none of them, and returns that piece, which becomes the obstacle.
+pub fn Game.return_to(edit self, win: [Int]) -> ignorable Disc? {
   // It never moves a piece, and never releases the balls.
   claim @arrangement == old @arrangement and identical(@board.level, old @board.level)
   claim if @is_rolling() { identical(@phase, old @phase) }
@@ -277,11 +277,15 @@ pub fn Game.return_to(edit self, win: [Int]) {
     identical(@board, old @board) and identical(@history, old @history)
   }
 
-  if not @can_return_to(win) { return }
+  // A piece is blamed just when it's all that keeps the pegs from going back.
+  claim (result is not none) == (old @can_return_to(win) and not @board.level.allows(win))
+
+  if not @can_return_to(win) { return none }
   @obstacle = @board.level.obstruction(win)
-  if @obstacle is not none { return }
+  if @obstacle is not none { return @obstacle }
   @history.record(@settled())
   @restore_bends(win)
+  none
 }
 
 pub fn Game.undo(edit self) {
