@@ -20,6 +20,12 @@ fn add(kind: Kind) {
   focus_table()
 }
 
+fn type_number(piece: Int, field: Field, typed: Str) {
+  number = typed.to_int() else return moves.refuse(:not_whole)
+  small = i32.of(number) else return moves.refuse(:too_large)
+  moves.rearrange(:set(piece, field, small))
+}
+
 pub view Arranger(arrangement: Arrangement, selected: Int?) {
   <section class="arranger" aria-label="Pieces">
     <div class="choices">
@@ -72,7 +78,7 @@ view Numbers(index: Int, piece: Piece) {
     number = piece.get(field) else continue
     <label>
       {field_name(field, piece.kind)}
-      <input type="number" value="{number}" on.change={moves.type_number(index, field, value)}/>
+      <input type="number" value="{number}" on.change={type_number(index, field, value)}/>
     </label>
   }
   if piece.color() is some(color) {

@@ -1,8 +1,8 @@
 // The moves that the pointer, the keys and the buttons can make in the open game.
+import ./rules/arrangement { Refusal }
 import ./rules/change { Change }
 import ./rules/geometry { Point }
 import ./rules/grip { Grip }
-import ./rules/piece { Field }
 import ./session { make_move }
 
 // While arranging, a piece comes before a peg, and a press that misses both draws no line.
@@ -28,10 +28,7 @@ pub fn reset() { make_move(it => it.reset()) }
 pub fn shoot() { make_move(it => it.shoot()) }
 pub fn select(piece: Int?) { make_move(it => it.select(piece)) }
 pub fn rearrange(change: Change) { make_move(it => it.rearrange(change)) }
-
-pub fn type_number(piece: Int, field: Field, typed: Str) {
-  make_move(it => it.type_number(piece, field, typed))
-}
+pub fn refuse(refusal: Refusal) { make_move(it => it.refuse(refusal)) }
 
 pub fn remove_selected() {
   if session.play.selected_piece is some(piece) { rearrange(:remove(piece)) }

@@ -1,8 +1,8 @@
 // One drag of a piece, and the place that it asks for.
 import ./arrangement { Arrangement }
 import ./geometry { Point, distance }
-import ./gesture { pull_between }
 import ./piece { Piece }
+import ./pull { pull_between }
 
 pub type Carry {
   pub readonly pointer: Int,

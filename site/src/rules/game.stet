@@ -4,15 +4,14 @@ import ./arrangement { Arrangement, Refusal }
 import ./board { Board }
 import ./carry { Carry }
 import ./change { Change }
+import ./cushion_drag { CushionDrag }
 import ./geometry { Disc, Point }
-import ./gesture { Gesture }
 import ./level { Level }
-import ./piece { Field }
 import ./roll
 
-// The balls never roll while the cushion or a piece is held, so their paths can't change under
-// them.
-pub type Phase = resting | bending(Gesture) | carrying(Carry) | rolling(seconds: F64)
+// A drag is either bending the cushion or carrying a piece. The balls never roll during one, so
+// their paths can't change under them.
+pub type Phase = resting | bending(CushionDrag) | carrying(Carry) | rolling(seconds: F64)
 
 // All that a move can change, and so what's saved and what undo brings back.
 pub data Setup { arrangement: Arrangement?, bends: List<Int> }
@@ -31,7 +30,7 @@ pub type Game {
   // A run of nudges to one peg is one step to undo. A win ends the run, so undo can't skip it.
   last_nudged: Int? = none,
 }
-  // A gesture can always be taken back.
+  // A drag can always be taken back.
   claim if @phase is :bending(held) { @board.level.allows(held.before) }
   claim if @phase is :carrying(_) { @arrangement is not none }
   // Only a table of the player's own ever changes, and even that keeps its rails, pegs and tracks.
@@ -55,7 +54,7 @@ pub type Game {
       identical(@board, old @board) or (@board.is_solved() and @phase == :rolling(0.0))
     }
   }
-  // Nothing is ever settled, and so saved, in the middle of a gesture.
+  // Nothing is ever settled, and so saved, in the middle of a drag.
   claim every method {
     if @is_dragging() { @settled() == old @settled() }
   }
@@ -92,17 +91,14 @@ pub fn Game.can_return_to(self, win: [Int]) -> Bool {
   @board.bends != win and not @is_dragging() and @board.level.is_on_tracks(win)
 }
 
-// The cushion's shape, leaving out a gesture that may yet be canceled.
+// The cushion's shape, leaving out a drag that may yet be canceled.
 pub fn Game.settled_bends(self) -> List<Int> {
   if @phase is :bending(held) { held.before } else { @board.bends }
 }
 
 pub fn Game.settled(self) -> Setup {
-  if @phase is :carrying(held) {
-    return Setup { arrangement: held.before, bends: @board.bends }
-  }
-
-  @setup_with(@settled_bends())
+  arrangement = if @phase is :carrying(held) { some(copy held.before) } else { copy @arrangement }
+  Setup { arrangement, bends: @settled_bends() }
 }
 
 pub fn Game.held_pegs(self) -> List<Int> {
@@ -112,7 +108,7 @@ pub fn Game.held_pegs(self) -> List<Int> {
 // While one pointer is down, any other is ignored.
 pub fn Game.press(edit self, pointer: Int, at: Point, reach: F64) {
   if @is_dragging() { return }
-  @phase = :bending(Gesture(@board, pointer, at, reach))
+  @phase = :bending(CushionDrag(@board, pointer, at, reach))
   @refusal = none
 }
 
@@ -126,13 +122,20 @@ pub fn Game.pick_up(edit self, pointer: Int, at: Point, reach: F64) {
 }
 
 pub fn Game.drag(edit self, pointer: Int, to: Point, is_fine: Bool = false) {
-  if edit @phase is :carrying(held) and held.pointer == pointer {
+  if not @is_held_by(pointer) { return }
+  if @is_bending() { @drag_cushion(to, is_fine) } else { @drag_piece(to, is_fine) }
+}
+
+fn Game.drag_piece(edit self, to: Point, is_fine: Bool) {
+  if edit @phase is :carrying(held) {
     held.move_to(to, is_fine)
     wanted = held.wanted()
-    return @propose(wanted)
+    @propose(wanted)
   }
+}
 
-  if edit @phase is :bending(held) and held.pointer == pointer {
+fn Game.drag_cushion(edit self, to: Point, is_fine: Bool) {
+  if edit @phase is :bending(held) {
     held.move_to(to, is_fine)
     wanted = held.wanted(@board.level)
 
@@ -153,26 +156,32 @@ pub fn Game.lift(edit self, pointer: Int) {
     @phase == if old @is_bending() and @board.is_solved() { :rolling(0.0) } else { :resting }
   }
 
-  if not @is_held_by(pointer) { return }
-  if copy @phase is :carrying(carried) {
-    @phase = :resting
-    if @arrangement != carried.before { @finish_change(carried.before) }
+  match copy @phase {
+    :bending(held) if held.pointer == pointer => @let_go_of_cushion(held.before)
+    :carrying(held) if held.pointer == pointer => @put_piece_down(held.before)
+    else => {}
   }
+}
 
-  :bending(held) = copy @phase else return
+fn Game.let_go_of_cushion(edit self, before: [Int]) {
   @release_if_solved()
   @obstacle = none
-  if held.before == @board.bends { return }
-  @history.record(@setup_with(held.before))
+  if before == @board.bends { return }
+  @history.record(Setup { arrangement: @arrangement, bends: before })
   @last_nudged = none
 }
 
-// Puts the cushion or the piece back as it was before the gesture.
+fn Game.put_piece_down(edit self, before: Arrangement) {
+  @phase = :resting
+  if @arrangement != before { @record_rearranging(before) }
+}
+
+// Puts the cushion or the piece back as it was before the drag.
 pub fn Game.cancel(edit self) {
   claim if old @is_dragging() { @rests_at(old @settled_bends()) } else { identical(self, old self) }
   claim @settled() == old @settled()
 
-  if @phase is :bending(held) { @restore_bends(copy held.before) }
+  if @phase is :bending(held) { @put_pegs_at(copy held.before) }
   if @phase is :carrying(_) { @restore(@settled()) }
 }
 
@@ -188,7 +197,10 @@ pub fn Game.nudge(edit self, peg: Int, step: Int) {
   @obstacle = @board.bend_toward(wanted)
   @refusal = none
   if before == @board.bends { return }
-  if @last_nudged != peg { @history.record(@setup_with(before)) }
+  if @last_nudged != peg {
+    @history.record(Setup { arrangement: @arrangement, bends: before })
+  }
+
   @last_nudged = if @board.is_solved() { none } else { peg }
   @release_if_solved()
 }
@@ -213,25 +225,16 @@ pub fn Game.rearrange(edit self, change: Change) {
 
   before = copy @arrangement else return
   if @is_dragging() { return }
-  wanted = change.applied_to(before, @board) catch refusal {
-    @refusal = refusal
-    return
-  }
+  wanted = change.applied_to(before, @board) catch refusal { return @refuse(refusal) }
 
   @propose(wanted)
   if @arrangement == before { return }
   if change is :add(_) { @selected_piece = before.pieces.size }
   if change is :remove(_) { @selected_piece = none }
-  @finish_change(before)
+  @record_rearranging(before)
 }
 
-pub fn Game.type_number(edit self, piece: Int, field: Field, typed: Str) {
-  match typed.to_int() {
-    some(number) if i32.of(number) is some(small) => @rearrange(:set(piece, field, small))
-    some(_) => @refusal = :too_large
-    none => @refusal = :not_whole
-  }
-}
+pub fn Game.refuse(edit self, refusal: Refusal) { @refusal = refusal }
 
 // Takes these pieces if they keep the rules, and otherwise notes why not.
 fn Game.propose(edit self, wanted: Arrangement) {
@@ -242,10 +245,11 @@ fn Game.propose(edit self, wanted: Arrangement) {
   @refusal = wanted.refusal(@board.level, @board.bends)
   if @refusal is not none or @arrangement == wanted { return }
   if @is_rolling() { @phase = :resting }
-  @set_up(wanted, copy @board.bends)
+  @rebuild_board(wanted, copy @board.bends)
 }
 
-fn Game.finish_change(edit self, take before: Arrangement) {
+// Makes it one step to undo.
+fn Game.record_rearranging(edit self, take before: Arrangement) {
   @phase = :resting
   @obstacle = none
   @last_nudged = none
@@ -260,7 +264,7 @@ pub fn Game.reset(edit self) {
 
   if not @can_reset() { return }
   @history.record(@settled())
-  @restore_bends(@board.level.unbent())
+  @put_pegs_at(@board.level.unbent())
 }
 
 // Puts the pegs back as they were in an earlier win. If a piece has since been put in that
@@ -284,7 +288,7 @@ pub fn Game.return_to(edit self, win: [Int]) -> ignorable Disc? {
   @obstacle = @board.level.obstruction(win)
   if @obstacle is not none { return @obstacle }
   @history.record(@settled())
-  @restore_bends(win)
+  @put_pegs_at(win)
   none
 }
 
@@ -341,9 +345,8 @@ fn Game.release_if_solved(edit self) {
   @phase = if @board.is_solved() { :rolling(0.0) } else { :resting }
 }
 
-fn Game.setup_with(self, bends: [Int]) -> Setup { Setup { arrangement: @arrangement, bends } }
-
-fn Game.set_up(edit self, pieces: Arrangement, bends: [Int]) {
+// The pieces must have been checked against this shape.
+fn Game.rebuild_board(edit self, pieces: Arrangement, bends: [Int]) {
   proved require @arrangement is not none and @phase is :resting | :carrying(_)
   proved require @phase is :resting or bends == @board.bends
 
@@ -351,18 +354,20 @@ fn Game.set_up(edit self, pieces: Arrangement, bends: [Int]) {
   @arrangement = pieces
 }
 
+// Brings back both the pieces and the pegs.
 fn Game.restore(edit self, setup: Setup) {
   if @arrangement is some(now) and setup.arrangement is some(pieces) {
     // Its position may now be another piece's.
     if pieces.pieces.size != now.pieces.size { @selected_piece = none }
     @phase = :resting
-    @set_up(pieces, setup.bends)
+    @rebuild_board(pieces, setup.bends)
   }
 
-  @restore_bends(setup.bends)
+  @put_pegs_at(setup.bends)
 }
 
-fn Game.restore_bends(edit self, bends: [Int]) {
+// Moves no piece, and ends whatever was under way: a drag, a roll or a run of nudges.
+fn Game.put_pegs_at(edit self, bends: [Int]) {
   @phase = :resting
   @refusal = none
   @last_nudged = none
