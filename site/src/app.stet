@@ -42,11 +42,7 @@ view Page() {
       <TableButtons/>
     </header>
     <Briefing level={session.play.board.level} is_won={session.play.is_won()}/>
-    <button
-      class="ghost more-button"
-      aria-haspopup="dialog"
-      on.click={overlays.open(:more)}
-    >
+    <button class="ghost more-button" aria-haspopup="dialog" on.click={overlays.open(:more)}>
       <Icon name={icons.menu}/>"More"
     </button>
     if session.is_arranging and session.play.arrangement is some(arrangement) {

@@ -1,14 +1,11 @@
 // A game on a table of the player's own.
 import random
-import ../levels/catalog { levels }
-import ../levels/one_bounce { first_bend }
-import ./arrangement { Refusal }
-import ./change { Change }
-import ./game { Game, Setup }
-import ./geometry { point }
-import ./random_tables { random_change }
-import ./samples { low_road, peg_at, placed, solved }
-import ./shot { Outcome }
+import ../../levels/catalog { levels }
+import ../../levels/one_bounce { first_bend }
+import ../geometry { point }
+import ../random_tables { random_change }
+import ../samples { low_road, peg_at, placed, solved }
+import ../shot { Outcome }
 
 const fan = 0
 const pocket = 1
@@ -119,7 +116,7 @@ fn carrying_pocket() -> Game {
   game
 }
 
-fn pocket_spot(game: Game) -> geometry.Point { game.board.level.pockets[0].disc.center }
+fn pocket_spot(game: Game) -> Point { game.board.level.pockets[0].disc.center }
 
 test "a dragged piece stays at its last allowed spot, and its whole drag is one step" {
   var game = carrying_pocket()
@@ -187,8 +184,8 @@ test "changes and bends share one history, in which each is one step" (seed: u32
   set_time_limit(5m)
   level = levels[Int(seed) % levels.size]
   var rng = random.new(seed)
-  var game = Game.own(level, arrangement.Arrangement.of(level), level.answer())
-    else panic("a level keeps the rules")
+  var game =
+    Game.own(level, Arrangement.of(level), level.answer()) else panic("a level keeps the rules")
   var setups: List<Setup> = [game.settled()], current = 0
   for _ in 0..20 {
     choice = rng.below(8)
