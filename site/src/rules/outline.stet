@@ -5,12 +5,6 @@ import ./geometry { Point, Polygon, Ray, point }
 // Each round at least halves the error in the spline's velocities.
 const smoothing_rounds = 40
 
-// How far off the table a ray may be, and still count as on it. That's far more than any rounding.
-const hair = 1e-8
-
-// How much of a run may go unchecked. Deep in a sharp corner, there's no room for a ray beside it.
-const slack = 0.01
-
 pub data Node { at: Point, is_corner: Bool = false }
 
 // Curve i runs from node i to the next.
@@ -99,33 +93,6 @@ spec fn lists_all(contacts: [Contact], ray: Ray, curve: Curve, exits: [F64]) -> 
       any contact in contacts { contact.travel == ray.travel_to(curve.at(t)) }
     }
   }
-}
-
-// Whether a ray that starts by the cushion is on the table all the way to its `contact`. One that
-// runs along the cushion may be a hair outside, so it will do if a ray beside it gets as far.
-pub fn Outline.holds(self, ray: Ray) -> Bool {
-  claim if result and @contact(ray) returns found { found is not none }
-
-  if @is_around(ray) { return true }
-  found = @contact(ray) else return false
-  if found.travel < slack { return true }
-  right = point(-ray.direction.y, ray.direction.x)
-  [-1.0, 0.0, 1.0].any(side => {
-    beside = Ray { ..ray, from: ray.at(hair) + right * (side * hair) }
-    @is_around(beside) and @contact(beside) is some(next) and next.travel > found.travel - slack
-  })
-}
-
-// A ray that starts on the table leaves it once more than it comes on. This counts the very
-// crossings that `contact` chooses from, so the two agree even where rounding decides.
-fn Outline.is_around(self, ray: Ray) -> Bool {
-  exits = @curves.sum(curve => count_ahead(curve, curve.exits(ray), ray))
-  entries = @curves.sum(curve => count_ahead(curve, curve.entries(ray), ray))
-  exits > entries
-}
-
-fn count_ahead(curve: Curve, crossings: [F64], ray: Ray) -> Int {
-  crossings.count(t => ray.travel_to(curve.at(t)) > 0.0)
 }
 
 // A close likeness, for measuring the room round obstacles. Balls never bounce off it.

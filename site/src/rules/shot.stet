@@ -1,13 +1,10 @@
 // The path of one ball, and whether it scores. No other ball is passed in, so none can affect it.
 import json { Json }
+import ./corner_rule { next_search_start, share_of_run, stays_on_cloth }
 import ./geometry { Disc, Point, Ray, reflect }
 import ./outline { Contact, Outline }
 
 pub const ball_radius = 7.0
-
-// After a bounce, the next cushion is looked for from a hair short of this one, so that a ball that
-// went exactly into a corner meets its other side.
-const nearly_all = 1.0 - 1e-9
 
 pub type Color = amber | blue
 pub Color is Json
@@ -44,17 +41,17 @@ pub spec fn is_potted(shot: Shot, bounces: u8) -> Bool {
     and pocket.color == shot.color
 }
 
-// Where the cushion is looked for from, after these legs: the cue, or a hair short of the bounce.
-spec fn lookout_after(cue: Point, legs: [Leg]) -> Point {
+// Where the search for the cushion starts after these legs: the cue, or just short of the bounce.
+spec fn search_start_after(cue: Point, legs: [Leg]) -> Point {
   last = legs.last() else return cue
-  lookout_after(cue, legs[..legs.size - 1]) + last.ray.direction * (last.length * nearly_all)
+  search_start_after(cue, legs[..legs.size - 1]) + last.ray.direction * (last.length * share_of_run)
 }
 
 // A bounce at the end of these legs would keep the ball on the cloth, as far as the next cushion.
 spec fn can_bounce(table: Table, cue: Point, legs: [Leg]) -> Bool {
   last = legs.last() else return false
-  last.stop is :cushion(tangent) and table.outline.holds(Ray {
-    from: lookout_after(cue, legs),
+  last.stop is :cushion(tangent) and stays_on_cloth(table.outline, Ray {
+    from: search_start_after(cue, legs),
     direction: reflect(last.ray.direction, tangent),
   })
 }
@@ -84,8 +81,8 @@ spec fn is_on(table: Table, pocket: Pocket) -> Bool {
   any other in table.pockets { identical(other, pocket) }
 }
 
-spec fn ends_at_first_thing(table: Table, leg: Leg, lookout: Point) -> Bool {
-  cushion = table.outline.contact(Ray { ..leg.ray, from: lookout }) else return false
+spec fn ends_at_first_thing(table: Table, leg: Leg, search_start: Point) -> Bool {
+  cushion = table.outline.contact(Ray { ..leg.ray, from: search_start }) else return false
   var travel = leg.length
   if leg.stop is :pocket(pocket) {
     if not ends_in(leg, pocket.disc) { return false }
@@ -104,7 +101,7 @@ pub spec fn ends_in(leg: Leg, hole: Disc) -> Bool {
 }
 
 // Follows a ball until it drops or hits a post. If it has used up its bounces, it can't score any
-// more, so it stops at the next cushion. So does a ball whose bounce would take it off the cloth.
+// more, so it stops at the next cushion. So does a ball whose bounce the corner rule refuses.
 pub fn trace_shot(table: Table, ball: Ball, bounces: u8) -> Shot {
   claim result.color == ball.color
   claim result.legs.size > 0 and identical(result.legs[0].ray, ball.ray)
@@ -114,7 +111,7 @@ pub fn trace_shot(table: Table, ball: Ball, bounces: u8) -> Shot {
 
   // What stops each leg is on the table, the ball gets to it, and nothing else comes sooner.
   claim every i, leg in result.legs {
-    ends_at_first_thing(table, leg, lookout_after(ball.ray.from, result.legs[..i]))
+    ends_at_first_thing(table, leg, search_start_after(ball.ray.from, result.legs[..i]))
   }
 
   // Every bounce keeps the ball on the cloth.
@@ -133,21 +130,21 @@ pub fn trace_shot(table: Table, ball: Ball, bounces: u8) -> Shot {
     }
   }
 
-  var legs = List<Leg>(), lookout = ball.ray.from, leg = run(table, ball.ray, ball.ray.from)
+  var legs = List<Leg>(), search_start = ball.ray.from, leg = run(table, ball.ray, ball.ray.from)
   while legs.size < Int(bounces) {
-    invariant identical(lookout, lookout_after(ball.ray.from, legs))
+    invariant identical(search_start, search_start_after(ball.ray.from, legs))
 
     // Each leg came from `run`, which claims this of it.
     invariant every i, earlier in legs {
-      ends_at_first_thing(table, earlier, lookout_after(ball.ray.from, legs[..i]))
+      ends_at_first_thing(table, earlier, search_start_after(ball.ray.from, legs[..i]))
     }
 
     :cushion(tangent) = leg.stop else break
     rebound = Ray { from: leg.end(), direction: reflect(leg.ray.direction, tangent) }
-    lookout += leg.ray.direction * (leg.length * nearly_all)
-    if not table.outline.holds(Ray { ..rebound, from: lookout }) { break }
+    search_start = next_search_start(search_start, leg.ray.direction, leg.length)
+    if not stays_on_cloth(table.outline, Ray { ..rebound, from: search_start }) { break }
     legs.push(leg)
-    leg = run(table, rebound, lookout)
+    leg = run(table, rebound, search_start)
   }
 
   outcome = judge(leg.stop, ball.color, Int(bounces) - legs.size)
@@ -164,11 +161,12 @@ fn judge(stop: Stop, color: Color, bounces_left: Int) -> Outcome {
   }
 }
 
-// The straight run to the first thing in the ball's way, as seen from `lookout`.
-fn run(table: Table, ray: Ray, lookout: Point) -> Leg {
-  claim identical(result.ray, ray) and ends_at_first_thing(table, result, lookout)
+// The straight run to the first thing in the ball's way. The cushion is searched for from
+// `search_start`, which is the ray's own start or, by the corner rule, just short of it.
+fn run(table: Table, ray: Ray, search_start: Point) -> Leg {
+  claim identical(result.ray, ray) and ends_at_first_thing(table, result, search_start)
 
-  contact = table.outline.contact(Ray { ..ray, from: lookout })
+  contact = table.outline.contact(Ray { ..ray, from: search_start })
     else panic("the cushion goes all the way round the table")
   var nearest = contact.travel, stop = Stop.cushion(contact.tangent)
   for i, post in table.posts {
