@@ -7,11 +7,12 @@
   --amber: #ffbe46;
   --blue: #78c8ff;
   --mint: #6fdcbb;
+  --backdrop: #0d1011;
   --hairline: rgb(255 255 255 / 0.1);
 }
 
 body {
-  background: #0d1011;
+  background: var(--backdrop);
 }
 
 /* The page is as tall as the window. The table and the level's words make do with what's left. */
@@ -25,7 +26,7 @@ body {
   gap: 1.5rem 1rem;
   height: 100dvh;
   padding: 1.5rem 0.5rem 1.5rem 1.75rem;
-  background: radial-gradient(ellipse at 62% 45%, #252a29, #0d1011 70%);
+  background: radial-gradient(ellipse at 62% 45%, #252a29, var(--backdrop) 70%);
 }
 
 .game > header {
@@ -83,11 +84,11 @@ h1 {
   top: -0.3rem;
   right: -0.3rem;
   fill: #fff;
-  stroke: #0d1011;
+  stroke: var(--backdrop);
 }
 
 .levels button[aria-current] {
-  box-shadow: 0 0 0 1.5px #0d1011, 0 0 0 3.5px #f3ead6;
+  box-shadow: 0 0 0 1.5px var(--backdrop), 0 0 0 3.5px #f3ead6;
 }
 
 .table-buttons { display: flex; gap: 0.4rem }
@@ -142,11 +143,6 @@ canvas.holding { cursor: grabbing }
   font-size: 2rem;
   font-weight: 500;
   line-height: 1.1;
-}
-
-/* A long name can have a second line beside the table. */
-@media (aspect-ratio > 1) and (height >= 40rem) {
-  .game:not(.arranging) .briefing h2 { display: -webkit-box; -webkit-box-orient: vertical; -webkit-line-clamp: 2; overflow: clip; overflow-wrap: anywhere; white-space: normal }
 }
 
 .story {
@@ -300,9 +296,51 @@ canvas.holding { cursor: grabbing }
 .rename { flex: 1; display: grid; grid-template-columns: minmax(0, 1fr) auto auto; gap: 0.3rem }
 .rename small { grid-column: span 3 }
 
-/* An upright screen has one column, and the table is turned to fill it. */
+/* Arranging. The panel takes the place of the words, and its size never depends on what's in it, so
+   that the table doesn't move when a piece is selected. */
 
-@media (max-aspect-ratio: 1) {
+.arranging .story { display: none }
+.arranging .briefing { grid-template-rows: auto }
+
+.arranger {
+  grid-area: arranger;
+  display: grid;
+  grid-template: auto auto 1fr / minmax(0, 1fr);
+  gap: 0.3rem;
+}
+
+.choices { display: flex; flex-wrap: wrap; align-items: end; gap: 0.3rem }
+.choices label { width: 3rem }
+.choices label:first-child { flex: 1 8rem }
+.choices > button { width: 2.5rem; padding: 0; font-size: 0.85rem }
+.numbers { display: grid; grid-template-columns: repeat(4, minmax(0, 1fr)); gap: 0.3rem }
+.numbers .color { grid-column: span 2 }
+.numbers p { grid-column: 1 / -1; align-self: center; margin: 0; font-size: 0.85rem }
+.arranger label { gap: 0; min-width: 0; color: #cfcac0; font-size: 0.72rem; line-height: 1rem }
+.arranger :is(input, select), .choices > button { height: 2.1rem; min-height: 0; min-width: 0 }
+
+/* A phone zooms in on a field whose text is any smaller. */
+.arranger :is(input, select) { width: 100%; padding-block: 0; padding-left: 0.4rem; font-size: 1rem }
+.arranger input { padding-right: 0.1rem }
+.arranger select { padding-right: 1.2rem; background-position: right 0.6rem center, right 0.3rem center }
+.refusal { margin: 0; color: #ff9d90; font-size: 0.8rem; line-height: 1rem }
+
+/* Windows. Everything above is for every window, and is laid out for a large one. Each window then
+   takes one of the two blocks below, and those inside it that fit.
+
+   Upright, or square
+     at most 3:4              the table is turned
+     a phone                  under 50rem tall, or under 30rem wide
+       50rem tall or more     the levels still show
+       under 50rem tall       the header is under More
+   Sideways
+     40rem tall or more       a long name has two lines
+     under 50rem tall         the header is under More while arranging
+       under 40rem tall       the column shrinks
+         under 23rem tall     the header is always under More */
+
+/* An upright window has one column. */
+@media (aspect-ratio <= 1) {
   .game {
     grid-template:
       "header" auto
@@ -338,154 +376,7 @@ canvas.holding { cursor: grabbing }
   .actions svg { display: none }
   .tools { grid-column: span 2 }
   .tools button { padding: 0.3rem 0 }
-}
 
-@media (max-aspect-ratio: 3 / 4) {
-  canvas { width: min(100cqw, 100cqh * 7 / 10); aspect-ratio: 7 / 10 }
-}
-
-/* A tall phone has room for the levels, but keeps My tables under More. */
-
-@media (width < 30rem) and (height >= 50rem) {
-  header .table-buttons { display: none }
-  header .masthead { margin-right: 2.75rem }
-  .more-button { grid-area: header; justify-self: end; display: flex }
-}
-
-/* On an upright phone, the table takes the whole width if it can, and the words get what's left. */
-
-@media (max-aspect-ratio: 1) and (height < 50rem) {
-  .game {
-    grid-template:
-      "briefing more" minmax(var(--words-height, 2.375rem), 1fr)
-      "stage stage" minmax(0, calc(100vw * 10 / 7))
-      "console console" auto
-      / minmax(0, 1fr) auto;
-    gap: 0;
-    padding: 0 0.3rem;
-  }
-
-  /* A newcomer needs all of the first level's words, which take three lines. */
-  .game.first-level { --words-height: 4.5rem }
-
-  .game > header { display: none }
-  .more-button { grid-area: more; display: flex }
-  .stage { margin: 0 -0.3rem }
-
-  .briefing { grid-template: auto minmax(0, 1fr) / minmax(0, 1fr) auto; gap: 0 0.2rem; margin-top: 0.15rem }
-  .briefing h2 { font-size: 0.95rem }
-  .briefing p { margin: 0 }
-  .rule { font-size: 0.7rem; line-height: 1.1 }
-
-  .story { container-type: size; height: 100%; align-self: start; font-size: 0.8rem; line-height: 1rem }
-  .story p { display: -webkit-box; -webkit-box-orient: vertical; overflow: hidden }
-  @container (height < 4rem) { .story p { -webkit-line-clamp: 3 } .story p + p { display: none } }
-  @container (height < 3rem) { .story p { -webkit-line-clamp: 2 } }
-  @container (height < 2rem) { .story p { -webkit-line-clamp: 1 } }
-}
-
-/* The count takes one row and the buttons another, even on a tall phone. My win is under More. */
-
-@media (max-aspect-ratio: 1) and ((height < 50rem) or (width < 30rem)) {
-  .console { grid-template-columns: 36% minmax(0, 1fr); gap: 0; padding: 0; border: 0; background: none }
-  .tally { grid-column: span 2; display: flex; align-items: center; gap: 0.6rem; height: 1.55rem }
-  .tally [role="status"] { flex: none; font-size: 0.8rem; line-height: 1 }
-  .tally strong { font-size: 1.1rem; line-height: 1 }
-  .misses { min-height: 0; max-height: 100%; overflow-y: auto; font-size: 0.7rem; line-height: 1.05 }
-  .actions { gap: 0.2rem }
-  .actions button { height: 2.5rem; min-height: 0; padding: 0 0.3rem; font-size: 0.8rem; line-height: 1.1; white-space: normal }
-  .tools { grid-column: auto }
-  .tools .my-win { display: none }
-  .tools button { gap: 0; min-width: 0; height: 2.75rem; padding: 0; font-size: 0.72rem }
-}
-
-/* On a sideways phone, or in a low window, the column shrinks to give the table the whole height. */
-
-@media (aspect-ratio > 1) and (height < 40rem) {
-  .game {
-    grid-template-columns: clamp(13rem, 100vw - 100dvh * 10 / 7 - 0.6rem, 18.5rem) minmax(0, 1fr);
-    gap: 0.4rem 0;
-    padding: 0.3rem 0 0.3rem 0.6rem;
-  }
-
-  .game > header { gap: 0 }
-  h1 { font-size: 1rem }
-  header .levels { grid-template-columns: repeat(7, minmax(0, 2rem)); justify-content: space-between; gap: 0.2rem }
-  header .levels button { min-width: 0 }
-  header .table-buttons { display: none }
-  .more-button { grid-area: briefing; justify-self: end; display: flex }
-  .stage { margin-block: -0.3rem }
-
-  .briefing { gap: 0.1rem }
-  .briefing h2 { margin-right: 2.75rem; font-size: 1.2rem }
-  .briefing p { margin: 0 }
-  .rule { justify-self: start; font-size: 0.72rem; letter-spacing: 0 }
-  .story { font-size: 0.85rem; line-height: 1.3 }
-
-  .console { gap: 0; padding: 0.3rem 0.4rem 0 }
-  .tally strong { font-size: 1.2rem }
-  .misses { font-size: 0.75rem }
-  .balls, .actions svg { display: none }
-  .tools button { gap: 0; min-width: 0; height: 2.75rem; padding: 0 }
-
-  /* A narrow column leaves My win under More. */
-  .tools { container-type: inline-size }
-  @container (width < 16rem) { .tools .my-win { display: none } }
-}
-
-@media (aspect-ratio > 1) and (height < 23rem) {
-  .game > header { display: none }
-}
-
-/* Arranging. The panel takes the place of the words, and its size never depends on what's in it, so
-   that the table doesn't move when a piece is selected. */
-
-.arranging .story { display: none }
-.arranging .briefing { grid-template-rows: auto }
-
-.arranger {
-  grid-area: arranger;
-  display: grid;
-  grid-template: auto auto 1fr / minmax(0, 1fr);
-  gap: 0.3rem;
-}
-
-.choices { display: flex; flex-wrap: wrap; align-items: end; gap: 0.3rem }
-.choices label { width: 3rem }
-.choices label:first-child { flex: 1 8rem }
-.choices > button { width: 2.5rem; padding: 0; font-size: 0.85rem }
-.numbers { display: grid; grid-template-columns: repeat(4, minmax(0, 1fr)); gap: 0.3rem }
-.numbers .color { grid-column: span 2 }
-.numbers p { grid-column: 1 / -1; align-self: center; margin: 0; font-size: 0.85rem }
-.arranger label { gap: 0; min-width: 0; color: #cfcac0; font-size: 0.72rem; line-height: 1rem }
-.arranger :is(input, select), .choices > button { height: 2.1rem; min-height: 0; min-width: 0 }
-
-/* A phone zooms in on a field whose text is any smaller. */
-.arranger :is(input, select) { width: 100%; padding-block: 0; padding-left: 0.4rem; font-size: 1rem }
-.arranger input { padding-right: 0.1rem }
-.arranger select { padding-right: 1.2rem; background-position: right 0.6rem center, right 0.3rem center }
-.refusal { margin: 0; color: #ff9d90; font-size: 0.8rem; line-height: 1rem }
-
-@media (aspect-ratio > 1) {
-  .game.arranging {
-    grid-template-areas: "header stage" "briefing stage" "arranger stage" "console stage";
-    grid-template-rows: auto auto minmax(0, 1fr) auto;
-    row-gap: 0.75rem;
-  }
-
-  .arranger { margin: -3px; padding: 3px; overflow-y: auto }
-  .refusal { position: sticky; bottom: -3px; align-self: start; background: #0d1011 }
-}
-
-@media (aspect-ratio > 1) and (height < 50rem) {
-  .game.arranging { row-gap: 0.25rem }
-  .game.arranging > header { display: none }
-  .arranging .more-button { grid-area: briefing; justify-self: end; display: flex }
-  .arranging .briefing h2 { margin-right: 2.75rem }
-  .arranging .actions button { height: 2.1rem; min-height: 0; padding-block: 0 }
-}
-
-@media (max-aspect-ratio: 1) {
   .game.arranging {
     grid-template-areas: "header" "briefing" "stage" "arranger" "console";
     grid-template-rows: auto auto minmax(0, 1fr) auto auto;
@@ -497,11 +388,130 @@ canvas.holding { cursor: grabbing }
   .numbers input { padding: 0; text-align: center; appearance: textfield }
   .numbers input::-webkit-inner-spin-button { display: none }
   .refusal { font-size: 0.72rem }
+
+  /* The table is turned to fill it. */
+  @media (aspect-ratio <= 3 / 4) {
+    canvas { width: min(100cqw, 100cqh * 7 / 10); aspect-ratio: 7 / 10 }
+  }
+
+  /* On a phone, the count takes one row and the buttons another. My win is under More. */
+  @media (height < 50rem) or (width < 30rem) {
+    .console { grid-template-columns: 36% minmax(0, 1fr); gap: 0; padding: 0; border: 0; background: none }
+    .tally { grid-column: span 2; display: flex; align-items: center; gap: 0.6rem; height: 1.55rem }
+    .tally [role="status"] { flex: none; font-size: 0.8rem; line-height: 1 }
+    .tally strong { font-size: 1.1rem; line-height: 1 }
+    .misses { min-height: 0; max-height: 100%; overflow-y: auto; font-size: 0.7rem; line-height: 1.05 }
+    .actions { gap: 0.2rem }
+    .actions button { height: 2.5rem; min-height: 0; padding: 0 0.3rem; font-size: 0.8rem; line-height: 1.1; white-space: normal }
+    .tools { grid-column: auto }
+    .tools .my-win { display: none }
+    .tools button { gap: 0; min-width: 0; height: 2.75rem; padding: 0; font-size: 0.72rem }
+
+    /* A tall phone has room for the levels, but keeps My tables under More. */
+    @media (height >= 50rem) {
+      header .table-buttons { display: none }
+      header .masthead { margin-right: 2.75rem }
+      .more-button { grid-area: header; justify-self: end; display: flex }
+    }
+
+    /* On any other, the table takes the whole width if it can, and the words get what's left. */
+    @media (height < 50rem) {
+      .game {
+        grid-template:
+          "briefing more" minmax(var(--words-height, 2.375rem), 1fr)
+          "stage stage" minmax(0, calc(100vw * 10 / 7))
+          "console console" auto
+          / minmax(0, 1fr) auto;
+        gap: 0;
+        padding: 0 0.3rem;
+      }
+
+      /* A newcomer needs all of the first level's words, which take three lines. */
+      .game.first-level { --words-height: 4.5rem }
+
+      .game > header { display: none }
+      .more-button { grid-area: more; display: flex }
+      .stage { margin: 0 -0.3rem }
+
+      .briefing { grid-template: auto minmax(0, 1fr) / minmax(0, 1fr) auto; gap: 0 0.2rem; margin-top: 0.15rem }
+      .briefing h2 { font-size: 0.95rem }
+      .briefing p { margin: 0 }
+      .rule { font-size: 0.7rem; line-height: 1.1 }
+
+      .story { container-type: size; height: 100%; align-self: start; font-size: 0.8rem; line-height: 1rem }
+      .story p { display: -webkit-box; -webkit-box-orient: vertical; overflow: hidden }
+      @container (height < 4rem) { .story p { -webkit-line-clamp: 3 } .story p + p { display: none } }
+      @container (height < 3rem) { .story p { -webkit-line-clamp: 2 } }
+      @container (height < 2rem) { .story p { -webkit-line-clamp: 1 } }
+
+      .game.arranging {
+        grid-template-areas: "briefing more" "stage stage" "arranger arranger" "console console";
+        grid-template-rows: 2.375rem minmax(0, 1fr) auto auto;
+      }
+    }
+  }
 }
 
-@media (max-aspect-ratio: 1) and (height < 50rem) {
+/* A sideways window has a column beside the table. */
+@media (aspect-ratio > 1) {
   .game.arranging {
-    grid-template-areas: "briefing more" "stage stage" "arranger arranger" "console console";
-    grid-template-rows: 2.375rem minmax(0, 1fr) auto auto;
+    grid-template-areas: "header stage" "briefing stage" "arranger stage" "console stage";
+    grid-template-rows: auto auto minmax(0, 1fr) auto;
+    row-gap: 0.75rem;
+  }
+
+  .arranger { margin: -3px; padding: 3px; overflow-y: auto }
+  .refusal { position: sticky; bottom: -3px; align-self: start; background: var(--backdrop) }
+
+  /* A long name can have a second line. */
+  @media (height >= 40rem) {
+    .game:not(.arranging) .briefing h2 { display: -webkit-box; -webkit-box-orient: vertical; -webkit-line-clamp: 2; overflow: clip; overflow-wrap: anywhere; white-space: normal }
+  }
+
+  /* The panel for arranging needs the header's room. */
+  @media (height < 50rem) {
+    .game.arranging { row-gap: 0.25rem }
+    .game.arranging > header { display: none }
+    .arranging .more-button { grid-area: briefing; justify-self: end; display: flex }
+    .arranging .briefing h2 { margin-right: 2.75rem }
+    .arranging .actions button { height: 2.1rem; min-height: 0; padding-block: 0 }
+
+    /* On a phone, or in a low window, the column shrinks to give the table the whole height. */
+    @media (height < 40rem) {
+      .game {
+        grid-template-columns: clamp(13rem, 100vw - 100dvh * 10 / 7 - 0.6rem, 18.5rem) minmax(0, 1fr);
+        gap: 0.4rem 0;
+        padding: 0.3rem 0 0.3rem 0.6rem;
+      }
+
+      .game > header { gap: 0 }
+      h1 { font-size: 1rem }
+      header .levels { grid-template-columns: repeat(7, minmax(0, 2rem)); justify-content: space-between; gap: 0.2rem }
+      header .levels button { min-width: 0 }
+      header .table-buttons { display: none }
+      .more-button { grid-area: briefing; justify-self: end; display: flex }
+      .stage { margin-block: -0.3rem }
+
+      .briefing { gap: 0.1rem }
+      .briefing h2 { margin-right: 2.75rem; font-size: 1.2rem }
+      .briefing p { margin: 0 }
+      .rule { justify-self: start; font-size: 0.72rem; letter-spacing: 0 }
+      .story { font-size: 0.85rem; line-height: 1.3 }
+
+      .console { gap: 0; padding: 0.3rem 0.4rem 0 }
+      .tally strong { font-size: 1.2rem }
+      .misses { font-size: 0.75rem }
+      .balls, .actions svg { display: none }
+      .tools button { gap: 0; min-width: 0; height: 2.75rem; padding: 0 }
+
+      /* A narrow column leaves My win under More. */
+      .tools { container-type: inline-size }
+      @container (width < 16rem) { .tools .my-win { display: none } }
+
+      /* There's no room for the header at all. */
+      @media (height < 23rem) {
+        .game > header { display: none }
+      }
+    }
   }
 }
