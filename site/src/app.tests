@@ -1,6 +1,7 @@
 import test_tabs { BrowserTab, css, open_tab, wait }
+import ./helpers/pixels { look_at, sees_ball_pass }
+import ./helpers/player { drag_pegs, grab, lined_up, raise_first_peg }
 import ./levels/one_bounce { sunbeams }
-import ./player { drag_pegs, grab, lined_up, look_at, raise_first_peg, sees_ball_pass }
 import ./rules/samples { with_pegs }
 
 with test_tabs

@@ -1,18 +1,12 @@
-import test_tabs { BrowserTab, css, open_blank_tab, open_tab, role }
-import ./player {
-  bend_of, enter, grab, lined_up, look_at, move_to, open_design, place_shown, refusal_shown,
-  saved_under, slide, touch,
+import test_tabs { css, open_tab }
+import ./helpers/openers { open_low_road }
+import ./helpers/pixels { look_at }
+import ./helpers/player {
+  add_piece, bend_of, enter, grab, lined_up, move_to, place_shown, refusal_shown, saved_under,
+  slide, touch,
 }
-import ./tables/design { low_road_at }
 
 with test_tabs
-
-fn open_low_road() -> BrowserTab { open_design(open_blank_tab(), low_road_at(135)) }
-
-pub fn add_piece(tab: BrowserTab, name: Str) {
-  tab.click("Add")
-  tab.click(role(:menuitem, name))
-}
 
 test "a post is added, moved, refused, removed and brought back, and every change is saved" {
   set_time_limit(2m)

@@ -1,6 +1,8 @@
 // Reads the chalk back from the canvas, on tables whose bounces share no ellipse.
 import test_tabs { open_blank_tab }
-import ./player { lined_up, look_at, open_design }
+import ./helpers/openers { open_design }
+import ./helpers/pixels { look_at }
+import ./helpers/player { lined_up }
 import ./rules/arrangement { Arrangement }
 import ./rules/piece { Piece }
 import ./rules/samples { peg_at, placed }

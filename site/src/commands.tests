@@ -1,5 +1,6 @@
 import test_tabs { css, open_tab, role }
-import ./player { bend_of, raise_first_peg, sees_ball_pass }
+import ./helpers/pixels { sees_ball_pass }
+import ./helpers/player { bend_of, raise_first_peg }
 
 with test_tabs
 

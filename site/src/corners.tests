@@ -1,13 +1,12 @@
 // Round numbers can aim a ball exactly at a corner, along the very line of the cushion there.
 import json
 import test_tabs { open_blank_tab, open_tab }
-import ./arranger { add_piece }
-import ./levels/one_bounce { first_bend, the_bulge, the_pillar }
-import ./levels/physics { expect_on_cloth }
-import ./levels/two_bounces { periscope, telescope }
-import ./player {
-  bend_of, enter, lined_up, my_tables, notice_shown, open_design, press_share, saved_under,
+import ./helpers/openers { open_design }
+import ./helpers/player {
+  add_piece, bend_of, enter, lined_up, my_tables, notice_shown, press_share, saved_under,
 }
+import ./levels/one_bounce { first_bend, the_bulge, the_pillar }
+import ./levels/two_bounces { periscope, telescope }
 import ./rules/arrangement { Arrangement }
 import ./rules/board { Board }
 import ./rules/geometry { distance, point }
@@ -15,8 +14,10 @@ import ./rules/level { Level }
 import ./rules/piece { Piece }
 import ./rules/samples { placed }
 import ./rules/shot { Color }
+import ./rules/slow_cushion { expect_on_cloth }
 import ./tables/design { Design }
-import ./tables/link { design_in, forged }
+import ./tables/link { design_in }
+import ./tables/sample_tables { forged }
 
 fn new_fan(color: Color, x: Int, y: Int, aim: i32) -> Piece {
   placed(:fan(color, :spreading(aim - 20, aim + 20)), x, y, 7)

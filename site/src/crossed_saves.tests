@@ -2,11 +2,14 @@
 // Here the two tabs are in different browsers, so the test chooses when the save arrives.
 import json
 import test_tabs { BrowserTab, open_blank_tab, open_tab }
-import ./player { bend_of, enter, lined_up, my_tables, raise_first_peg, rename, saved_under }
+import ./helpers/player {
+  bend_of, enter, lined_up, my_tables, open_table, raise_first_peg, rename, saved_under,
+}
 import ./rules/progress { Record }
 import ./saves/older { OlderTables }
-import ./tables/design { Design, low_road_at }
+import ./tables/design { Design }
 import ./tables/link { code_for }
+import ./tables/sample_tables { low_road_at }
 
 with test_tabs
 
@@ -37,10 +40,6 @@ fn open_page(player: Player) -> BrowserTab {
   tab.visit("/")
   tab.set_frame_rate(5)
   tab
-}
-
-fn open_table(tab: BrowserTab, name: Str) {
-  for target in ["My tables", "Open {name}"] { tab.click(target) }
 }
 
 fn carry_out(tab: BrowserTab, player: Player, deed: Deed) {

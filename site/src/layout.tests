@@ -1,25 +1,14 @@
 // Checks that what's needed for play is on the screen together.
 import random
-import test_tabs { BrowserTab, css, open_blank_tab, open_tab, role }
+import test_tabs { BrowserTab, css, open_tab, role }
+import ./helpers/openers { WindowSize, open_design, open_phone }
+import ./helpers/player { bend_of, every_bend, lined_up, refusal_shown, slide, solve, touch }
 import ./levels/catalog { levels }
-import ./player { bend_of, every_bend, lined_up, open_design, refusal_shown, slide, solve, touch }
-import ./tables/design { fullest }
+import ./tables/sample_tables { fullest }
 
 with test_tabs
 
-pub type WindowSize = (Int, Int)
-
 const phones: List<WindowSize> = [(390, 664), (360, 640), (320, 568), (844, 390)]
-
-pub fn open_phone(size: WindowSize, level_name: Str) -> BrowserTab {
-  tab = open_blank_tab()
-  tab.add_touch_screen()
-  tab.resize(size.0, size.1)
-  tab.store(:local, "progress", `{"last_opened": "` + level_name + `"}`)
-  tab.visit("/")
-  tab.set_frame_rate(5)
-  tab
-}
 
 // Each part is wholly in the window, holds all its words, and covers no other.
 fn expect_all_in_sight(

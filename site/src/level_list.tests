@@ -1,6 +1,7 @@
 import test_tabs { css, open_tab }
+import ./helpers/pixels { look_at }
+import ./helpers/player { solve }
 import ./levels/catalog { levels }
-import ./player { look_at, solve }
 
 with test_tabs
 

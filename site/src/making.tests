@@ -1,27 +1,14 @@
 // Makes, wins and shares Low Road from start to finish, by the keyboard alone and by touch.
-import test_tabs { BrowserTab, css, open_tab, role, wait }
-import ./layout { open_phone }
-import ./player {
-  bend_of, lined_up, look_at, notice_shown, place_shown, sees_ball_pass, slide, title, touch,
+import test_tabs { BrowserTab, css, open_tab, role }
+import ./helpers/openers { open_phone }
+import ./helpers/pixels { look_at, sees_ball_pass }
+import ./helpers/player {
+  bend_of, choose, lined_up, notice_shown, place_shown, slide, tab_to, title, touch,
 }
-import ./tables/design { low_road_at }
 import ./tables/link { design_in }
+import ./tables/sample_tables { low_road_at }
 
 with test_tabs
-
-pub fn tab_to(tab: BrowserTab, target: Str, key: Str = "tab") {
-  for _ in 0..45 {
-    if tab.is_focused(target) { return }
-    tab.press(key)
-  }
-
-  panic("Tab never gets there")
-}
-
-pub fn choose(tab: BrowserTab, target: Str, key: Str = "tab") {
-  tab_to(tab, target, key: key)
-  tab.press("enter")
-}
 
 fn press_all(tab: BrowserTab, keys: Str) {
   for key in keys.split(' ') { tab.press(key) }

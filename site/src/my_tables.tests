@@ -1,5 +1,5 @@
 import test_tabs { css, open_tab, role }
-import ./player {
+import ./helpers/player {
   bend_of, lined_up, my_tables, notice_shown, raise_first_peg, rename, saved_under, title,
 }
 

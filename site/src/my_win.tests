@@ -1,34 +1,17 @@
 // Goes back to a win on a level or a table, as a player would.
 import json
 import test_tabs { BrowserTab, css, open_blank_tab, open_tab }
-import ./arranger { add_piece }
-import ./levels/finale { full_circle }
-import ./making { choose, tab_to }
-import ./player {
-  bend_of, enter, every_bend, grab, lined_up, look_at, move_to, my_tables, notice_shown,
-  open_design, place_shown, press_share, rename, saved_under, sees_ball_pass,
+import ./helpers/openers { open_low_road }
+import ./helpers/pixels { look_at, sees_ball_pass }
+import ./helpers/player {
+  add_piece, after_reset_and_my_win, bend_of, choose, enter, every_bend, grab, lined_up, move_to,
+  my_tables, notice_shown, place_shown, press_share, pull_through, rename, saved_under, tab_to,
+  take_peg_to,
 }
-import ./tables/design { low_road_at }
-import ./tables/link { low_road_code }
+import ./levels/finale { full_circle }
+import ./tables/sample_tables { low_road_at, low_road_code }
 
 with test_tabs
-
-// Takes hold of First Bend's peg, wherever it is, and pulls it through these bends.
-fn pull_through(tab: BrowserTab, bends: [Int]) {
-  grab(tab, 500, F64(263 - (bend_of(tab, 1) else panic("there's a peg"))))
-  for bend in bends { move_to(tab, 500, F64(263 - bend)) }
-}
-
-fn take_peg_to(tab: BrowserTab, bend: Int) {
-  pull_through(tab, [bend])
-  tab.pointer_up()
-  expect bend_of(tab, 1) == bend
-}
-
-fn after_reset_and_my_win(tab: BrowserTab) -> Int? {
-  for target in ["Reset", "My win"] { tab.click(target) }
-  bend_of(tab, 1)
-}
 
 test "My win brings back a win in one step, with its chalk and without its balls" {
   set_time_limit(2m)
@@ -196,7 +179,7 @@ test "a shared table's win is the player's and not its maker's, and a copy doesn
 
 test "a copy has a win only if it's won as it stands, and My win works while arranging" {
   set_time_limit(2m)
-  tab = open_design(open_blank_tab(), low_road_at(135))
+  tab = open_low_road()
   for target in ["Reset", "My tables", "Copy Low Road"] { tab.click(target) }
   expect tab.is_disabled("My win")
   for target in ["My tables", "Open Low Road", "My win", "Make a table"] { tab.click(target) }
@@ -205,7 +188,7 @@ test "a copy has a win only if it's won as it stands, and My win works while arr
 
 test "a piece that's dragged through a win makes none, and one that's let go there does" {
   set_time_limit(2m)
-  tab = open_design(open_blank_tab(), low_road_at(135))
+  tab = open_low_road()
   move_piece(tab, "Amber pocket", "X", 700)
   take_peg_to(tab, 140)
   for (end, win) in [(700.0, 135), (630.0, 140)] {
@@ -221,7 +204,7 @@ test "a piece that's dragged through a win makes none, and one that's let go the
 
 test "if a piece is in the win's way, My win says so, moves nothing and keeps the win" {
   set_time_limit(2m)
-  tab = open_design(open_blank_tab(), low_road_at(135))
+  tab = open_low_road()
   take_peg_to(tab, 20)
   add_piece(tab, "Pillar")
   enter(tab, [("Y", 120), ("X", 500)])

@@ -1,5 +1,6 @@
 import test_tabs { open_tab }
-import ./player { bend_of, look_at, raise_first_peg }
+import ./helpers/pixels { look_at }
+import ./helpers/player { bend_of, raise_first_peg }
 
 with test_tabs
 

@@ -1,9 +1,10 @@
 import random
 import test_tabs { BrowserTab, css, open_blank_tab, open_tab }
-import ./levels/catalog { levels }
-import ./player {
-  bend_of, enter, grab, lined_up, look_at, move_to, place_shown, raise_first_peg, solve, title,
+import ./helpers/pixels { look_at }
+import ./helpers/player {
+  bend_of, enter, grab, lined_up, move_to, place_shown, raise_first_peg, solve, title,
 }
+import ./levels/catalog { levels }
 
 with test_tabs
 

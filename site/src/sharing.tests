@@ -1,20 +1,19 @@
 import test_tabs { BrowserTab, css, open_blank_tab, open_tab }
-import ./arranger { add_piece }
-import ./player {
-  bend_of, enter, lined_up, look_at, my_tables, notice_shown, open_design, press_share,
+import ./helpers/openers { open_design, open_low_road }
+import ./helpers/pixels { look_at }
+import ./helpers/player {
+  add_piece, bend_of, enter, lined_up, my_tables, notice_shown, path_of, press_share,
   raise_first_peg, title,
 }
 import ./rules/samples { placed }
-import ./tables/design { Design, low_road_at }
-import ./tables/link { forged, low_road_code }
+import ./tables/design { Design }
+import ./tables/sample_tables { forged, low_road_at, low_road_code }
 
 with test_tabs
 
-fn path_of(address: Str) -> Text { "/#{address.cut('#').1 else panic("it's a link")}" }
-
 test "Share copies and shows a link, which later changes don't alter" {
   set_time_limit(2m)
-  tab = open_design(open_blank_tab(), low_road_at(135))
+  tab = open_low_road()
   address = press_share(tab)
   expect tab.copied() == address and address.starts_with("http") and address.size <= 2000
   add_piece(tab, "Post")
@@ -28,7 +27,7 @@ test "Share copies and shows a link, which later changes don't alter" {
 
 test "a table that's won unbent isn't shared" {
   set_time_limit(2m)
-  tab = open_design(open_blank_tab(), low_road_at(135))
+  tab = open_low_road()
   tab.type("Piece", "Amber fan")
   enter(tab, [("First", -66), ("Last", -62)])
   expect lined_up(tab) == "7 of 7" and press_share(tab).starts_with("This table is won unbent too")

@@ -1,7 +1,6 @@
 import test_tabs { BrowserTab, css, open_blank_tab, open_tab }
-import ./player {
-  Seen, bare_in_twelve, bend_of, grab, lined_up, look_at, move_to, raise_first_peg, slide, touch,
-}
+import ./helpers/pixels { Seen, bare_in_twelve, look_at }
+import ./helpers/player { bend_of, grab, lined_up, move_to, raise_first_peg, slide, touch }
 
 with test_tabs
 

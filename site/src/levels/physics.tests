@@ -1,13 +1,13 @@
-// Checks the shots on randomly bent tables against a slow, plain model of the cushion: a chain of
-// very short straight lines.
+// Checks the shots on randomly bent tables against the slow, plain model of the cushion.
 import random
 import ../rules/board { Board }
 import ../rules/curve { Curve }
-import ../rules/geometry { Point, Polygon, Ray, distance, distance_to_segment, heading }
+import ../rules/geometry { Point, Ray, distance, distance_to_segment, heading }
 import ../rules/level { Level }
 import ../rules/random_tables { rearranged }
 import ../rules/samples { solved }
-import ../rules/shot { Ball, Leg, Shot, Table, trace_shot }
+import ../rules/shot { Ball, Leg, Table, trace_shot }
+import ../rules/slow_cushion { chain, expect_on_cloth, point_on }
 import ./catalog { levels }
 
 fn bent_board(number: u8, shares: [u8; 12]) -> Board {
@@ -24,22 +24,6 @@ fn bent(level: Level, shares: [u8; 12]) -> Board {
   }
 
   board
-}
-
-// A point of the curve that a canvas would draw, found without the game's own formula.
-fn point_on(curve: Curve, t: F64) -> Point {
-  middle = curve.start_control.mix(curve.end_control, t)
-  early = curve.start.mix(curve.start_control, t).mix(middle, t)
-  late = middle.mix(curve.end_control.mix(curve.end, t), t)
-  early.mix(late, t)
-}
-
-fn chain(table: Table, links: Size) -> Polygon {
-  Polygon {
-    corners: table.outline.curves.flat_map(
-      curve => List.filled_by(links, i => point_on(curve, F64(i) / F64(links)))
-    ),
-  }
 }
 
 // Each round looks ten times as closely around the best place so far.
@@ -161,17 +145,6 @@ fn expect_clear_runs(board: Board) {
 
     for step in 1..8 {
       expect edge.depth(leg.ray.at(leg.length * F64(step) / 8.0)) > -0.2
-    }
-  }
-}
-
-// The chain itself is up to a tenth of a unit off the curve.
-pub fn expect_on_cloth(table: Table, shots: [Shot]) {
-  edge = chain(table, 40)
-  for leg in shots.flat_map(shot => shot.legs) {
-    expect leg.length > 0.0
-    for step in 1..=16 {
-      expect edge.depth(leg.ray.at(leg.length * F64(step) / 16.0)) > -0.2
     }
   }
 }

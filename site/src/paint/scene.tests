@@ -1,9 +1,10 @@
 // Reads the table at rest back from the canvas, on every level.
 import test_tabs { BrowserTab, TestColor }
+import ../helpers/openers { open_board }
+import ../helpers/pixels { Seen, colors_at, paint_of, seen_as }
 import ../levels/catalog { levels }
 import ../levels/one_bounce { first_bend }
 import ../levels/two_bounces { off_the_rail }
-import ../player { Seen, colors_at, open_board, paint_of, seen_as }
 import ../rules/board { Board }
 import ../rules/geometry { Point, distance, distance_to_segment, heading }
 import ../rules/samples { distance_to_curve, solved, with_pegs }

@@ -1,11 +1,13 @@
 // Reads the rolling balls back from the canvas. A page's clock moves only while a test waits, so
 // it's known where each ball should be.
 import test_tabs { BrowserTab, TestColor, wait }
+import ../helpers/openers { open_board }
+import ../helpers/pixels { colors_at, paint_of, seen_as }
+import ../helpers/player { solve }
 import ../levels/catalog { levels }
 import ../levels/finale { full_circle }
 import ../levels/one_bounce { first_bend }
 import ../levels/two_colors { cats_cradle, crossfire }
-import ../player { colors_at, open_board, paint_of, seen_as, solve }
 import ../rules/conic { conics_found }
 import ../rules/geometry { Point, distance, point }
 import ../rules/samples { distance_to_curve, solved }

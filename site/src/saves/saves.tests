@@ -1,17 +1,13 @@
 import json
 import test_tabs { BrowserTab, css, open_blank_tab, open_tab }
-import ../player { bend_of, my_tables, raise_first_peg, rename, saved_under, title }
-import ../tables/design { Design, low_road_at }
-import ../tables/link { low_road_code }
+import ../helpers/player {
+  bend_of, delete, my_tables, raise_first_peg, rename, saved_under, table_names, title,
+}
+import ../tables/design { Design }
+import ../tables/sample_tables { low_road_at, low_road_code }
 import ./entry { Stored }
 
 with test_tabs
-
-fn names_in(tab: BrowserTab) -> List<Text> { my_tables(tab).chunks(2).map(row => copy row[0]) }
-
-fn delete(tab: BrowserTab, name: Str) {
-  for target in ["My tables", "Delete {name}", "Delete", "Back to the table"] { tab.click(target) }
-}
 
 // The tables Z and A, with Low Road between them, as they were saved when they all had one key.
 fn open_older_save() -> BrowserTab {
@@ -57,7 +53,7 @@ test "an older save opens with its order, medals and wins, which outlast newer m
   tab.click("Level 1: First Bend, solved with a hint")
   tab.press_in("Peg 1", "up")
   tab.reload()
-  expect names_in(tab) == ["Z", "Low Road", "A", "My table 1"]
+  expect table_names(tab) == ["Z", "Low Road", "A", "My table 1"]
   expect my_tables(tab)[3] == "Shared, solved with a hint" and tab.texts(css(".hinted")) == ["1"]
   for (next, bend, win) in [("Low Road", 31, 140), ("Z", 31, 140), ("A", 21, 136)] {
     expect bend_of(tab, 1) == bend
@@ -73,7 +69,7 @@ test "a table that's deleted from an older save frees its room, and comes back o
   for name in ["Z", "Low Road"] { delete(tab, name) }
   expect title(tab) == "The Gate" and tab.stored(:local, "tables")?.contains("Low Road") == false
   tab.reload()
-  expect names_in(tab) == ["A"]
+  expect table_names(tab) == ["A"]
   tab.visit("/#{low_road_code}")
   expect my_tables(tab) == ["A", "Made from First Bend", "Low Road", "Shared"]
 }
@@ -85,7 +81,7 @@ test "tables are listed as they were added, and a deleted one leaves nothing beh
   rename(tab, "My table 1", "Oldest")
   delete(tab, "My table 2")
   tab.click("Make a table")
-  expect names_in(open_tab("/")) == ["Oldest", "My table 3", "My table 4", "My table 1"]
+  expect table_names(open_tab("/")) == ["Oldest", "My table 3", "My table 4", "My table 1"]
   expect saved_under(tab, "tables").size == 4
 }
 
@@ -118,7 +114,7 @@ test "a save that fails says so, and the next one that works includes it" {
   expect not tab.is_visible("Dismiss")
   tab.reload()
   tab.click("Level 1: First Bend")
-  expect bend_of(tab, 1) == 50 and names_in(tab) == ["My table 1", "My table 2"]
+  expect bend_of(tab, 1) == 50 and table_names(tab) == ["My table 1", "My table 2"]
 }
 
 test "a table that was made when nothing could be saved is saved and reopened after its next move" {
@@ -152,9 +148,9 @@ test "a save that can't be read is left out with no message, and its text is kep
     each<(Text, Text)>(("tables", "tables"), ("tables/{low_road_code}", "tables.unread"))
   tab.store(:local, damaged, "cut sho")
   tab.visit("/")
-  expect names_in(tab).is_empty() and not tab.is_visible("Dismiss")
+  expect table_names(tab).is_empty() and not tab.is_visible("Dismiss")
   tab.visit("/#{low_road_code}")
-  expect names_in(tab) == ["Low Road"] and tab.stored(:local, kept) == "cut sho"
+  expect table_names(tab) == ["Low Road"] and tab.stored(:local, kept) == "cut sho"
 }
 
 // People's saves have to go on opening, so this one is written out as the page wrote it.

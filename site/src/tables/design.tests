@@ -1,28 +1,8 @@
 import ../levels/one_bounce { the_bulge }
 import ../levels/two_bounces { telescope }
 import ../rules/piece { Piece, Spread }
-import ../rules/samples { low_road, peg_at, placed, solved }
-import ../rules/shot { Color }
-
-pub fn low_road_at(peg: Int) -> Design {
-  Design { name: "Low Road", original: "First Bend", arrangement: low_road(), bends: peg_at(peg) }
-}
-
-// It has all the pieces and balls that a table can have, and the widest name.
-pub fn fullest() -> Design {
-  pieces = List.filled_by(
-    4,
-    i => placed(:fan(Color.all[i % 2], :spreading(-170, 170)), 220 + 180 * i, 560, 24),
-  )
-    + List.filled_by(2, i => placed(:pocket(Color.all[i]), 350 + 300 * i, 470, 40))
-    + List.filled_by(6, i => placed(:post, 250 + 100 * i, 350, 10))
-    + List.filled_by(2, i => placed(:pillar, 70 + 860 * i, 70, 60))
-  Design {
-    ..low_road_at(135),
-    name: "W".repeat(40),
-    arrangement: Arrangement { bounces: 3, pieces },
-  }
-}
+import ../rules/samples { peg_at, placed, solved }
+import ./sample_tables { low_road_at }
 
 test "a table is a puzzle only if it's won as it stands, and isn't won unbent" {
   var design = low_road_at(135)

@@ -3,18 +3,7 @@ import ../levels/two_bounces { periscope }
 import ../rules/arrangement { Arrangement }
 import ../rules/board { Board }
 import ../rules/samples { placed, solved }
-import ./design { low_road_at }
-
-// Links that people have sent have to go on opening, so this one is written out.
-pub const low_road_code = [
-  "eyJuYW1lIjoiTG93IFJvYWQiLCJvcmlnaW5hbCI6IkZpcnN0IEJlbmQiLCJhcnJhbmdlbWVudCI6eyJi",
-  "b3VuY2VzIjoxLCJwaWVjZXMiOlt7ImtpbmQiOnsiZmFuIjpbImFtYmVyIix7InNwcmVhZGluZyI6Wy05",
-  "NSwtNDVdfV19LCJ4IjozNzAsInkiOjU2MCwic2l6ZSI6N30seyJraW5kIjp7InBvY2tldCI6ImFtYmVy",
-  "In0sIngiOjYzMCwieSI6NTYwLCJzaXplIjoyOH1dfSwiYmVuZHMiOlswLDEzNSwwLDAsMF19",
-].join("")
-
-// A code that's well formed, whatever is wrong with its table.
-pub fn forged(design: Design) -> Text { encoded(design) }
+import ./sample_tables { forged, low_road_at, low_road_code }
 
 expect design_in(low_road_code) == low_road_at(135)
 
@@ -62,5 +51,5 @@ test "the wordiest table leaves 300 of a link's 2,000 characters for the page's 
     bends: periscope.knots.map(_ => -100),
   }
 
-  expect forged(design).size <= 1700
+  expect encoded(design).size <= 1700
 }

@@ -1,7 +1,7 @@
 import json
 import ../rules/samples { peg_at }
 import ../saves/entry { Entry, with_entries }
-import ./design { low_road_at }
+import ./sample_tables { low_road_at }
 
 fn resumed(shelf: Shelf, id: Str) -> Game {
   shelf.resume(id) else panic("the table is there, and is sound")

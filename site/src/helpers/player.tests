@@ -1,36 +1,7 @@
 // What the page tests do as a player would. Positions are in the room's units.
-import json
-import test_tabs { BrowserTab, TestColor, css, open_blank_tab, wait }
-import ./rules/board { Board }
-import ./rules/geometry { Point }
-import ./rules/level { Level }
-import ./rules/progress { Progress }
-import ./rules/shot { Color }
-import ./saves/older { OlderLevels, OlderTables }
-import ./tables/design { Design }
-
-// Opens the page as if it had been left on this board.
-pub fn open_board(board: Board) -> BrowserTab {
-  var progress = Progress {}
-  progress.remember(board)
-  saved = OlderLevels { last_opened: board.level.name, records: progress.records }
-  tab = open_blank_tab()
-  tab.store(:local, "progress", json.encode(saved))
-  tab.visit("/")
-  tab
-}
-
-fn canvas() -> Text { css("canvas") }
-
-// Where a point of the room is on the canvas, which a phone shows turned clockwise.
-fn pixel(tab: BrowserTab, x: F64, y: F64) -> (F64, F64) {
-  box = tab.bounding_box(canvas())
-  if box.width > box.height {
-    (x * box.width / 1000.0, y * box.height / 700.0)
-  } else {
-    ((700.0 - y) * box.width / 700.0, x * box.height / 1000.0)
-  }
-}
+import test_tabs { BrowserTab, css, role }
+import ../rules/level { Level }
+import ./pixels { canvas, pixel }
 
 pub fn move_to(tab: BrowserTab, x: F64, y: F64) {
   (left, top) = pixel(tab, x, y)
@@ -49,6 +20,23 @@ pub fn raise_first_peg(tab: BrowserTab, rise: F64) {
   tab.pointer_up()
 }
 
+// Takes hold of First Bend's peg, wherever it is, and pulls it through these bends.
+pub fn pull_through(tab: BrowserTab, bends: [Int]) {
+  grab(tab, 500, F64(263 - (bend_of(tab, 1) else panic("there's a peg"))))
+  for bend in bends { move_to(tab, 500, F64(263 - bend)) }
+}
+
+pub fn take_peg_to(tab: BrowserTab, bend: Int) {
+  pull_through(tab, [bend])
+  tab.pointer_up()
+  expect bend_of(tab, 1) == bend
+}
+
+pub fn after_reset_and_my_win(tab: BrowserTab) -> Int? {
+  for target in ["Reset", "My win"] { tab.click(target) }
+  bend_of(tab, 1)
+}
+
 pub fn touch(tab: BrowserTab, x: F64, y: F64, finger: Int = 1) {
   (left, top) = pixel(tab, x, y)
   tab.finger_down(canvas(), left, top, finger: finger)
@@ -57,6 +45,20 @@ pub fn touch(tab: BrowserTab, x: F64, y: F64, finger: Int = 1) {
 pub fn slide(tab: BrowserTab, x: F64, y: F64, finger: Int = 1) {
   (left, top) = pixel(tab, x, y)
   tab.finger_move(canvas(), left, top, finger: finger)
+}
+
+pub fn tab_to(tab: BrowserTab, target: Str, key: Str = "tab") {
+  for _ in 0..45 {
+    if tab.is_focused(target) { return }
+    tab.press(key)
+  }
+
+  panic("Tab never gets there")
+}
+
+pub fn choose(tab: BrowserTab, target: Str, key: Str = "tab") {
+  tab_to(tab, target, key: key)
+  tab.press("enter")
 }
 
 pub fn bend_of(tab: BrowserTab, peg: Int) -> Int? {
@@ -68,54 +70,6 @@ pub fn every_bend(tab: BrowserTab, pegs: Int) -> List<Int> {
 }
 
 pub fn lined_up(tab: BrowserTab) -> Text { tab.texts(css(".tally strong")).join("") }
-
-// The table mustn't be turned.
-pub fn colors_at(tab: BrowserTab, spots: [Point]) -> List<TestColor> {
-  scale = tab.bounding_box(canvas()).width / 1000.0
-  spots.map(spot => tab.color_at(canvas(), spot.x * scale, spot.y * scale))
-}
-
-pub type Seen = floor | cloth | rubber | wood | hole | amber | blue | white
-
-pub table paint_of(color: Color) -> Seen {
-  :amber => :amber
-  :blue  => :blue
-}
-
-// What the canvas shows at a point, going by its color.
-pub fn look_at(tab: BrowserTab, x: F64, y: F64) -> Seen {
-  (left, top) = pixel(tab, x, y)
-  seen_as(tab.color_at(canvas(), left, top))
-}
-
-pub fn seen_as(color: TestColor) -> Seen {
-  TestColor { r, g, b, a } = color
-  if a < 128 { return :floor }
-  if r > 170 and g > 170 and b > 170 { return :white }
-  if r > 150 and g > 130 and r > b + 60 { return :amber }
-  if b > 170 and b > g { return :blue }
-  if r < 15 and g < 15 { return :hole }
-  if r > g { :wood } else if g > 170 { :rubber } else { :cloth }
-}
-
-// How many of 12 points, a unit apart from (x, y) eastward, have little or no amber on the cloth.
-// That spans one dash and one gap. The table mustn't be turned.
-pub fn bare_in_twelve(tab: BrowserTab, x: F64, y: F64) -> Int {
-  scale = tab.bounding_box(canvas()).width / 1000.0
-  List
-    .filled_by(12, i => x + F64(i))
-    .count(east => tab.color_at(canvas(), east * scale, y * scale).r < 60)
-}
-
-// Watches one point for a second, a frame at a time, for the white core of a rolling ball.
-pub fn sees_ball_pass(tab: BrowserTab, x: F64, y: F64) -> Bool {
-  for _ in 0..60 {
-    if look_at(tab, x, y) == :white { return true }
-    wait(16ms)
-  }
-
-  false
-}
 
 pub fn solve(tab: BrowserTab, level: Level) { drag_pegs(tab, level, level.answer()) }
 
@@ -131,6 +85,14 @@ pub fn drag_pegs(tab: BrowserTab, level: Level, bends: [Int]) {
       tab.pointer_up()
     }
   }
+}
+
+pub fn open_table(tab: BrowserTab, name: Str) {
+  for target in ["My tables", "Open {name}"] { tab.click(target) }
+}
+
+pub fn delete(tab: BrowserTab, name: Str) {
+  for target in ["My tables", "Delete {name}", "Delete", "Back to the table"] { tab.click(target) }
 }
 
 pub fn rename(tab: BrowserTab, from: Str, to: Str) {
@@ -149,6 +111,10 @@ pub fn my_tables(tab: BrowserTab) -> List<Text> {
   rows
 }
 
+pub fn table_names(tab: BrowserTab) -> List<Text> {
+  my_tables(tab).chunks(2).map(row => copy row[0])
+}
+
 // Each key that starts with this, and its text.
 pub fn saved_under(tab: BrowserTab, prefix: Str) -> Map<Text, Text?> {
   names = tab.stored_keys(:local).filter(name => name.starts_with(prefix))
@@ -156,6 +122,11 @@ pub fn saved_under(tab: BrowserTab, prefix: Str) -> Map<Text, Text?> {
 }
 
 pub fn title(tab: BrowserTab) -> Text { tab.texts(css(".briefing h2")).join("") }
+
+pub fn add_piece(tab: BrowserTab, name: Str) {
+  tab.click("Add")
+  tab.click(role(:menuitem, name))
+}
 
 // Types numbers into the selected piece's fields.
 pub fn enter(tab: BrowserTab, numbers: [(Str, Int)]) {
@@ -168,19 +139,6 @@ pub fn enter(tab: BrowserTab, numbers: [(Str, Int)]) {
 pub fn place_shown(tab: BrowserTab) -> Text { "{tab.value("X")}, {tab.value("Y")}" }
 pub fn refusal_shown(tab: BrowserTab) -> Text { tab.texts(css(".refusal")).join("") }
 
-// Opens the page on a table of the player's own, and starts to arrange it.
-pub fn open_design(tab: BrowserTab, design: Design) -> BrowserTab {
-  var saved = OlderTables { last_opened: "mine" }
-  saved.tables["mine"] = :own(design)
-  tab.store(:local, "tables", json.encode(saved))
-
-  // A tab that has shown the page already would keep what it had open.
-  tab.store(:session, "open", none)
-  tab.visit("/")
-  tab.click("Arrange")
-  tab
-}
-
 // The link that Share shows, or else why it won't give one.
 pub fn press_share(tab: BrowserTab) -> Text {
   tab.click("Share")
@@ -188,5 +146,8 @@ pub fn press_share(tab: BrowserTab) -> Text {
   tab.click("Back to the table")
   answer
 }
+
+// Where a test's tab has to go to open a link.
+pub fn path_of(address: Str) -> Text { "/#{address.cut('#').1 else panic("it's a link")}" }
 
 pub fn notice_shown(tab: BrowserTab) -> Text { tab.texts(css(".notice p")).join("") }
