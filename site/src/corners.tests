@@ -17,16 +17,11 @@ import ./rules/shot { Color }
 import ./rules/slow_cushion { expect_on_cloth }
 import ./tables/design { Design }
 import ./tables/link { design_in }
-import ./tables/sample_tables { forged }
+import ./tables/sample_tables { forged, made_from }
 
-fn new_fan(color: Color, x: Int, y: Int, aim: i32) -> Piece {
+// The fan that Add gives, once its place and its Aim have been typed.
+fn fan_aimed(color: Color, x: Int, y: Int, aim: i32) -> Piece {
   placed(:fan(color, :spreading(aim - 20, aim + 20)), x, y, 7)
-}
-
-fn made_from(level: Level, bounces: Int, pieces: [Piece], pegs: [Int]) -> Design {
-  var bends = level.unbent()
-  for i, peg in level.pegs() { bends[peg] = pegs[i] }
-  Design { name: "Mine", original: level.name, arrangement: Arrangement { bounces, pieces }, bends }
 }
 
 fn pieces_of(level: Level) -> List<Piece> { Arrangement.of(level).pieces }
@@ -43,16 +38,16 @@ fn false_win(peg: Int) -> Design {
 }
 
 fn into_the_bulge(peg: Int) -> Design {
-  made_from(the_bulge, 1, pieces_of(the_bulge) + [new_fan(:blue, 430, 260, 45)], [0, peg, 0])
+  made_from(the_bulge, 1, pieces_of(the_bulge) + [fan_aimed(:blue, 430, 260, 45)], [0, peg, 0])
 }
 
 test "a ball that meets a corner exactly stays on the cloth, and pots nothing beyond it" {
   (rows, pocket) = (pieces_of(telescope)[..2], placed(:pocket(:amber), 270, 560, 28))
   board = board_of(
     each(
-      made_from(telescope, 1, rows + [pocket, new_fan(:amber, 630, 200, 135)], [0, 0, 0, -80]),
+      made_from(telescope, 1, rows + [pocket, fan_aimed(:amber, 630, 200, 135)], [0, 0, 0, -80]),
       false_win(each(-79, -80, -81)),
-      made_from(telescope, 2, pieces_of(telescope) + [new_fan(:blue, 450, 510, -90)], [
+      made_from(telescope, 2, pieces_of(telescope) + [fan_aimed(:blue, 450, 510, -90)], [
         0, 70, 60, 30,
       ]),
     )
@@ -66,7 +61,7 @@ test "a ball that grazes its way into a corner has a path" {
   board = board_of(
     each(
       into_the_bulge(-110),
-      made_from(the_pillar, 3, no_pillar + [new_fan(:blue, 360, 380, -45)], [
+      made_from(the_pillar, 3, no_pillar + [fan_aimed(:blue, 360, 380, -45)], [
         -20, -20, 90, 180, 20,
       ]),
     )

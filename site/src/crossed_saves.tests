@@ -2,9 +2,7 @@
 // Here the two tabs are in different browsers, so the test chooses when the save arrives.
 import json
 import test_tabs { BrowserTab, open_blank_tab, open_tab }
-import ./helpers/player {
-  bend_of, enter, lined_up, my_tables, open_table, raise_first_peg, rename, saved_under,
-}
+import ./helpers/player { bend_of, delete, enter, lined_up, my_tables, open_table, raise_first_peg, rename, saved_under }
 import ./rules/progress { Record }
 import ./saves/older { OlderTables }
 import ./tables/design { Design }
@@ -24,7 +22,8 @@ table Player | level: Str {
   bo         | "Level 3: The Gate"
 }
 
-fn open_page(player: Player) -> BrowserTab {
+// The tables start in an older save, since deleting from that rewrites a key that they all share.
+fn open_older_tables(player: Player) -> BrowserTab {
   var saved = OlderTables {}
   for owner in Player.all {
     for name in ["Own", "Old", "Spare"].map(it => "{it} {owner.name}") {
@@ -50,14 +49,7 @@ fn carry_out(tab: BrowserTab, player: Player, deed: Deed) {
     :bend_level => tab.press_in("Peg 1", "up")
     :win_shared => raise_first_peg(tab, 140)
     :rename => rename(tab, "Old {player.name}", "New {player.name}")
-    :delete => for it in [
-      "My tables",
-      "Delete Spare {player.name}",
-      "Delete",
-      "Back to the table",
-    ] {
-      tab.click(it)
-    }
+    :delete => delete(tab, "Spare {player.name}")
     :link => tab.visit("/#{code_for(named("Link {player.name}"))}")
     :make => {
       tab.click("Make a table")
@@ -89,7 +81,7 @@ fn survey(tab: BrowserTab, player: Player) -> List<Text> {
 
 test "whatever one tab saves, and however late it arrives, another keeps all of its own work" {
   set_time_limit(5m)
-  (ann, bo) = (open_page(:ann), open_page(:bo))
+  (ann, bo) = (open_older_tables(:ann), open_older_tables(:bo))
   before = saved_under(bo, "")
   carry_out(bo, :bo, each(Deed.all))
   for deed in Deed.all { carry_out(ann, :ann, deed) }

@@ -1,6 +1,7 @@
 import test_tabs { css, open_tab, role }
 import ./helpers/player {
-  bend_of, lined_up, my_tables, notice_shown, raise_first_peg, rename, saved_under, title,
+  bend_of, delete, lined_up, my_tables, notice_shown, open_table, raise_first_peg, rename,
+  saved_under, title,
 }
 
 with test_tabs
@@ -46,7 +47,7 @@ test "a table can be copied and opened, and is deleted only after confirming" {
   for target in ["My tables", "Copy My table 1"] { tab.click(target) }
   tab.press_in("Peg 2", "up")
   expect title(tab) == "My table 2" and bend_of(tab, 2) == 2
-  for target in ["My tables", "Open My table 1"] { tab.click(target) }
+  open_table(tab, "My table 1")
   expect title(tab) == "My table 1" and bend_of(tab, 2) == 1 and not tab.is_visible(role(:dialog))
 
   for target in ["My tables", "Delete My table 2", "Cancel", "Delete My table 1", "Delete"] {
@@ -73,7 +74,7 @@ test "a tab follows another's moves on its table, its new name and its deletion"
   raise_first_peg(first, 20)
   expect title(second) == "First Bend" and bend_of(second, 1) == 51 and second.is_enabled("Undo")
 
-  for target in ["My tables", "Delete First Bend", "Delete"] { first.click(target) }
+  delete(first, "First Bend")
   expect bend_of(second, 1) == 20 and my_tables(second).is_empty()
 }
 
@@ -86,9 +87,10 @@ test "a damaged table doesn't open, and doesn't take the others with it" {
 
   tab.reload()
   expect title(tab) == "Off Center"
-  for target in ["My tables", "Open My table 2"] { tab.click(target) }
+  open_table(tab, "My table 2")
   expect tab.is_visible("That table's save is damaged, so it can only be deleted.")
-  for target in ["Back to the table", "My tables", "Open My table 1"] { tab.click(target) }
+  tab.click("Back to the table")
+  open_table(tab, "My table 1")
   expect title(tab) == "My table 1"
 }
 
@@ -105,10 +107,7 @@ test "a table that's damaged while it's open is left, and can only be deleted" {
   expect notice_shown(tab) == "That table's save is damaged, so it can only be deleted."
   tab.click("Back to the table")
   expect my_tables(tab) == ["My table 1", "Made from Off Center"]
-  for target in ["My tables", "Delete My table 1", "Delete", "Back to the table"] {
-    tab.click(target)
-  }
-
+  delete(tab, "My table 1")
   expect my_tables(tab).is_empty()
 }
 

@@ -1,7 +1,7 @@
 // Which level or table each tab shows, after a reload and when it's new.
 import random
 import test_tabs { css, open_tab }
-import ./helpers/player { bend_of, my_tables, title }
+import ./helpers/player { bend_of, delete, my_tables, title }
 import ./levels/catalog { levels }
 import ./tables/sample_tables { low_road_code }
 
@@ -21,7 +21,7 @@ test "a reload keeps the tab's own level or table, and a new tab starts on what 
   second.reload()
   expect title(second) == "Low Road"
 
-  for target in ["My tables", "Delete Low Road", "Delete"] { first.click(target) }
+  delete(first, "Low Road")
   second.reload()
   expect second.has_text(css(".rule"), "Level") and my_tables(second).is_empty()
 }
@@ -46,7 +46,7 @@ test "whatever three tabs open and delete, a reload changes none of them" {
         (places[mover], latest) = (Place { level }, Place { level })
       }
       2 if has_low_road => {
-        for it in ["My tables", "Delete Low Road", "Delete", "Back to the table"] { tab.click(it) }
+        delete(tab, "Low Road")
         for edit place in places { place.is_on_low_road = false }
         (latest.is_on_low_road, has_low_road) = (false, false)
       }

@@ -1,9 +1,7 @@
 import random
 import test_tabs { BrowserTab, css, open_blank_tab, open_tab }
 import ./helpers/pixels { look_at }
-import ./helpers/player {
-  bend_of, enter, grab, lined_up, move_to, place_shown, raise_first_peg, solve, title,
-}
+import ./helpers/player { bend_of, enter, every_bend, grab, lined_up, move_to, open_table, place_shown, raise_first_peg, solve, title }
 import ./levels/catalog { levels }
 
 with test_tabs
@@ -85,10 +83,6 @@ test "a tab that was left open doesn't save its old cushion over another tab's w
   expect bend_of(second, 1) == 153
 }
 
-fn three_bends(tab: BrowserTab) -> List<Int> {
-  [1, 2, 3].map(peg => bend_of(tab, peg) else panic("the level has three pegs"))
-}
-
 test "tabs that take random turns share one cushion, and neither undoes the other's work" {
   set_time_limit(5m)
   var rng = random.new(each(0..3))
@@ -113,10 +107,10 @@ test "tabs that take random turns share one cushion, and neither undoes the othe
       if key == "up" { shape[peg] += 1 } else { shape.fill(0) }
     }
 
-    for tab in tabs { expect three_bends(tab) == shape }
+    for tab in tabs { expect every_bend(tab, 3) == shape }
   }
 
-  expect three_bends(open_tab("/")) == shape
+  expect every_bend(open_tab("/"), 3) == shape
 }
 
 test "another tab's hint, or its work on another level, leaves this tab's undo alone" {
@@ -183,7 +177,7 @@ test "choosing the level or table that's open leaves it as it is, and a reload s
   tab.click("Make a table")
   tab.type("Piece", "Amber pocket")
   enter(tab, [("X", 700)])
-  for target in ["My tables", "Open My table 1"] { tab.click(target) }
+  open_table(tab, "My table 1")
   expect tab.is_visible("Play") and place_shown(tab) == "700, 480" and is_on(tab, "Fine")
   tab.click("Undo")
   expect place_shown(tab) == "630, 480"

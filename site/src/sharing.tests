@@ -1,9 +1,9 @@
-import test_tabs { BrowserTab, css, open_blank_tab, open_tab }
+import test_tabs { css, open_blank_tab, open_tab }
 import ./helpers/openers { open_design, open_low_road }
 import ./helpers/pixels { look_at }
 import ./helpers/player {
-  add_piece, bend_of, enter, lined_up, my_tables, notice_shown, path_of, press_share,
-  raise_first_peg, title,
+  add_piece, bend_of, delete, enter, lined_up, my_tables, notice_shown, open_table, path_of,
+  press_share, raise_first_peg, saved_under, title,
 }
 import ./rules/samples { placed }
 import ./tables/design { Design }
@@ -97,15 +97,11 @@ test "a shared table can't be renamed, is copied as it stands, and stays deleted
   add_piece(tab, "Post")
   expect bend_of(tab, 1) == 50 and look_at(tab, 484, 350) == :white
 
-  for target in ["My tables", "Open Low Road"] { tab.click(target) }
+  open_table(tab, "Low Road")
   expect look_at(tab, 484, 350) != :white
-  for target in ["My tables", "Delete Low Road", "Delete"] { tab.click(target) }
+  delete(tab, "Low Road")
   tab.reload()
   expect my_tables(tab) == ["My table 1", "Made from First Bend"]
-}
-
-fn all_saved(tab: BrowserTab) -> List<Text?> {
-  tab.stored_keys(:local).map(name => tab.stored(:local, name))
 }
 
 test "a bad link is refused, nothing saved changes, and the page can still be played" {
@@ -117,10 +113,10 @@ test "a bad link is refused, nothing saved changes, and the page can still be pl
 
   tab = open_tab("/#{low_road_code}")
   for i, code in codes {
-    before = all_saved(tab)
+    before = saved_under(tab, "")
     opener = if i % 2 == 0 { tab } else { open_blank_tab() }
     opener.visit("/#{code}")
-    expect notice_shown(opener) == bad_link and all_saved(tab) == before
+    expect notice_shown(opener) == bad_link and saved_under(tab, "") == before
     opener.click("Back to the table")
     opener.press_in("Peg 1", "up")
     expect bend_of(opener, 1) == i + 1

@@ -118,7 +118,8 @@ test "no ball leaves the cloth, goes through a post or rolls over a pocket" (
 ) {
   set_time_limit(120s)
   board = bent_board(number, shares)
-  expect_clear_runs(board)
+  expect_on_cloth(board.table, board.shots)
+  expect_unit_directions(board)
   for leg in board.shots.flat_map(shot => shot.legs) {
     expect nears_post(board, leg, 7.000001) == (leg.stop is :post)
     expect not nears_post(board, leg, 6.999)
@@ -133,19 +134,11 @@ fn nears_post(board: Board, leg: Leg, gap: F64) -> Bool {
   board.table.posts.any(post => passes_within(leg, post.center, post.radius + gap))
 }
 
-fn expect_clear_runs(board: Board) {
-  edge = chain(board.table, 40)
+// The proof of the law of reflection takes these two lengths for granted.
+fn expect_unit_directions(board: Board) {
   for leg in board.shots.flat_map(shot => shot.legs) {
-    // The proof of the law of reflection takes these two lengths for granted.
     expect leg.ray.direction.length_squared().is_near(1.0, 1e-12)
     if leg.stop is :cushion(tangent) { expect tangent.length_squared().is_near(1.0, 1e-12) }
-
-    // The proof of where a rolling ball is takes this for granted.
-    expect leg.length > 0.0
-
-    for step in 1..8 {
-      expect edge.depth(leg.ray.at(leg.length * F64(step) / 8.0)) > -0.2
-    }
   }
 }
 
@@ -172,7 +165,8 @@ test "all of that holds on a table of the player's own" (number: u8, seed: u32, 
   set_time_limit(5m)
   board = bent(rearranged(levels[Int(number) % levels.size], seed), shares)
   expect_true_bounces(board)
-  expect_clear_runs(board)
+  expect_on_cloth(board.table, board.shots)
+  expect_unit_directions(board)
   expect_clearances(board)
 
   // Here a ball can graze a rim exactly, or pass under a post's edge after it has dropped.

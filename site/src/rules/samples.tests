@@ -39,10 +39,14 @@ pub fn two_stretches() -> Level {
 }
 
 // The positions are those that the pegs' sliders report, from Peg 1 on.
-pub fn with_pegs(level: Level, positions: [Int]) -> Board {
+pub fn shape_with_pegs(level: Level, positions: [Int]) -> List<Int> {
   var bends = level.unbent()
   for i, peg in level.pegs() { bends[peg] = positions[i] }
-  Board.shaped(level, bends) else panic("the level allows this shape")
+  bends
+}
+
+pub fn with_pegs(level: Level, positions: [Int]) -> Board {
+  Board.shaped(level, shape_with_pegs(level, positions)) else panic("the level allows this shape")
 }
 
 pub fn solved(level: Level) -> Board {

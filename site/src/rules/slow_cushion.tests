@@ -23,7 +23,9 @@ pub fn chain(table: Table, links: Size) -> Polygon {
 pub fn expect_on_cloth(table: Table, shots: [Shot]) {
   edge = chain(table, 40)
   for leg in shots.flat_map(shot => shot.legs) {
+    // The proof of where a rolling ball is takes this for granted.
     expect leg.length > 0.0
+
     for step in 1..=16 {
       expect edge.depth(leg.ray.at(leg.length * F64(step) / 16.0)) > -0.2
     }

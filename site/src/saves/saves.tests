@@ -1,8 +1,6 @@
 import json
 import test_tabs { BrowserTab, css, open_blank_tab, open_tab }
-import ../helpers/player {
-  bend_of, delete, my_tables, raise_first_peg, rename, saved_under, table_names, title,
-}
+import ../helpers/player { bend_of, delete, my_tables, open_table, raise_first_peg, rename, saved_under, table_names, title }
 import ../tables/design { Design }
 import ../tables/sample_tables { low_road_at, low_road_code }
 import ./entry { Stored }
@@ -59,7 +57,7 @@ test "an older save opens with its order, medals and wins, which outlast newer m
     expect bend_of(tab, 1) == bend
     tab.click("My win")
     expect bend_of(tab, 1) == win
-    for target in ["My tables", "Open {next}"] { tab.click(target) }
+    open_table(tab, next)
   }
 }
 
@@ -200,7 +198,7 @@ test "that save opens with its order, its hint, its win and its latest level" {
   expect my_tables(tab)
     == ["My table 1", "Made from First Bend", "Low Road", "Shared, solved with a hint"]
 
-  for target in ["My tables", "Open My table 1"] { tab.click(target) }
+  open_table(tab, "My table 1")
   expect bend_of(tab, 1) == 0
   tab.click("My win")
   expect bend_of(tab, 1) == 152

@@ -2,12 +2,19 @@
 import codec
 import json
 import ../rules/arrangement { Arrangement }
-import ../rules/samples { low_road, peg_at, placed }
+import ../rules/level { Level }
+import ../rules/piece { Piece }
+import ../rules/samples { low_road, peg_at, placed, shape_with_pegs }
 import ../rules/shot { Color }
 import ./design { Design }
 
 pub fn low_road_at(peg: Int) -> Design {
   Design { name: "Low Road", original: "First Bend", arrangement: low_road(), bends: peg_at(peg) }
+}
+
+pub fn made_from(level: Level, bounces: Int, pieces: [Piece], pegs: [Int]) -> Design {
+  bends = shape_with_pegs(level, pegs)
+  Design { name: "Mine", original: level.name, arrangement: Arrangement { bounces, pieces }, bends }
 }
 
 // It has all the pieces and balls that a table can have, and the widest name.
