@@ -102,7 +102,7 @@ test "a ball can still win by way of a corner, or along a rail" {
   expect board_of(design).is_solved()
 }
 
-test "a shared table that was kept for a false win still opens, with its medal and its win"
+test "a shared table that an older save kept for a false win still opens, with its medal and its win"
     with test_tabs {
   set_time_limit(2m)
   (design, code) = (false_win(-80), forged(false_win(-80)))

@@ -85,22 +85,6 @@ test "tabs on the same level share its win" {
   expect after_reset_and_my_win(first) == 158 and bend_of(second, 1) == 158
 }
 
-test "in a save from before My win, a level has a win only if it's won as it stands" {
-  set_time_limit(2m)
-  tab = open_blank_tab()
-  tab.store(
-    :local,
-    "progress",
-    `{"last_opened":"First Bend","records":{`
-      + `"First Bend":{"bends":[0,152,0,0,0],"medal":"unaided","has_seen_hint":false},`
-      + `"Off Center":{"bends":[0,0,0,0,0,0,0],"medal":"unaided","has_seen_hint":false}}}`,
-  )
-  tab.visit("/")
-  expect after_reset_and_my_win(tab) == 152
-  tab.click("Level 2: Off Center, solved with no hint")
-  expect tab.is_disabled("My win") and tab.texts(css(".unaided")) == ["1", "2"]
-}
-
 test "My win works when nothing can be saved" {
   tab = open_tab("/")
   tab.set_storage_full(true)

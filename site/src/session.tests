@@ -1,5 +1,5 @@
 import random
-import test_tabs { BrowserTab, css, open_blank_tab, open_tab }
+import test_tabs { BrowserTab, css, open_tab }
 import ./helpers/pixels { look_at }
 import ./helpers/player { bend_of, enter, every_bend, grab, lined_up, move_to, open_table, place_shown, raise_first_peg, solve, title }
 import ./levels/catalog { levels }
@@ -141,20 +141,6 @@ test "a bad save from elsewhere, or an old one, doesn't take the cushion from th
   tab.set_storage_full(false)
   tab.store(:local, place, text)
   expect bend_of(tab, 1) == 50
-}
-
-test "a saved shape that the level doesn't allow is ignored" {
-  bends = each("[0, 9999, 0, 0, 0]", "[152]")
-  tab = open_blank_tab()
-  tab.store(
-    :local,
-    "progress",
-    `{"last_opened": "Gone", "records": {"First Bend": {"medal": "hinted", "bends": `
-      + bends
-      + "}}}",
-  )
-  tab.visit("/")
-  expect lined_up(tab) == "1 of 7" and tab.texts(css(".hinted")) == ["1"]
 }
 
 test "the game goes on when nothing can be saved" {

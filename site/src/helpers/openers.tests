@@ -1,32 +1,33 @@
-// Opens the page on a save that the test has planted.
+// Opens the page on a planted save, in today's format.
 import json
 import test_tabs { BrowserTab, open_blank_tab }
 import ../rules/board { Board }
-import ../rules/progress { Progress }
-import ../saves/older { OlderLevels, OlderTables }
+import ../rules/progress { Record, updated }
+import ../saves/choice { Opened }
+import ../saves/entry { Entry }
 import ../tables/design { Design }
 import ../tables/sample_tables { low_road_at }
 
+fn start_on(tab: BrowserTab, opened: Opened) {
+  tab.store(:local, "opened", json.encode(opened))
+
+  // A tab that has shown the page already would keep what it had open.
+  tab.store(:session, "open", none)
+  tab.visit("/")
+}
+
 // Opens the page as if it had been left on this board.
 pub fn open_board(board: Board) -> BrowserTab {
-  var progress = Progress {}
-  progress.remember(board)
-  saved = OlderLevels { last_opened: board.level.name, records: progress.records }
   tab = open_blank_tab()
-  tab.store(:local, "progress", json.encode(saved))
-  tab.visit("/")
+  tab.store(:local, "progress/{board.level.name}", json.encode(updated(Record {}, board)))
+  start_on(tab, Opened { level_name: board.level.name, table_id: none })
   tab
 }
 
 // Opens the page on a table of the player's own, and starts to arrange it.
 pub fn open_design(tab: BrowserTab, design: Design) -> BrowserTab {
-  var saved = OlderTables { last_opened: "mine" }
-  saved.tables["mine"] = :own(design)
-  tab.store(:local, "tables", json.encode(saved))
-
-  // A tab that has shown the page already would keep what it had open.
-  tab.store(:session, "open", none)
-  tab.visit("/")
+  tab.store(:local, "tables/mine", json.encode(Entry.of(:own(design, none), 1)))
+  start_on(tab, Opened { level_name: design.original, table_id: "mine" })
   tab.click("Arrange")
   tab
 }
@@ -39,8 +40,7 @@ pub fn open_phone(size: WindowSize, level_name: Str) -> BrowserTab {
   tab = open_blank_tab()
   tab.add_touch_screen()
   tab.resize(size.0, size.1)
-  tab.store(:local, "progress", `{"last_opened": "` + level_name + `"}`)
-  tab.visit("/")
+  start_on(tab, Opened { level_name, table_id: none })
   tab.set_frame_rate(5)
   tab
 }

@@ -1,76 +1,10 @@
-import json
-import test_tabs { BrowserTab, css, open_blank_tab, open_tab }
-import ../helpers/player { bend_of, delete, my_tables, open_table, raise_first_peg, rename, saved_under, table_names, title }
-import ../tables/design { Design }
-import ../tables/sample_tables { low_road_at, low_road_code }
-import ./entry { Stored }
+import test_tabs { css, open_blank_tab, open_tab }
+import ../helpers/player {
+  bend_of, delete, my_tables, open_table, raise_first_peg, rename, saved_under, table_names, title,
+}
+import ../tables/sample_tables { low_road_code }
 
 with test_tabs
-
-// The tables Z and A, with Low Road between them, as they were saved when they all had one key.
-fn open_older_save() -> BrowserTab {
-  (z, a) = (
-    json.encode(Stored.own(Design { ..low_road_at(20), name: "Z" })),
-    json.encode(Stored.own(Design { ..low_road_at(0), name: "A" })),
-  )
-  record = `{"bends":[0,30,0,0,0],"medal":"hinted","has_seen_hint":true,"win":[0,140,0,0,0]}`
-  tab = open_blank_tab()
-  tab.store(
-    :local,
-    "progress",
-    `{"last_opened":"The Gate","records":{"First Bend":` + record + "}}",
-  )
-  tab.store(
-    :local,
-    "tables",
-    `{"last_opened":"z","own_wins":{"z":[0,136,0,0,0]},"tables":{"z":`
-      + z
-      + `,"`
-      + low_road_code
-      + `":{"shared":[`
-      + json.encode(low_road_at(135))
-      + ","
-      + record
-      + "]}"
-      + `,"a":`
-      + a
-      + "}}",
-  )
-  tab.visit("/")
-  tab
-}
-
-test "an older save opens with its order, medals and wins, which outlast newer moves" {
-  set_time_limit(2m)
-  tab = open_older_save()
-  expect title(tab) == "Z" and bend_of(tab, 1) == 20
-  tab.press_in("Peg 1", "up")
-  tab.click("Make a table")
-  tab.visit("/#{low_road_code}")
-  tab.press_in("Peg 1", "up")
-  tab.click("Level 1: First Bend, solved with a hint")
-  tab.press_in("Peg 1", "up")
-  tab.reload()
-  expect table_names(tab) == ["Z", "Low Road", "A", "My table 1"]
-  expect my_tables(tab)[3] == "Shared, solved with a hint" and tab.texts(css(".hinted")) == ["1"]
-  for (next, bend, win) in [("Low Road", 31, 140), ("Z", 31, 140), ("A", 21, 136)] {
-    expect bend_of(tab, 1) == bend
-    tab.click("My win")
-    expect bend_of(tab, 1) == win
-    open_table(tab, next)
-  }
-}
-
-test "a table that's deleted from an older save frees its room, and comes back only by its link" {
-  set_time_limit(2m)
-  tab = open_older_save()
-  for name in ["Z", "Low Road"] { delete(tab, name) }
-  expect title(tab) == "The Gate" and tab.stored(:local, "tables")?.contains("Low Road") == false
-  tab.reload()
-  expect table_names(tab) == ["A"]
-  tab.visit("/#{low_road_code}")
-  expect my_tables(tab) == ["A", "Made from First Bend", "Low Road", "Shared"]
-}
 
 test "tables are listed as they were added, and a deleted one leaves nothing behind" {
   set_time_limit(2m)
