@@ -75,22 +75,6 @@ test "each change that breaks a rule is refused with the reason, and its field g
   expect tab.value("Color") == "blue"
 }
 
-test "two tabs arrange one table, and neither undoes the other's work" {
-  set_time_limit(2m)
-  first = open_low_road()
-  second = open_tab("/")
-  second.click("Arrange")
-  add_piece(first, "Post")
-  add_piece(second, "Post")
-  first.click("Reset")
-  for tab in [first, second] {
-    expect tab.texts(css("option")).has("Post 2") and bend_of(tab, 1) == 0
-  }
-
-  first.click("Undo")
-  expect bend_of(second, 1) == 135 and first.is_disabled("Undo") and second.is_disabled("Undo")
-}
-
 test "the count follows a dragged piece, which is ringed, and stays at its last allowed spot" {
   set_time_limit(2m)
   tab = open_low_road()
@@ -194,26 +178,6 @@ test "Fine slows a piece's drag, Alt and an arrow don't move it, and Backspace r
   expect tab.value("Piece") == ""
   tab.type("Piece", "Amber pocket")
   expect place_shown(tab) == "650, 490"
-}
-
-test "another tab's move drops a piece that's held here, and the tab goes on arranging" {
-  set_time_limit(2m)
-  first = open_tab("/")
-  first.click("Make a table")
-  first.type("Piece", "Amber pocket")
-  enter(first, [("X", 700)])
-  second = open_tab("/")
-  grab(first, 700, 480)
-  move_to(first, 750, 500)
-  expect place_shown(first) == "750, 500"
-  second.press_in("Peg 1", "up")
-  move_to(first, 760, 510)
-  first.pointer_up()
-
-  expect first.is_visible("Play") and bend_of(first, 1) == 1
-  expect first.value("Piece") == "" and first.is_disabled("Undo")
-  first.type("Piece", "Amber pocket")
-  expect place_shown(first) == "700, 480"
 }
 
 test "a parallel or a converging fan that's turned keeps its place, and the count follows" {

@@ -59,25 +59,6 @@ test "a table can be copied and opened, and is deleted only after confirming" {
   expect bend_of(tab, 2) == 0 and my_tables(tab) == ["My table 2", "Made from Off Center"]
 }
 
-test "a tab follows another's moves on its table, its new name and its deletion" {
-  set_time_limit(2m)
-  first = open_tab("/")
-  first.click("Make a table")
-  second = open_tab("/")
-  raise_first_peg(first, 50)
-  second.press_in("Peg 1", "up")
-  expect bend_of(first, 1) == 51 and first.is_disabled("Undo")
-
-  // Neither a new name nor work on the level of that name costs the other tab its history.
-  rename(first, "My table 1", "First Bend")
-  first.click("Level 1: First Bend")
-  raise_first_peg(first, 20)
-  expect title(second) == "First Bend" and bend_of(second, 1) == 51 and second.is_enabled("Undo")
-
-  delete(first, "First Bend")
-  expect bend_of(second, 1) == 20 and my_tables(second).is_empty()
-}
-
 test "a damaged table doesn't open, and doesn't take the others with it" {
   tab = open_tab("/")
   for target in ["Make a table", "Level 2: Off Center", "Make a table"] { tab.click(target) }

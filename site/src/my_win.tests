@@ -1,6 +1,5 @@
 // Goes back to a win on a level or a table, as a player would.
-import json
-import test_tabs { BrowserTab, css, open_blank_tab, open_tab }
+import test_tabs { BrowserTab, css, open_tab }
 import ./helpers/openers { open_low_road }
 import ./helpers/pixels { look_at, sees_ball_pass }
 import ./helpers/player {
@@ -9,7 +8,7 @@ import ./helpers/player {
   take_peg_to,
 }
 import ./levels/finale { full_circle }
-import ./tables/sample_tables { low_road_at, low_road_code }
+import ./tables/sample_tables { low_road_code }
 
 with test_tabs
 
@@ -75,14 +74,6 @@ test "a win that's reached by Undo or by an arrow key is the last one too" {
   expect after_reset_and_my_win(tab) == 152
   tab.press_in("Peg 1", "up")
   expect after_reset_and_my_win(tab) == 153
-}
-
-test "tabs on the same level share its win" {
-  set_time_limit(2m)
-  (first, second) = (open_tab("/"), open_tab("/"))
-  take_peg_to(first, 152)
-  take_peg_to(second, 158)
-  expect after_reset_and_my_win(first) == 158 and bend_of(second, 1) == 158
 }
 
 test "My win works when nothing can be saved" {
@@ -201,21 +192,4 @@ test "if a piece is in the win's way, My win says so, moves nothing and keeps th
 
   for target in ["Remove", "My win"] { tab.click(target) }
   expect bend_of(tab, 1) == 135 and lined_up(tab) == "7 of 7"
-}
-
-test "tables that were saved before My win open, and tabs on one share its win" {
-  set_time_limit(2m)
-  design = json.encode(low_road_at(135))
-  record = `{"bends":[0,135,0,0,0],"medal":"unaided","has_seen_hint":false}`
-  kept = each(`{"own":` + design + "}", `{"shared":[` + design + "," + record + "]}")
-  first = open_blank_tab()
-  first.store(:local, "tables", `{"last_opened":"old","tables":{"old":` + kept + "}}")
-  first.visit("/")
-  second = open_tab("/")
-  first.click("Reset")
-  second.click("My win")
-  expect bend_of(first, 1) == 135
-
-  take_peg_to(second, 140)
-  expect after_reset_and_my_win(first) == 140 and bend_of(second, 1) == 140
 }

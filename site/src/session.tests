@@ -1,8 +1,8 @@
-import random
 import test_tabs { BrowserTab, css, open_tab }
 import ./helpers/pixels { look_at }
-import ./helpers/player { bend_of, enter, every_bend, grab, lined_up, move_to, open_table, place_shown, raise_first_peg, solve, title }
-import ./levels/catalog { levels }
+import ./helpers/player {
+  enter, grab, lined_up, move_to, open_table, place_shown, raise_first_peg, title,
+}
 
 with test_tabs
 
@@ -43,16 +43,11 @@ test "the hint chalks a ring for the peg, and a reload doesn't win back the star
   expect tab.is_visible("Level 1: First Bend, solved with a hint")
 }
 
-test "a hint costs the star even if it's in another tab, or can't be saved" {
+test "a hint costs the star even if it can't be saved" {
   tab = open_tab("/")
-  if each(true, false) {
-    open_tab("/").click("Hint")
-  } else {
-    tab.set_storage_full(true)
-    tab.click("Hint")
-    tab.set_storage_full(false)
-  }
-
+  tab.set_storage_full(true)
+  tab.click("Hint")
+  tab.set_storage_full(false)
   raise_first_peg(tab, 152)
   expect tab.texts(css(".hinted")) == ["1"]
 }
@@ -62,85 +57,6 @@ test "a hint doesn't follow the player to another level" {
   tab.click("Hint")
   tab.click("Level 2: Off Center")
   expect tab.attribute("Hint", "aria-pressed") == "false"
-}
-
-test "two tabs keep each other's medals, even in the middle of a drag" {
-  (first, second) = (open_tab("/"), open_tab("/"))
-  grab(first, 500, 263)
-  second.click("Level 2: Off Center")
-  solve(second, levels[1])
-  move_to(first, 500, 111)
-  first.pointer_up()
-  second.reload()
-  expect first.texts(css(".unaided")) == ["1", "2"] and second.texts(css(".unaided")) == ["1", "2"]
-}
-
-test "a tab that was left open doesn't save its old cushion over another tab's win" {
-  (first, second) = (open_tab("/"), open_tab("/"))
-  raise_first_peg(second, 152)
-  first.press_in("Peg 1", "up")
-  second.reload()
-  expect bend_of(second, 1) == 153
-}
-
-test "tabs that take random turns share one cushion, and neither undoes the other's work" {
-  set_time_limit(5m)
-  var rng = random.new(each(0..3))
-  tabs = [open_tab("/"), open_tab("/")]
-  for tab in tabs { tab.click("Level 2: Off Center") }
-
-  // Only the tab that made the latest change has anything to undo.
-  var shape: List<Int> = [0, 0, 0], earlier = List<List<Int>>(), author = 0
-  for _ in 0..20 {
-    (mover, key) = (rng.below(2), ["up", "up", "ctrl+z", "r"][rng.below(4)])
-    if key == "ctrl+z" {
-      tabs[mover].press(key)
-      if mover == author and earlier.pop() is some(before) { shape = before }
-    } else if key == "up" or shape != [0, 0, 0] {
-      if mover != author { earlier.clear() }
-      author = mover
-      earlier.push(shape)
-
-      // No peg is nudged twice running, so each key is one step.
-      peg = shape.sum() % 3
-      tabs[mover].press_in("Peg {peg + 1}", key)
-      if key == "up" { shape[peg] += 1 } else { shape.fill(0) }
-    }
-
-    for tab in tabs { expect every_bend(tab, 3) == shape }
-  }
-
-  expect every_bend(open_tab("/"), 3) == shape
-}
-
-test "another tab's hint, or its work on another level, leaves this tab's undo alone" {
-  (first, second) = (open_tab("/"), open_tab("/"))
-  raise_first_peg(first, 50)
-  second.click("Hint")
-  second.click("Level 2: Off Center")
-  second.press_in("Peg 1", "up")
-  expect first.texts(css("h2")) == ["First Bend"] and bend_of(first, 1) == 50
-  first.click("Undo")
-  expect bend_of(first, 1) == 0
-}
-
-test "a bad save from elsewhere, or an old one, doesn't take the cushion from the screen" {
-  tab = open_tab("/")
-  (place, text, is_full) = each(
-    ("progress", "?", false),
-    ("progress", `{}`, false),
-    ("progress", `{"records": {"First Bend": {"bends": [0, 9999, 0, 0, 0]}}}`, false),
-    ("progress", `{"records": {"First Bend": {"bends": [0, 0, 0, 0, 0]}}}`, true),
-    ("progress/First Bend", "?", false),
-    ("progress/First Bend", `{}`, false),
-    ("progress/First Bend", `{"bends": [0, 9999, 0, 0, 0]}`, false),
-    ("progress/First Bend", `{"bends": [0, 0, 0, 0, 0]}`, true),
-  )
-  tab.set_storage_full(is_full)
-  raise_first_peg(tab, 50)
-  tab.set_storage_full(false)
-  tab.store(:local, place, text)
-  expect bend_of(tab, 1) == 50
 }
 
 test "the game goes on when nothing can be saved" {

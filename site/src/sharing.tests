@@ -1,12 +1,11 @@
-import test_tabs { css, open_blank_tab, open_tab }
-import ./helpers/openers { open_design, open_low_road }
+import test_tabs { open_blank_tab, open_tab }
+import ./helpers/openers { open_low_road }
 import ./helpers/pixels { look_at }
 import ./helpers/player {
   add_piece, bend_of, delete, enter, lined_up, my_tables, notice_shown, open_table, path_of,
   press_share, raise_first_peg, saved_under, title,
 }
 import ./rules/samples { placed }
-import ./tables/design { Design }
 import ./tables/sample_tables { forged, low_road_at, low_road_code }
 
 with test_tabs
@@ -69,22 +68,6 @@ test "a shared table's hint chalks its maker's cushion, and costs the star" {
   tab.reload()
   raise_first_peg(tab, 135)
   expect my_tables(tab) == ["Low Road", "Shared, solved with a hint"]
-}
-
-test "tables of one name, even a level's, share no progress" {
-  set_time_limit(2m)
-  maker = open_design(open_blank_tab(), Design { ..low_road_at(135), name: "First Bend" })
-  narrow = press_share(maker)
-  maker.type("Piece", "Amber pocket")
-  enter(maker, [("Radius", 30)])
-  first = open_tab(path_of(narrow), browser: "friend")
-  second = open_tab(path_of(press_share(maker)), browser: "friend")
-
-  raise_first_peg(first, 135)
-  expect my_tables(second) == ["First Bend", "Shared, solved with no hint", "First Bend", "Shared"]
-  expect bend_of(second, 1) == 0
-  first.click("Level 1: First Bend")
-  expect bend_of(first, 1) == 0 and first.count(css(".unsolved")) == 14
 }
 
 test "a shared table can't be renamed, is copied as it stands, and stays deleted" {

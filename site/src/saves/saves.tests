@@ -17,15 +17,6 @@ test "tables are listed as they were added, and a deleted one leaves nothing beh
   expect saved_under(tab, "tables").size == 4
 }
 
-test "opening a table or its link again doesn't save it, so that can't undo a move on it" {
-  tab = open_tab("/#{low_road_code}")
-  name = "tables/{low_road_code}"
-  spaced = " {tab.stored(:local, name) else panic("it's saved")}"
-  tab.store(:local, name, spaced)
-  expect title(open_tab(each("/", "/#{low_road_code}"))) == "Low Road"
-  expect tab.stored(:local, name) == spaced
-}
-
 const failed = "Your changes couldn't be saved on this device."
 
 test "a save that fails says so, and the next one that works includes it" {
@@ -57,21 +48,6 @@ test "a table that was made when nothing could be saved is saved and reopened af
   expect tab.is_visible("Dismiss")
   tab.press_in("Peg 1", "up")
   expect not tab.is_visible("Dismiss") and title(open_tab("/")) == "My table 1"
-}
-
-test "after a failed save, a tab neither follows another's save nor writes over it" {
-  set_time_limit(2m)
-  first = open_tab("/")
-  first.click("Make a table")
-  first.set_storage_full(true)
-  first.press_in("Peg 1", "up")
-  first.set_storage_full(false)
-  second = open_tab("/")
-  raise_first_peg(second, 50)
-  first.press_in("Peg 1", "up")
-  expect bend_of(first, 1) == 2 and first.is_visible("Dismiss") and bend_of(second, 1) == 50
-  first.reload()
-  expect bend_of(first, 1) == 50
 }
 
 test "a save that can't be read is left out with no message, and its text is kept" {

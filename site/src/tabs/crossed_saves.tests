@@ -2,12 +2,14 @@
 // Here the two tabs are in different browsers, so the test chooses when the save arrives.
 import json
 import test_tabs { BrowserTab, open_blank_tab, open_tab }
-import ./helpers/player { bend_of, delete, enter, lined_up, my_tables, open_table, raise_first_peg, rename, saved_under }
-import ./rules/progress { Record }
-import ./saves/older { OlderTables }
-import ./tables/design { Design }
-import ./tables/link { code_for }
-import ./tables/sample_tables { low_road_at }
+import ../helpers/player {
+  bend_of, delete, enter, lined_up, my_tables, open_table, raise_first_peg, rename, saved_under,
+}
+import ../rules/progress { Record }
+import ../saves/older { OlderTables }
+import ../tables/design { Design }
+import ../tables/link { code_for }
+import ../tables/sample_tables { low_road_at }
 
 with test_tabs
 

@@ -1,9 +1,9 @@
 // Which level or table each tab shows, after a reload and when it's new.
 import random
 import test_tabs { css, open_tab }
-import ./helpers/player { bend_of, delete, my_tables, title }
-import ./levels/catalog { levels }
-import ./tables/sample_tables { low_road_code }
+import ../helpers/player { bend_of, delete, my_tables, title }
+import ../levels/catalog { levels }
+import ../tables/sample_tables { low_road_code }
 
 with test_tabs
 
