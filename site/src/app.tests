@@ -35,6 +35,16 @@ test "lining up every shot releases the balls, and says what was found" {
   expect tab.count(css(".discovery")) == 0 and tab.is_visible("Shoot")
 }
 
+test "First Bend is won as README.md shows" {
+  set_time_limit(2m)
+  tab = open_tab("/")
+  expect tab.has_text(css(".tally"), "1 of 7 lined up")
+  grab(tab, 500, 263)
+  tab.pointer_up()
+  for _ in 0..15 { tab.press("shift+up") }
+  expect lined_up(tab) == "7 of 7" and sees_ball_pass(tab, 520, 330)
+}
+
 test "a stray click just after a win doesn't lose its balls" {
   set_time_limit(2m)
   tab = open_tab("/")
