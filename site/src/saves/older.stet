@@ -41,7 +41,7 @@ fn OlderTables.delete(edit self, id: Str) {
   @own_wins.retain((other, _) => other != id)
 }
 
-// Gives them in today's terms.
+// Reads them as today's progress and shelf.
 pub helper older_saves(on.levels_change, on.tables_change) {
   live levels = storage.slot("progress", OlderLevels {}, on.outside_change: on.levels_change())
   live tables = storage.slot("tables", OlderTables {}, on.outside_change: on.tables_change())

@@ -24,6 +24,7 @@ task keep_through_reload {
   @before_reload.set(@here)
 }
 
+// It becomes both this tab's and the one that was opened last.
 pub fn choose(choice: Choice) {
   match choice {
     :level(index) => {
@@ -37,7 +38,7 @@ pub fn choose(choice: Choice) {
   }
 }
 
-// That doesn't count as opening it.
+// Leaves the open table for this tab's latest level, which doesn't count as opening that.
 pub fn go_back_to_level() { @here.table_id = none }
 
 // A new tab then starts on the level that was opened last.

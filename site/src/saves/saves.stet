@@ -6,7 +6,8 @@
 // known of one table, and together those are the *shelf*.
 //
 // A change is made to a copy of the progress or the shelf, and only its own level's or table's key
-// is written. So tabs on different tables can't undo each other's work.
+// is written. So tabs on different tables can't undo each other's work. Where there's no such key,
+// an older save counts, and those are all in older.stet.
 import ../levels/catalog { levels }
 import ../rules/arrangement { Arrangement }
 import ../rules/board { Board }
