@@ -91,6 +91,8 @@ fn Game.restore(edit self, setup: Setup) {
 
 // Moves no piece, and ends whatever was under way: a drag, a roll or a run of nudges.
 fn Game.put_pegs_at(edit self, bends: [Int]) {
+  claim if @board.level.allows(bends) { @rests_at(bends) }
+
   @phase = :resting
   @refusal = none
   @last_nudged = none
