@@ -178,6 +178,7 @@ fn run(table: Table, ray: Ray, search_start: Point) -> Leg {
   }
 
   for i, pocket in table.pockets {
+    // Nothing that has been looked at comes sooner than `stop`, and the ball does get to that.
     invariant is_clear_of(table.posts, table.pockets[..i], ray, nearest)
     invariant meets(table, ray, contact, stop, nearest)
 
